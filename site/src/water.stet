@@ -1,0 +1,173 @@
+// Where the water is, and which blobs it keeps soft. This file knows nothing of shapes or motion,
+// and no other file can change a count.
+
+// The most water that one blob can hold.
+pub const saturated = 1000
+
+// A blob sets at one level and softens at a higher one, so that it can't flicker between the two.
+pub const sets_at = 400
+pub const softens_at = 480
+
+pub type Units = Int where 0 <= it <= saturated
+
+// Mud leaves the hand wet enough to be soft.
+pub type Runniness = Int where softens_at <= it <= saturated
+
+// How much of a blob the air can reach, from buried to bare.
+pub const bare = 6
+pub type Openness = Int where 0 <= it <= bare
+
+pub data Exposure { air: Openness = 0, is_on_stone: Bool = false }
+
+// Two blobs that touch, by their positions in the list.
+pub data Link { a: Size, b: Size }
+
+pub type Moisture { pub readonly units: Units, pub readonly is_set: Bool }
+  // Dry mud is never soft, and soaked mud is never set.
+  claim if @units <= sets_at { @is_set }
+  claim if @units >= softens_at { not @is_set }
+
+// Between the two levels, a blob stays as it was.
+fn Moisture.holding(self, units: Units) -> Moisture {
+  Moisture { units, is_set: if @is_set { units < softens_at } else { units <= sets_at } }
+}
+
+pub type Water {
+  pub readonly blobs: List<Moisture> = [],
+  pub readonly poured: Int = 0,
+  pub readonly drained: Int = 0,
+  pub readonly evaporated: Int = 0,
+}
+  // Every unit that was poured is in the mud, drained or evaporated.
+  claim @poured == @blobs.sum(blob => blob.units) + @drained + @evaporated
+  claim @drained >= 0 and @evaporated >= 0
+
+pub fn Water.new() -> Water { Water {} }
+
+pub fn Water.in_mud(self) -> Int {
+  claim result + @drained + @evaporated == @poured
+
+  @blobs.sum(blob => blob.units)
+}
+
+pub fn Water.soft_count(self) -> Int { @blobs.count(blob => not blob.is_set) }
+
+// Adds a fresh blob at the end of the list.
+pub fn Water.pour(edit self, units: Runniness) {
+  claim @blobs.size == old @blobs.size + 1 and @blobs[..old @blobs.size] == old @blobs
+  claim @blobs[old @blobs.size].units == units and not @blobs[old @blobs.size].is_set
+  claim @poured == old @poured + units
+  claim @drained == old @drained and @evaporated == old @evaporated
+
+  @blobs.push(Moisture { units, is_set: false })
+  @poured += units
+}
+
+// Removes a blob that has fallen off the ledge. Its water counts as drained.
+pub fn Water.spill(edit self, index: Size) {
+  require index < @blobs.size
+  claim @blobs == (old @blobs).without(index)
+  claim @drained == old @drained + (old @blobs)[index].units
+  claim @poured == old @poured and @evaporated == old @evaporated
+
+  @drained += @blobs.remove(index).units
+}
+
+// Lets water move for one beat: between the blobs that touch, into stone and into the air.
+pub fn Water.seep(edit self, links: [Link], exposures: [Exposure]) {
+  require exposures.size == @blobs.size
+  claim @blobs.size == old @blobs.size and @poured == old @poured
+  claim @drained >= old @drained and @evaporated >= old @evaporated
+
+  // A blob sets only when its own water is low, and softens only when it has been soaked.
+  claim every i, before in old @blobs {
+    if @blobs[i].is_set and not before.is_set { @blobs[i].units <= sets_at }
+  }
+
+  claim every i, before in old @blobs {
+    if before.is_set and not @blobs[i].is_set { @blobs[i].units >= softens_at }
+  }
+
+  // Only a neighbor can make a blob wetter.
+  claim every i, before in old @blobs {
+    if @blobs[i].units > before.units {
+      any link in links { link.a == i or link.b == i }
+    }
+  }
+
+  var levels: List<Units> = @blobs.map(blob => blob.units)
+  share(edit levels, links)
+  (drained, evaporated) = dry(edit levels, exposures)
+  @drained += drained
+  @evaporated += evaporated
+  @blobs = List.filled_by(levels.size, i => @blobs[i].holding(levels[i]))
+}
+
+// Returns how much the stone took, and how much the air did.
+fn dry(edit levels: [Units], exposures: [Exposure]) -> (Int, Int) {
+  require exposures.size == levels.size
+  claim result.0 >= 0 and result.1 >= 0
+  claim levels.sum() + result.0 + result.1 == (old levels).sum()
+  claim every i, before in old levels { levels[i] <= before }
+
+  var drained = 0, evaporated = 0
+  for i, exposure in exposures {
+    into_stone = if exposure.is_on_stone { drawn_by_stone(levels[i]) } else { 0 }
+    into_air = drawn_by_air(levels[i] - into_stone, exposure.air)
+    levels[i] -= into_stone + into_air
+    drained += into_stone
+    evaporated += into_air
+  }
+
+  (drained, evaporated)
+}
+
+fn share(edit levels: [Units], links: [Link]) {
+  claim levels.sum() == (old levels).sum()
+  claim every i, before in old levels {
+    if levels[i] != before {
+      any link in links { link.a == i or link.b == i }
+    }
+  }
+
+  for link in links {
+    (wetter, drier) = if levels[link.a] > levels[link.b] {
+      (link.a, link.b)
+    } else {
+      (link.b, link.a)
+    }
+
+    flow = drawn_by_mud(levels[wetter], levels[drier])
+    levels[wetter] -= flow
+    levels[drier] += flow
+  }
+}
+
+// What the drier of two blobs drinks from the other in a beat. Dry mud pulls hard and wet mud
+// barely pulls at all, which is why a heap of fresh mud stays soft inside.
+fn drawn_by_mud(wetter: Units, drier: Units) -> Int {
+  require wetter >= drier
+
+  // Water runs from wet to dry until they're level, and never past it.
+  claim result >= 0 and wetter - result >= drier + result
+  claim (result > 0) == (wetter - drier >= 2)
+
+  gap = wetter - drier
+  thirst = if drier <= sets_at { 12 } else if drier < softens_at { 6 } else { 1 }
+  min(percent_of(gap, thirst), gap / 2)
+}
+
+fn drawn_by_stone(units: Units) -> Int {
+  claim 0 <= result <= units and (result > 0) == (units > 0)
+
+  percent_of(units, 3)
+}
+
+fn drawn_by_air(units: Units, air: Openness) -> Int {
+  claim 0 <= result <= units and (result > 0) == (units > 0 and air > 0)
+
+  (units * air).ceil_div(bare * 50)
+}
+
+// This rounds up, so that the last few units move too.
+fn percent_of(units: Units, percent: Int) -> Int { (units * percent).ceil_div(100) }
