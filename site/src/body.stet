@@ -1,0 +1,31 @@
+// The solid side of a blob. Its water is kept apart, in water.stet.
+import ./stone { Stone }
+import ./vector { Vector }
+
+pub const smallest_radius = 4.2
+pub const largest_radius = 6.4
+
+// Mud is sticky, so two surfaces count as touching across a gap this small.
+pub const reach = 3.0
+
+// Set mud is firm if set mud joins it to the stone. Otherwise it's part of a loose piece, which
+// keeps its shape but rides on whatever is under it.
+pub type Footing = soft | loose(piece: Int) | firm
+
+pub data Body {
+  // This stays the same when an earlier blob is spilled, though the blob's index doesn't.
+  id: Int,
+  at: Vector,
+  radius: F64,
+  velocity: Vector = Vector {},
+  footing: Footing = :soft,
+}
+
+pub fn Body.touches(self, other: Body) -> Bool {
+  (dx, dy, span) = (@at.x - other.at.x, @at.y - other.at.y, @radius + other.radius + reach)
+  dx * dx + dy * dy < span * span
+}
+
+pub fn Body.touches_stone(self, stone: Stone) -> Bool {
+  stone.clearance(@at).distance < @radius + reach
+}

@@ -1,0 +1,45 @@
+// The place where the mud is dribbled: a wall on the left, and a ledge that juts out of it.
+// Distances everywhere are in the scene's units, which stand for millimeters.
+import ./vector { Vector }
+
+pub const scene_width = 900.0
+pub const scene_height = 600.0
+
+pub const wall_face = 110.0
+pub const ledge_top = 490.0
+pub const ledge_bottom = 545.0
+pub const ledge_end = 810.0
+
+pub type Stone = wall | ledge
+
+// How far a point is from a surface, and the way out from it. Inside, the distance is negative.
+pub data Clearance { distance: F64, outward: Vector }
+
+pub fn Stone.clearance(self, point: Vector) -> Clearance {
+  match self {
+    :wall => Clearance { distance: point.x - wall_face, outward: Vector { x: 1.0 } }
+    :ledge => ledge_clearance(point)
+  }
+}
+
+fn ledge_clearance(point: Vector) -> Clearance {
+  nearest = Vector { x: min(point.x, ledge_end), y: point.y.clamp(ledge_top, ledge_bottom) }
+  away = point - nearest
+  if away.length() > 0.0 {
+    return Clearance { distance: away.length(), outward: away.direction() }
+  }
+
+  // A point that has been pushed into the ledge leaves by its top or its end, whichever is nearer.
+  if point.y - ledge_top < ledge_end - point.x {
+    Clearance { distance: ledge_top - point.y, outward: Vector { y: -1.0 } }
+  } else {
+    Clearance { distance: point.x - ledge_end, outward: Vector { x: 1.0 } }
+  }
+}
+
+fn distance_to_ledge(x: F64, y: F64) -> F64 { ledge_clearance(Vector { x, y }).distance }
+
+expect distance_to_ledge(400.0, ledge_top - 7.0) == 7.0
+expect distance_to_ledge(400.0, ledge_top + 2.0) == -2.0
+expect distance_to_ledge(ledge_end + 3.0, ledge_top - 4.0) == 5.0
+expect distance_to_ledge(ledge_end - 1.0, ledge_top + 20.0) == -1.0
