@@ -19,7 +19,11 @@ pub data Body {
   radius: F64,
   velocity: Vector = Vector {},
   footing: Footing = :soft,
+  // The seconds for which it can still trickle. They count down while it's touching something.
+  trickle_left: F64 = 0.0,
 }
+
+pub fn Body.is_trickling(self) -> Bool { @trickle_left > 0.0 and @footing == :soft }
 
 pub fn Body.touches(self, other: Body) -> Bool {
   (dx, dy, span) = (@at.x - other.at.x, @at.y - other.at.y, @radius + other.radius + reach)

@@ -28,15 +28,14 @@ pub fn Grid.new(bodies: [Body]) -> Grid {
 fn column_of(body: Body) -> Int { (body.at.x / cell_size).to_int_clamped(0, columns - 1) }
 fn row_of(body: Body) -> Int { (body.at.y / cell_size).to_int_clamped(0, rows - 1) }
 
-// Visits the index of each other blob that touches the one at `index`.
-pub fn Grid.each_touching(self, bodies: [Body], index: Int, visit: fn(Int)) {
-  body = bodies[index]
+// Visits the index of each blob that touches `body`, apart from itself.
+pub fn Grid.each_touching(self, bodies: [Body], body: Body, visit: fn(Int)) {
   (column, row) = (column_of(body), row_of(body))
   for y in max(row - 1, 0)..min(row + 2, rows) {
     for x in max(column - 1, 0)..min(column + 2, columns) {
       var other = @first_in_cell[y * columns + x]
       while other != nobody {
-        if other != index and body.touches(bodies[other]) { visit(other) }
+        if bodies[other].id != body.id and body.touches(bodies[other]) { visit(other) }
         other = @next_in_cell[other]
       }
     }
@@ -52,9 +51,12 @@ pub fn survey(bodies: [Body]) -> Survey {
   for index, body in bodies {
     stones = Stone.all.count(stone => body.touches_stone(stone))
     var covered = 2 * stones
-    grid.each_touching(bodies, index, other => {
+    grid.each_touching(bodies, body, other => {
       covered += 1
-      if index < other { links.push(Link { a: index, b: other }) }
+
+      // A blob that's trickling past doesn't stay long enough to share its water.
+      is_passing = body.is_trickling() or bodies[other].is_trickling()
+      if index < other and not is_passing { links.push(Link { a: index, b: other }) }
     })
 
     exposures.push(Exposure { air: openness(covered), is_on_stone: stones > 0 })
@@ -65,10 +67,8 @@ pub fn survey(bodies: [Body]) -> Survey {
 
 // Stone covers as much of a blob as two neighbors do, and five neighbors shut the air out.
 table openness(covered: Int) -> Openness {
-  0    => 6
-  1    => 5
-  2    => 4
-  3    => 3
-  4    => 2
-  else => 0
+  0..=2 => 6
+  3     => 5
+  4     => 4
+  else  => 0
 }

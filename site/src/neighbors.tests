@@ -5,6 +5,10 @@ fn body_at(x: F64, y: F64, radius: F64 = 5.0) -> Body {
   Body { id: 0, at: Vector { x, y }, radius }
 }
 
+fn survey_of(bodies: [Body]) -> Survey {
+  survey(List.filled_by(bodies.size, id => Body { ..bodies[id], id }))
+}
+
 test "the grid finds the same pairs as trying them all" (
   spots: List<(u8, u8, Bool)>,
   corner: Bool,
@@ -30,7 +34,7 @@ test "the grid finds the same pairs as trying them all" (
     }
   }
 
-  expect survey(bodies).links.map(link => (Int(link.a), Int(link.b))).sorted() == expected
+  expect survey_of(bodies).links.map(link => (Int(link.a), Int(link.b))).sorted() == expected
 }
 
 test "a blob in the air is bare, and one in the middle of six is buried" {
@@ -40,11 +44,11 @@ test "a blob in the air is bare, and one in the middle of six is buried" {
     bodies.push(body_at(500.0 + offset.x, 300.0 + offset.y))
   }
 
-  expect survey(bodies).exposures.map(it => Int(it.air)) == [6, 0, 3, 3, 3, 3, 3, 3]
+  expect survey_of(bodies).exposures.map(it => Int(it.air)) == [6, 0, 5, 5, 5, 5, 5, 5]
 }
 
 test "both the ledge and the wall drain what touches them" {
-  found = survey([
+  found = survey_of([
     body_at(300.0, ledge_top - 5.0),
     body_at(wall_face + 5.0, 200.0),
     body_at(400.0, ledge_top - 9.0),

@@ -150,11 +150,11 @@ fn drawn_by_mud(wetter: Units, drier: Units) -> Int {
 
   // Water runs from wet to dry until they're level, and never past it.
   claim result >= 0 and wetter - result >= drier + result
-  claim (result > 0) == (wetter - drier >= 2)
+  claim if drier < softens_at and wetter - drier >= 2 { result > 0 }
 
   gap = wetter - drier
-  thirst = if drier <= sets_at { 12 } else if drier < softens_at { 6 } else { 1 }
-  min(percent_of(gap, thirst), gap / 2)
+  if drier >= softens_at { return gap / 100 }
+  min(percent_of(gap, if drier <= sets_at { 12 } else { 3 }), gap / 2)
 }
 
 fn drawn_by_stone(units: Units) -> Int {
@@ -166,7 +166,8 @@ fn drawn_by_stone(units: Units) -> Int {
 fn drawn_by_air(units: Units, air: Openness) -> Int {
   claim 0 <= result <= units and (result > 0) == (units > 0 and air > 0)
 
-  (units * air).ceil_div(bare * 50)
+  // A wet surface dries at a steady rate, however much water is behind it.
+  (min(units, softens_at) * air).ceil_div(bare * 48)
 }
 
 // This rounds up, so that the last few units move too.

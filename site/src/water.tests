@@ -30,8 +30,8 @@ fn beats_until_last_sets(take water: Water, links: [Link], exposures: [Exposure]
 test "stone drains a blob, air dries it, and a buried one keeps its water" {
   var water = poured([600, 600, 600])
   water.seep([], [on_stone, in_the_air, buried])
-  expect levels_of(water) == [582, 588, 600]
-  expect (water.poured, water.in_mud(), water.drained, water.evaporated) == (1800, 1770, 18, 12)
+  expect levels_of(water) == [582, 590, 600]
+  expect (water.poured, water.in_mud(), water.drained, water.evaporated) == (1800, 1772, 18, 10)
 }
 
 test "a dry neighbor sets fresh mud several times sooner than the air does" {

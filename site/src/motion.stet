@@ -1,0 +1,69 @@
+// Moves the mud that can move.
+import ./body { Body }
+import ./grips { Grip, gravity }
+import ./vector { Vector }
+
+pub const ticks_a_second = 60
+
+// The grips are stiff springs, which need much shorter steps than a tick.
+const steps_a_tick = 8
+const step_seconds = 1.0 / F64(ticks_a_second * steps_a_tick)
+
+// At this speed a blob still can't pass through another in one tick.
+const top_speed = 380.0
+
+// Above this speed, a blob that meets something splats on it.
+const splat_speed = 110.0
+
+pub data Splat { index: Int, speed: F64 }
+
+// Moves everything on by one tick, and returns the blobs that landed in it.
+pub fn advance(edit bodies: [Body], edit grips: [Grip]) -> List<Splat> {
+  claim every i, before in old bodies { bodies[i].footing == before.footing }
+  claim every i, before in old bodies {
+    if before.footing == :firm { identical(bodies[i], before) }
+  }
+
+  splats = land(edit bodies, grips)
+  var forces = List.filled(bodies.size, Vector {})
+  for _ in 0..steps_a_tick {
+    gather_forces(edit forces, edit grips, bodies)
+    for i in 0..bodies.size {
+      if bodies[i].footing == :soft { move(edit bodies[i], forces[i]) }
+    }
+  }
+
+  splats
+}
+
+// Mud doesn't bounce. A blob that lands loses most of its speed at once.
+fn land(edit bodies: [Body], grips: [Grip]) -> List<Splat> {
+  var splats = List<Splat>()
+  for grip in grips {
+    if not grip.is_new or bodies[grip.index].footing != :soft { continue }
+    slip = grip.slip(bodies)
+    if slip.length() > splat_speed and slip.dot(bodies[grip.index].velocity) > 0.0 {
+      bodies[grip.index].velocity -= slip * 0.7
+      splats.push(Splat { index: grip.index, speed: slip.length() })
+    }
+  }
+
+  splats
+}
+
+fn gather_forces(edit forces: [Vector], edit grips: [Grip], bodies: [Body]) {
+  forces.fill(Vector { y: gravity })
+  for edit grip in grips {
+    force = grip.pull(bodies, step_seconds)
+    forces[grip.index] += force
+    if grip.holder is :blob(other) { forces[other] -= force }
+  }
+}
+
+fn move(edit body: Body, force: Vector) {
+  body.velocity = (body.velocity + force * step_seconds).limited_to(top_speed)
+
+  // A trickle clings to its pile, and isn't flung off sideways.
+  if body.is_trickling() { body.velocity.x *= 1.0 - 14.0 * step_seconds }
+  body.at += body.velocity * step_seconds
+}

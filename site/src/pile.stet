@@ -1,0 +1,81 @@
+// All of the mud, with its water and its motion in step.
+import ./body { Body, largest_radius, smallest_radius }
+import ./grips { Grip }
+import ./motion { Splat }
+import ./neighbors
+import ./noise
+import ./stone { scene_height }
+import ./trickle
+import ./vector { Vector }
+import ./water { Runniness, Water }
+
+pub const most_blobs = 2000
+
+// Water moves more slowly than mud does, ten times a second.
+const ticks_a_beat = 6
+
+pub type Pile {
+  pub readonly bodies: List<Body> = [],
+  pub readonly water: Water = Water(),
+  pub readonly ticks: Int = 0,
+  grips: List<Grip> = [],
+  next_id: Int = 0,
+}
+  claim @bodies.size == @water.blobs.size and @bodies.size <= most_blobs
+  // A blob moves as soft mud exactly when its own water says that it isn't set.
+  claim every i, body in @bodies { (body.footing == :soft) == not @water.blobs[i].is_set }
+
+pub fn Pile.new() -> Pile { Pile {} }
+
+// Lets go of one blob. Returns false if there's no mud left.
+pub fn Pile.drip(edit self, at: Vector, velocity: Vector, units: Runniness) -> ignorable Bool {
+  claim result == (old @bodies.size < most_blobs)
+  claim if result { @water.poured == old @water.poured + units } else { identical(self, old self) }
+
+  if @bodies.size >= most_blobs { return false }
+  radius = smallest_radius + (largest_radius - smallest_radius) * noise.at(@next_id, 0)
+  @bodies.push(Body {
+    id: @next_id,
+    at,
+    radius,
+    velocity,
+    trickle_left: trickle.time_for(@next_id, units),
+  })
+
+  @water.pour(units)
+  @next_id += 1
+  true
+}
+
+// Lets a sixtieth of a second pass, and returns the blobs that landed in it.
+pub fn Pile.tick(edit self) -> List<Splat> {
+  claim @water.poured == old @water.poured
+
+  @ticks += 1
+  if @ticks % ticks_a_beat == 0 {
+    @spill()
+    @seep()
+  }
+
+  grid = neighbors.Grid(@bodies)
+  @grips = grips.find(@bodies, @water.blobs, grid, @grips, 1.0)
+  trickle.steer(edit @bodies, @water.blobs, grid, 1.0 / F64(motion.ticks_a_second))
+  motion.advance(edit @bodies, edit @grips)
+}
+
+// Forgets the blobs that have fallen out of sight.
+fn Pile.spill(edit self) {
+  while @bodies.find_where(body => body.at.y > scene_height + 2.0 * largest_radius) is some(index) {
+    _ = @bodies.remove(index)
+    @water.spill(index)
+  }
+}
+
+fn Pile.seep(edit self) {
+  survey = neighbors.survey(@bodies)
+  @water.seep(survey.links, survey.exposures)
+  for i in 0..@bodies.size {
+    @bodies[i].footing = if @water.blobs[i].is_set { :firm } else { :soft }
+    if @water.blobs[i].is_set { @bodies[i].velocity = Vector {} }
+  }
+}

@@ -1,0 +1,68 @@
+import ./building { breadth, dribble, rest, tallness }
+import ./stone { ledge_end, ledge_top, wall_face }
+
+fn built(count: Int, units: Runniness, ticks_apart: Int) -> Pile {
+  var pile = Pile()
+  dribble(edit pile, 450.0, count, units, ticks_apart)
+  rest(edit pile, 2)
+  pile
+}
+
+test "a blob lands on the ledge without bouncing, stays soft for a while, and sets there" {
+  var pile = Pile()
+  pile.drip(Vector { x: 300.0, y: 100.0 }, Vector {}, 700)
+  var splats = 0
+  for _ in 0..90 { splats += pile.tick().size }
+  expect splats == 1 and pile.bodies[0].footing == :soft
+
+  rest(edit pile, 2)
+  body = pile.bodies[0]
+  expect body.footing == :firm and body.at.x == 300.0
+  expect (body.at.y + body.radius).is_near(ledge_top, 1.0)
+}
+
+test "stiff mud stands tall, and runny mud spreads" {
+  (stiff, runny) = (built(120, 520, 10), built(120, 1000, 10))
+  expect tallness(stiff) > 2.0 * tallness(runny)
+  expect breadth(runny) > 1.5 * breadth(stiff)
+}
+
+test "a spire tapers toward its tip" {
+  pile = built(150, 640, 12)
+  third = tallness(pile) / 3.0
+  in_top = pile.bodies.count(body => ledge_top - body.at.y > 2.0 * third)
+  in_bottom = pile.bodies.count(body => ledge_top - body.at.y < third)
+  expect tallness(pile) > 2.0 * breadth(pile) and in_top * 3 < in_bottom * 2
+}
+
+test "a pile that's built fast is lower, and stays soft inside" {
+  var slow = built(150, 680, 20), fast = built(150, 680, 3)
+  expect tallness(slow) > 1.25 * tallness(fast)
+
+  rest(edit slow, 2)
+  rest(edit fast, 2)
+  expect slow.water.soft_count() == 0 and fast.water.soft_count() >= 20
+
+  // By now there's a crust, and most of what's soft is hidden under it.
+  exposures = neighbors.survey(fast.bodies).exposures
+  hidden =
+    List.filled_by(exposures.size, i => exposures[i].air == 0 and not fast.water.blobs[i].is_set)
+  expect hidden.count(it => it) * 3 > fast.water.soft_count() * 2
+}
+
+test "stiff mud sticks to the wall, and runny mud slides down it" {
+  var pile = Pile()
+  pile.drip(Vector { x: wall_face + 6.0, y: 300.0 }, Vector {}, 1000)
+  pile.drip(Vector { x: wall_face + 6.0, y: 200.0 }, Vector {}, 550)
+  rest(edit pile, 5)
+  expect pile.bodies[0].at.y > 350.0 and pile.bodies[1].at.y < 205.0
+}
+
+test "mud that misses the ledge takes its water with it" {
+  var pile = Pile()
+  pile.drip(Vector { x: ledge_end + 40.0, y: 400.0 }, Vector {}, 800)
+  pile.drip(Vector { x: 300.0, y: 400.0 }, Vector {}, 600)
+  rest(edit pile, 2)
+  expect pile.bodies.map(body => body.id) == [1]
+  expect pile.water.drained > 700 and pile.water.poured == 1400
+}

@@ -1,0 +1,87 @@
+// Fresh mud trickles down a pile until it finds a shoulder to rest on. That's what makes a spire
+// taper, where blobs that stuck as they landed would make a post.
+import ./body { Body }
+import ./neighbors { Grid }
+import ./noise
+import ./stone { Stone }
+import ./vector { Vector }
+import ./water { Moisture, Runniness, saturated, softens_at }
+
+const sideways_speed = 75.0
+
+// The seconds for which a fresh blob can trickle. The stiffest mud stays just where it's put.
+pub fn time_for(id: Int, units: Runniness) -> F64 {
+  min(runniness_of(units) * 10.0, 2.5) * (0.2 + noise.at(id, 1))
+}
+
+// From 0 for the stiffest mud to 1 for the runniest.
+fn runniness_of(units: Int) -> F64 {
+  F64(max(units - softens_at, 0)) / F64(saturated - softens_at)
+}
+
+// Steers each trickling blob over the knobs below it, or else stops it.
+pub fn steer(edit bodies: [Body], wetness: [Moisture], grid: Grid, seconds: F64) {
+  for index in 0..bodies.size {
+    if not bodies[index].is_trickling() { continue }
+    match choose(bodies[index], wetness[index].units, bodies, grid) {
+      :fall => continue
+      :rest => bodies[index].trickle_left = 0.0
+      :sink => bodies[index].trickle_left -= seconds
+      :veer(side) => {
+        bodies[index].trickle_left -= seconds
+        bodies[index].velocity.x = side * sideways_speed
+      }
+    }
+  }
+}
+
+// A side is -1 for left, and 1 for right.
+type Course = fall | rest | sink | veer(side: F64)
+
+fn choose(body: Body, units: Int, bodies: [Body], grid: Grid) -> Course {
+  if Stone.all.any(stone => body.touches_stone(stone)) { return :rest }
+  props = props_of(body, bodies, grid) else return :fall
+
+  // It rests where there's something under it on both sides. Runnier mud needs a wider and nearer
+  // shoulder, so it builds a gentler slope.
+  width = 6.0 + 10.0 * runniness_of(units)
+  depth = 44.0 - 32.0 * runniness_of(units) + 8.0 * noise.signed(body.id, 2)
+  has_left = is_solid(body.at + Vector { x: -width, y: depth }, bodies, grid)
+  has_right = is_solid(body.at + Vector { x: width, y: depth }, bodies, grid)
+  if has_left and has_right {
+    return if props.left and props.right { :rest } else { :sink }
+  }
+
+  // It slides out over the knob that it's on, and then curls back under it.
+  downhill = if has_left or (not has_right and props.left) { 1.0 } else { -1.0 }
+  :veer(if props.left or props.right { downhill } else { -downhill })
+}
+
+// The sides from which a blob is propped up.
+data Props { left: Bool = false, right: Bool = false }
+
+// This is none if the blob isn't touching the pile at all.
+fn props_of(body: Body, bodies: [Body], grid: Grid) -> Props? {
+  var props = Props {}, is_touching = false
+  grid.each_touching(bodies, body, index => {
+    other = bodies[index]
+    if other.is_trickling() { return }
+    is_touching = true
+    away = body.at - other.at
+    if away.y < 1.0 and away.length() <= body.radius + other.radius + 1.0 {
+      if away.x > 0.0 { props.left = true } else { props.right = true }
+    }
+  })
+
+  if is_touching { props } else { none }
+}
+
+fn is_solid(point: Vector, bodies: [Body], grid: Grid) -> Bool {
+  probe = Body { id: -1, at: point, radius: 0.0 }
+  var is_found = Stone.all.any(stone => probe.touches_stone(stone))
+  grid.each_touching(bodies, probe, index => {
+    if not bodies[index].is_trickling() { is_found = true }
+  })
+
+  is_found
+}
