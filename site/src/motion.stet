@@ -1,6 +1,7 @@
 // Moves the mud that can move.
 import ./body { Body }
 import ./grips { Grip, gravity }
+import ./piece
 import ./vector { Vector }
 
 pub const ticks_a_second = 60
@@ -25,12 +26,16 @@ pub fn advance(edit bodies: [Body], edit grips: [Grip]) -> List<Splat> {
   }
 
   splats = land(edit bodies, grips)
+  pieces = piece.members_of_each(bodies)
   var forces = List.filled(bodies.size, Vector {})
   for _ in 0..steps_a_tick {
     gather_forces(edit forces, edit grips, bodies)
     for i in 0..bodies.size {
-      if bodies[i].footing == :soft { move(edit bodies[i], forces[i]) }
+      if bodies[i].footing != :firm { accelerate(edit bodies[i], forces[i]) }
+      if bodies[i].footing == :soft { bodies[i].at += bodies[i].velocity * step_seconds }
     }
+
+    for members in pieces { carry(edit bodies, members) }
   }
 
   splats
@@ -60,10 +65,16 @@ fn gather_forces(edit forces: [Vector], edit grips: [Grip], bodies: [Body]) {
   }
 }
 
-fn move(edit body: Body, force: Vector) {
+fn accelerate(edit body: Body, force: Vector) {
   body.velocity = (body.velocity + force * step_seconds).limited_to(top_speed)
 
   // A trickle clings to its pile, and isn't flung off sideways.
   if body.is_trickling() { body.velocity.x *= 1.0 - 14.0 * step_seconds }
-  body.at += body.velocity * step_seconds
+}
+
+fn carry(edit bodies: [Body], members: [Int]) {
+  drift = piece.Drift.of(bodies, members)
+  for index in members {
+    if bodies[index].footing is :loose(_) { drift.carry(edit bodies[index], step_seconds) }
+  }
 }

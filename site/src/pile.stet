@@ -1,5 +1,6 @@
 // All of the mud, with its water and its motion in step.
 import ./body { Body, largest_radius, smallest_radius }
+import ./footing
 import ./grips { Grip }
 import ./motion { Splat }
 import ./neighbors
@@ -74,8 +75,10 @@ fn Pile.spill(edit self) {
 fn Pile.seep(edit self) {
   survey = neighbors.survey(@bodies)
   @water.seep(survey.links, survey.exposures)
-  for i in 0..@bodies.size {
-    @bodies[i].footing = if @water.blobs[i].is_set { :firm } else { :soft }
-    if @water.blobs[i].is_set { @bodies[i].velocity = Vector {} }
+  footings = footing.find(@bodies, @water.blobs, survey)
+  for i, footing in footings {
+    if @bodies[i].footing == footing { continue }
+    @bodies[i].footing = footing
+    if footing == :firm { @bodies[i].velocity = Vector {} }
   }
 }

@@ -66,3 +66,27 @@ test "mud that misses the ledge takes its water with it" {
   expect pile.bodies.map(body => body.id) == [1]
   expect pile.water.drained > 700 and pile.water.poured == 1400
 }
+
+test "mud that sets in the air goes on falling" {
+  var pile = Pile()
+  pile.drip(Vector { x: 300.0, y: 0.0 }, Vector {}, 480)
+  rest(edit pile, 1)
+  expect pile.bodies[0].footing is :loose(_)
+  rest(edit pile, 2)
+  expect pile.bodies[0].footing == :firm and pile.bodies[0].at.y > ledge_top - 10.0
+}
+
+test "slurry at the foot of a thin spire softens it, and brings it down" {
+  var pile = built(60, 500, 15)
+  standing = tallness(pile)
+  for i in 0..200 {
+    side = if i % 2 == 0 { -28.0 } else { 28.0 }
+    pile.drip(Vector { x: 450.0 + side, y: ledge_top - 110.0 }, Vector { y: 120.0 }, 1000)
+    for _ in 0..3 { _ = pile.tick() }
+  }
+
+  expect pile.bodies[..60].any(body => body.footing == :soft)
+  rest(edit pile, 60)
+  expect pile.bodies.all(body => body.footing == :firm)
+  expect tallness(pile) < 0.7 * standing
+}

@@ -8,6 +8,9 @@ pub const saturated = 1000
 pub const sets_at = 400
 pub const softens_at = 480
 
+// Mud that's wetter than this can't hold on to its water, and soaks whatever it touches.
+const sheds_above = 700
+
 pub type Units = Int where 0 <= it <= saturated
 
 // Mud leaves the hand wet enough to be soft.
@@ -143,8 +146,8 @@ fn share(edit levels: [Units], links: [Link]) {
   }
 }
 
-// What the drier of two blobs drinks from the other in a beat. Dry mud pulls hard and wet mud
-// barely pulls at all, which is why a heap of fresh mud stays soft inside.
+// What the drier of two blobs drinks from the other in a beat. Dry mud pulls hard and soaked mud
+// doesn't pull at all, which is why a heap of fresh mud stays soft inside.
 fn drawn_by_mud(wetter: Units, drier: Units) -> Int {
   require wetter >= drier
 
@@ -153,8 +156,14 @@ fn drawn_by_mud(wetter: Units, drier: Units) -> Int {
   claim if drier < softens_at and wetter - drier >= 2 { result > 0 }
 
   gap = wetter - drier
-  if drier >= softens_at { return gap / 100 }
-  min(percent_of(gap, if drier <= sets_at { 12 } else { 3 }), gap / 2)
+  sucked = if drier >= softens_at {
+    0
+  } else {
+    percent_of(gap, if drier <= sets_at { 12 } else { 3 })
+  }
+
+  shed = percent_of(max(wetter - max(drier, sheds_above), 0), 25)
+  min(sucked + shed, gap / 2)
 }
 
 fn drawn_by_stone(units: Units) -> Int {

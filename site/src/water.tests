@@ -42,10 +42,10 @@ test "a dry neighbor sets fresh mud several times sooner than the air does" {
   expect on_dry_mud * 4 <= alone
 }
 
-test "wet mud hardly drinks from wetter mud" {
-  var water = poured([900, 600])
-  water.seep([Link { a: 0, b: 1 }], [buried, buried])
-  expect levels_of(water) == [897, 603]
+test "soaked mud doesn't drink, but slurry sheds water into it all the same" {
+  var water = poured([700, 500, 900, 500])
+  water.seep([Link { a: 0, b: 1 }, Link { a: 2, b: 3 }], [buried; 4])
+  expect levels_of(water) == [700, 500, 850, 550]
 }
 
 test "a set blob softens when a neighbor soaks it, and sets again when it has dried" {
