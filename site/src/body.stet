@@ -1,4 +1,5 @@
 // The solid side of a blob. Its water is kept apart, in water.stet.
+import ./shape { Shape }
 import ./stone { Stone }
 import ./vector { Vector }
 
@@ -21,6 +22,7 @@ pub data Body {
   footing: Footing = :soft,
   // The seconds for which it can still trickle. They count down while it's touching something.
   trickle_left: F64 = 0.0,
+  shape: Shape = Shape {},
 }
 
 pub fn Body.is_trickling(self) -> Bool { @trickle_left > 0.0 and @footing == :soft }

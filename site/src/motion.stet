@@ -38,6 +38,7 @@ pub fn advance(edit bodies: [Body], edit grips: [Grip]) -> List<Splat> {
     for members in pieces { carry(edit bodies, members) }
   }
 
+  spread(edit bodies, grips)
   splats
 }
 
@@ -49,6 +50,7 @@ fn land(edit bodies: [Body], grips: [Grip]) -> List<Splat> {
     slip = grip.slip(bodies)
     if slip.length() > splat_speed and slip.dot(bodies[grip.index].velocity) > 0.0 {
       bodies[grip.index].velocity -= slip * 0.7
+      bodies[grip.index].shape.wobble = 1.0
       splats.push(Splat { index: grip.index, speed: slip.length() })
     }
   }
@@ -76,5 +78,19 @@ fn carry(edit bodies: [Body], members: [Int]) {
   drift = piece.Drift.of(bodies, members)
   for index in members {
     if bodies[index].footing is :loose(_) { drift.carry(edit bodies[index], step_seconds) }
+  }
+}
+
+// Lets each soft blob take the shape of what it's lying on.
+fn spread(edit bodies: [Body], grips: [Grip]) {
+  var supports = List<Vector?>.filled(bodies.size, none)
+  for grip in grips {
+    outward = grip.clearance(bodies).outward
+    supports[grip.index] = (supports[grip.index] else Vector {}) + outward
+    if grip.holder is :blob(other) { supports[other] = (supports[other] else Vector {}) - outward }
+  }
+
+  for i in 0..bodies.size {
+    if bodies[i].footing == :soft { bodies[i].shape.ease(supports[i]) }
   }
 }

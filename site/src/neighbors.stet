@@ -49,14 +49,20 @@ pub fn survey(bodies: [Body]) -> Survey {
   grid = Grid(bodies)
   var links = List<Link>(), exposures = List<Exposure>()
   for index, body in bodies {
+    // A fresh blob holds on to its water until it has come to rest.
+    if body.is_trickling() {
+      exposures.push(Exposure {})
+      continue
+    }
+
     stones = Stone.all.count(stone => body.touches_stone(stone))
     var covered = 2 * stones
     grid.each_touching(bodies, body, other => {
       covered += 1
 
-      // A blob that's trickling past doesn't stay long enough to share its water.
-      is_passing = body.is_trickling() or bodies[other].is_trickling()
-      if index < other and not is_passing { links.push(Link { a: index, b: other }) }
+      if index < other and not bodies[other].is_trickling() {
+        links.push(Link { a: index, b: other })
+      }
     })
 
     exposures.push(Exposure { air: openness(covered), is_on_stone: stones > 0 })

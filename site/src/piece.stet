@@ -36,6 +36,7 @@ pub fn Drift.of(bodies: [Body], members: [Int]) -> Drift {
 pub fn Drift.carry(self, edit body: Body, seconds: F64) {
   arm = (body.at - @center).turned(@spin * seconds)
   body.at = @center + @velocity * seconds + arm
+  body.shape.tilt += @spin * seconds
   body.velocity = @velocity + arm.quarter_turned() * @spin
 }
 

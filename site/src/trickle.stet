@@ -3,7 +3,7 @@
 import ./body { Body }
 import ./neighbors { Grid }
 import ./noise
-import ./stone { Stone }
+import ./stone { Stone, ledge_top }
 import ./vector { Vector }
 import ./water { Moisture, Runniness, saturated, softens_at }
 
@@ -11,7 +11,7 @@ const sideways_speed = 75.0
 
 // The seconds for which a fresh blob can trickle. The stiffest mud stays just where it's put.
 pub fn time_for(id: Int, units: Runniness) -> F64 {
-  min(runniness_of(units) * 10.0, 2.5) * (0.2 + noise.at(id, 1))
+  min(runniness_of(units) * 12.0, 3.0) * (0.5 + noise.at(id, 1))
 }
 
 // From 0 for the stiffest mud to 1 for the runniest.
@@ -44,21 +44,24 @@ fn choose(body: Body, units: Int, bodies: [Body], grid: Grid) -> Course {
 
   // It rests where there's something under it on both sides. Runnier mud needs a wider and nearer
   // shoulder, so it builds a gentler slope.
-  width = 6.0 + 10.0 * runniness_of(units)
-  depth = 44.0 - 32.0 * runniness_of(units) + 8.0 * noise.signed(body.id, 2)
-  has_left = is_solid(body.at + Vector { x: -width, y: depth }, bodies, grid)
-  has_right = is_solid(body.at + Vector { x: width, y: depth }, bodies, grid)
+  width = 4.5 + 10.0 * runniness_of(units)
+  depth = 40.0 - 26.0 * runniness_of(units) + 8.0 * noise.signed(body.id, 2)
+  has_left = is_shoulder(body.at, Vector { x: -width, y: depth }, bodies, grid)
+  has_right = is_shoulder(body.at, Vector { x: width, y: depth }, bodies, grid)
   if has_left and has_right {
-    return if props.left and props.right { :rest } else { :sink }
+    // Some blobs perch on a knob, and the rest sink into the nook beside it.
+    is_percher = noise.at(body.id, 4) < 0.55 * (1.0 - runniness_of(units))
+    is_propped = if is_percher { props.left or props.right } else { props.left and props.right }
+    return if is_propped { :rest } else { :sink }
   }
 
   // It slides out over the knob that it's on, and then curls back under it.
-  downhill = if has_left or (not has_right and props.left) { 1.0 } else { -1.0 }
+  downhill = if has_left or (not has_right and props.lean > 0.0) { 1.0 } else { -1.0 }
   :veer(if props.left or props.right { downhill } else { -downhill })
 }
 
-// The sides from which a blob is propped up.
-data Props { left: Bool = false, right: Bool = false }
+// The sides from which a blob is propped up, and how far it is to the right of what it touches.
+data Props { left: Bool = false, right: Bool = false, lean: F64 = 0.0 }
 
 // This is none if the blob isn't touching the pile at all.
 fn props_of(body: Body, bodies: [Body], grid: Grid) -> Props? {
@@ -68,6 +71,7 @@ fn props_of(body: Body, bodies: [Body], grid: Grid) -> Props? {
     if other.is_trickling() { return }
     is_touching = true
     away = body.at - other.at
+    props.lean += away.x
     if away.y < 1.0 and away.length() <= body.radius + other.radius + 1.0 {
       if away.x > 0.0 { props.left = true } else { props.right = true }
     }
@@ -76,8 +80,13 @@ fn props_of(body: Body, bodies: [Body], grid: Grid) -> Props? {
   if is_touching { props } else { none }
 }
 
+// This looks twice as far too, so as not to take a knob that sticks out for a shoulder.
+fn is_shoulder(from: Vector, slope: Vector, bodies: [Body], grid: Grid) -> Bool {
+  is_solid(from + slope, bodies, grid) and is_solid(from + slope * 2.0, bodies, grid)
+}
+
 fn is_solid(point: Vector, bodies: [Body], grid: Grid) -> Bool {
-  probe = Body { id: -1, at: point, radius: 0.0 }
+  probe = Body { id: -1, at: Vector { ..point, y: min(point.y, ledge_top) }, radius: 1.5 }
   var is_found = Stone.all.any(stone => probe.touches_stone(stone))
   grid.each_touching(bodies, probe, index => {
     if not bodies[index].is_trickling() { is_found = true }

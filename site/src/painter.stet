@@ -1,0 +1,71 @@
+// Paints the mud a pixel at a time. Most of a castle is standing still, so this only paints the
+// tiles in which something has changed.
+import ./lighting
+import ./lumps { Lump }
+import ./noise
+import ./relief { Spot, pixels_a_unit, tile_size }
+import ./stone { scene_height, scene_width }
+
+pub const width = (scene_width * pixels_a_unit).to_int_clamped()
+pub const height = (scene_height * pixels_a_unit).to_int_clamped()
+
+const columns = width.ceil_div(tile_size)
+const rows = height.ceil_div(tile_size)
+
+// One tile's pixels, with four bytes for each.
+pub data Patch { left: Int, top: Int, pixels: List<u8> }
+
+pub type Painter { painted: List<Lump> = [] }
+
+pub fn Painter.new() -> Painter { Painter {} }
+
+// Returns the patches that turn the last picture into one of these lumps.
+pub fn Painter.repaint(edit self, take lumps: List<Lump>) -> List<Patch> {
+  var is_stale = List.filled(columns * rows, false)
+  for i in 0..max(lumps.size, @painted.size) {
+    if lumps.get(i) == @painted.get(i) { continue }
+    if @painted.get(i) is some(lump) { each_tile(lump, tile => is_stale[tile] = true) }
+    if lumps.get(i) is some(lump) { each_tile(lump, tile => is_stale[tile] = true) }
+  }
+
+  var lumps_in = Map<Int, List<Lump>>()
+  for tile in 0..is_stale.size {
+    if is_stale[tile] { lumps_in[tile] = [] }
+  }
+
+  if lumps_in.size > 0 {
+    for lump in lumps {
+      each_tile(lump, tile => {
+        if is_stale[tile] { lumps_in.get_or_insert(tile, []).push(lump) }
+      })
+    }
+  }
+
+  @painted = lumps
+  lumps_in.map(
+    (tile, found) => paint(tile % columns * tile_size, tile / columns * tile_size, found)
+  )
+}
+
+fn each_tile(lump: Lump, visit: fn(Int)) {
+  extent = relief.extent_of(lump)
+  for row in max(extent.top / tile_size, 0)..min(extent.bottom.ceil_div(tile_size), rows) {
+    for column in max(extent.left / tile_size, 0)..min(extent.right.ceil_div(tile_size), columns) {
+      visit(row * columns + column)
+    }
+  }
+}
+
+fn paint(left: Int, top: Int, lumps: [Lump]) -> Patch {
+  var spots = List.filled(tile_size * tile_size, Spot {})
+  for lump in lumps { relief.press(edit spots, left, top, lump) }
+
+  var pixels = List.filled(spots.size * 4, u8(0))
+  for i, spot in spots {
+    if spot.bulk == 0.0 { continue }
+    grain = noise.signed(left + i % tile_size, top + i / tile_size)
+    lighting.light(spot, grain, edit pixels, i * 4)
+  }
+
+  Patch { left, top, pixels }
+}
