@@ -1,9 +1,9 @@
 import browser
-import ./lumps
-import ./painter { Painter }
-import ./pile { Pile }
-import ./relief { tile_size }
-import ./stone { scene_width }
+import ./picture/lumps
+import ./picture/painter { Painter }
+import ./mud/pile { Pile }
+import ./picture/relief { tile_size }
+import ./mud/stone { scene_width }
 import ./vector { Vector }
 
 var pile = Pile()

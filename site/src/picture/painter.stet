@@ -2,9 +2,9 @@
 // tiles in which something has changed.
 import ./lighting
 import ./lumps { Lump }
-import ./noise
+import ../noise
 import ./relief { Spot, pixels_a_unit, tile_size }
-import ./stone { scene_height, scene_width }
+import ../mud/stone { scene_height, scene_width }
 
 pub const width = (scene_width * pixels_a_unit).to_int_clamped()
 pub const height = (scene_height * pixels_a_unit).to_int_clamped()

@@ -4,10 +4,10 @@ import ./footing
 import ./grips { Grip }
 import ./motion { Splat }
 import ./neighbors
-import ./noise
+import ../noise
 import ./stone { scene_height }
 import ./trickle
-import ./vector { Vector }
+import ../vector { Vector }
 import ./water { Runniness, Water }
 
 pub const most_blobs = 2000

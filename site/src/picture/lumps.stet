@@ -1,9 +1,9 @@
 // Turns blobs into the lumps that are painted.
-import ./body { Body }
-import ./noise
-import ./pile { Pile }
-import ./stone { scene_height, scene_width }
-import ./water { Moisture, saturated }
+import ../mud/body { Body }
+import ../noise
+import ../mud/pile { Pile }
+import ../mud/stone { scene_height, scene_width }
+import ../mud/water { Moisture, saturated }
 
 // An ellipse of mud. Its figures are rounded, so that it's only painted again if it would look
 // different.

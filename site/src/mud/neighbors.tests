@@ -1,5 +1,5 @@
 import ./stone { ledge_top, wall_face }
-import ./vector { Vector }
+import ../vector { Vector }
 
 fn body_at(x: F64, y: F64, radius: F64 = 5.0) -> Body {
   Body { id: 0, at: Vector { x, y }, radius }

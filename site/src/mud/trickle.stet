@@ -2,9 +2,9 @@
 // taper, where blobs that stuck as they landed would make a post.
 import ./body { Body }
 import ./neighbors { Grid }
-import ./noise
+import ../noise
 import ./stone { Stone, ledge_top }
-import ./vector { Vector }
+import ../vector { Vector }
 import ./water { Moisture, Runniness, saturated, softens_at }
 
 const sideways_speed = 75.0

@@ -1,7 +1,7 @@
 // The solid side of a blob. Its water is kept apart, in water.stet.
 import ./shape { Shape }
 import ./stone { Stone }
-import ./vector { Vector }
+import ../vector { Vector }
 
 pub const smallest_radius = 4.2
 pub const largest_radius = 6.4

@@ -1,6 +1,6 @@
 // How a blob has been squashed. It changes while the blob is soft, and is kept once it has set.
 // It's only for looks, since blobs push on each other as circles.
-import ./vector { Vector }
+import ../vector { Vector }
 
 pub data Shape {
   // This goes from 0 for a falling drop to 1 for a dollop that has spread out.

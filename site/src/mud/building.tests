@@ -1,9 +1,9 @@
 // Ways for tests to build with mud, and to measure what they've built.
 import ./motion { ticks_a_second }
-import ./noise
+import ../noise
 import ./pile { Pile }
 import ./stone { ledge_top }
-import ./vector { Vector }
+import ../vector { Vector }
 import ./water { Runniness }
 
 pub fn rest(edit pile: Pile, seconds: Int) {

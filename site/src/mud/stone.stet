@@ -1,6 +1,6 @@
 // The place where the mud is dribbled: a wall on the left, and a ledge that juts out of it.
 // Distances everywhere are in the scene's units, which stand for millimeters.
-import ./vector { Vector }
+import ../vector { Vector }
 
 pub const scene_width = 900.0
 pub const scene_height = 600.0

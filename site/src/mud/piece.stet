@@ -1,6 +1,6 @@
 // A loose piece of set mud slides and turns as one stiff thing.
 import ./body { Body }
-import ./vector { Vector }
+import ../vector { Vector }
 
 // Lists the blobs of each loose piece, by their indexes.
 pub fn members_of_each(bodies: [Body]) -> List<List<Int>> {

@@ -3,7 +3,7 @@
 import ./body { Body, reach }
 import ./neighbors { Grid }
 import ./stone { Clearance, Stone }
-import ./vector { Vector }
+import ../vector { Vector }
 import ./water { Moisture, sets_at }
 
 pub const gravity = 900.0

@@ -2,7 +2,7 @@
 import ./body { Body }
 import ./grips { Grip, gravity }
 import ./piece
-import ./vector { Vector }
+import ../vector { Vector }
 
 pub const ticks_a_second = 60
 
