@@ -1,8 +1,7 @@
 import browser
-import ./picture/lumps
-import ./picture/painter { Painter }
+import ./picture/painter
 import ./mud/pile { Pile }
-import ./picture/relief { tile_size }
+import ./picture/scene { Scene }
 import ./mud/stone { scene_width }
 import ./vector { Vector }
 
@@ -13,18 +12,11 @@ fn drip(event: PointerEvent) {
 }
 
 fn animate(canvas: HTMLCanvasElement) {
-  pen = canvas.get_context("2d") else return
-  var mud = Painter()
+  var scene = Scene(canvas)
   loop {
-    _ = await Window.next_frame()
+    now = await Window.next_frame()
     _ = @pile.tick()
-    for patch in mud.repaint(lumps.lumps_of(@pile)) {
-      pen.put_image_data(
-        ImageData(Uint8ClampedArray(patch.pixels), tile_size),
-        patch.left,
-        patch.top,
-      )
-    }
+    scene.draw(@pile, now / 1000.0)
   }
 }
 

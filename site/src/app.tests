@@ -6,7 +6,9 @@ test "a click drops a blob, which is painted where it lands" with test_tabs {
   tab.point_at(css("canvas"), 600.0, 300.0)
   tab.pointer_down()
   tab.pointer_up()
-  expect tab.color_at(css("canvas"), 600.0, 727.0).a == 0
+  bare = tab.color_at(css("canvas"), 600.0, 727.0)
+  expect (bare.r - bare.b).abs() < 15
   wait(2s)
-  expect tab.color_at(css("canvas"), 600.0, 727.0).a == 255
+  muddy = tab.color_at(css("canvas"), 600.0, 727.0)
+  expect muddy.r > muddy.b + 25
 }

@@ -1,0 +1,49 @@
+// Puts the whole picture together, from the back to the front.
+import browser
+import ./lumps
+import ./masonry { ledge_front }
+import ./painter { Painter }
+import ./pen { Pen, draw_layer, fill_glow, new_layer, pen_of }
+import ./relief { tile_size }
+import ./seaside
+import ../mud/pile { Pile }
+import ../mud/stone { ledge_bottom, ledge_end, ledge_top }
+import ../mud/water { saturated }
+
+pub type Scene { pen: Pen, view_layer: Pen, stone_layer: Pen, mud_layer: Pen, painter: Painter }
+
+pub fn Scene.new(canvas: HTMLCanvasElement) -> Scene {
+  (view_layer, stone_layer) = (new_layer(), new_layer())
+  seaside.draw_still(view_layer)
+  masonry.draw(stone_layer)
+  Scene { pen: pen_of(canvas), view_layer, stone_layer, mud_layer: new_layer(), painter: Painter() }
+}
+
+pub fn Scene.draw(edit self, pile: Pile, seconds: F64) {
+  for patch in @painter.repaint(lumps.lumps_of(pile)) {
+    image = ImageData(Uint8ClampedArray(patch.pixels), tile_size)
+    @mud_layer.put_image_data(image, patch.left, patch.top)
+  }
+
+  draw_layer(@pen, @view_layer)
+  seaside.draw_moving(@pen, seconds)
+  draw_layer(@pen, @stone_layer)
+  draw_stains(@pen, pile)
+  draw_layer(@pen, @mud_layer)
+}
+
+// Each blob on the ledge has a shadow, and a damp patch where the stone is draining it.
+fn draw_stains(pen: Pen, pile: Pile) {
+  pen.save()
+  pen.clip(Path2D("M0 {ledge_top - 11.0}H{ledge_end}V{ledge_bottom}H0Z"))
+  for i, body in pile.bodies {
+    if not (ledge_top - 9.0 < body.at.y < ledge_top) { continue }
+    fill_glow(pen, "50 40 36", 0.5, body.at.x - 4.0, ledge_top + 2.0, 19.0, 7.0)
+    wetness = F64(pile.water.blobs[i].units) / F64(saturated)
+    if wetness < 0.02 { continue }
+    depth = (14.0 + 46.0 * wetness.sqrt()) * (body.radius / 6.0).powi(2)
+    fill_glow(pen, "38 52 66", 0.55 * wetness.sqrt(), body.at.x, ledge_front, 15.0, depth)
+  }
+
+  pen.restore()
+}
