@@ -1,12 +1,14 @@
 // Puts the whole picture together, from the back to the front.
 import browser
+import ./fingers
 import ./lumps
 import ./masonry { ledge_front }
 import ./painter { Painter }
 import ./pen { Pen, draw_layer, fill_glow, new_layer, pen_of }
 import ./relief { tile_size }
 import ./seaside
-import ../mud/pile { Pile }
+import ../mud/hand { Hand }
+import ../mud/pile { Pile, most_blobs }
 import ../mud/stone { ledge_bottom, ledge_end, ledge_top }
 import ../mud/water { saturated }
 
@@ -19,7 +21,7 @@ pub fn Scene.new(canvas: HTMLCanvasElement) -> Scene {
   Scene { pen: pen_of(canvas), view_layer, stone_layer, mud_layer: new_layer(), painter: Painter() }
 }
 
-pub fn Scene.draw(edit self, pile: Pile, seconds: F64) {
+pub fn Scene.draw(edit self, pile: Pile, hand: Hand, seconds: F64) {
   for patch in @painter.repaint(lumps.lumps_of(pile)) {
     image = ImageData(Uint8ClampedArray(patch.pixels), tile_size)
     @mud_layer.put_image_data(image, patch.left, patch.top)
@@ -30,6 +32,7 @@ pub fn Scene.draw(edit self, pile: Pile, seconds: F64) {
   draw_layer(@pen, @stone_layer)
   draw_stains(@pen, pile)
   draw_layer(@pen, @mud_layer)
+  fingers.draw(@pen, hand, pile.bodies.size < most_blobs)
 }
 
 // Each blob on the ledge has a shadow, and a damp patch where the stone is draining it.

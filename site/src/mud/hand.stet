@@ -1,0 +1,92 @@
+// The hand that the mud drips from.
+import ./body { Body, largest_radius }
+import ./motion { ticks_a_second }
+import ./pile { Pile }
+import ./stone { ledge_top, scene_width, wall_face }
+import ./water { Runniness }
+import ../noise
+import ../vector { Vector }
+
+// How many blobs fall in a second.
+pub type Pace = Int where 1 <= it <= 20
+
+const leftmost = wall_face + largest_radius
+const rightmost = scene_width - 20.0
+const highest = 44.0
+
+// The fingertips stay this far above the ledge, and above any mud.
+const clearance = 36.0
+
+pub type Hand {
+  pub readonly aim: Vector,
+  // How far the hand has risen from where it's aimed, to keep out of the mud.
+  lift: F64 = 0.0,
+  pub readonly is_squeezing: Bool = false,
+  // The next blob swells by the pace at each tick, and falls at `ticks_a_second`.
+  swelling: Int = 0,
+}
+
+pub fn Hand.new(aim: Vector) -> Hand { Hand { aim: within_reach(aim) } }
+
+fn within_reach(aim: Vector) -> Vector {
+  Vector { x: aim.x.clamp(leftmost, rightmost), y: aim.y.clamp(highest, ledge_top - clearance) }
+}
+
+pub fn Hand.aim_at(edit self, aim: Vector) { @aim = within_reach(aim) }
+
+pub fn Hand.fingertips(self) -> Vector { Vector { ..@aim, y: max(@aim.y - @lift, highest) } }
+
+// How near the next blob is to falling, from 0 to 1.
+pub fn Hand.ripeness(self) -> F64 { min(F64(@swelling) / F64(ticks_a_second), 1.0) }
+
+// The first blob falls at once, so that even the shortest squeeze gives one.
+pub fn Hand.squeeze(edit self, edit pile: Pile, units: Runniness, pace: Pace) {
+  if @is_squeezing { return }
+  @is_squeezing = true
+  @lift = lift_needed(@aim, pile.bodies)
+  @swelling = ticks_a_second
+  @drip(edit pile, units, pace)
+}
+
+pub fn Hand.relax(edit self) {
+  @is_squeezing = false
+  @swelling = 0
+}
+
+pub fn Hand.tick(edit self, edit pile: Pile, units: Runniness, pace: Pace) {
+  // A relaxed hand never drips.
+  claim if not old @is_squeezing { identical(pile, old pile) }
+
+  needed = lift_needed(@aim, pile.bodies)
+  @lift += (needed - @lift) * (if needed > @lift { 0.3 } else { 0.12 })
+  if not @is_squeezing { return }
+  if @swelling < ticks_a_second { @swelling += pace }
+  if @swelling >= ticks_a_second { @drip(edit pile, units, pace) }
+}
+
+// A ripe blob waits on the fingers until there's room for it.
+fn Hand.drip(edit self, edit pile: Pile, units: Runniness, pace: Pace) {
+  // No hand is quite steady, which is where a spire's knobs come from.
+  tips = @fingertips()
+  at = Vector { ..tips, x: max(tips.x + 4.5 * noise.signed(pile.ticks, 5), leftmost) }
+  if pile.bodies.any(body => (body.at - at).length() < body.radius + largest_radius) { return }
+
+  // A harder squeeze sends each blob off faster, and so out of the next one's way.
+  if pile.drip(at, Vector { y: 70.0 + 9.0 * F64(pace) }, units) { @swelling -= ticks_a_second }
+}
+
+// How far above `aim` the first gap is that the fingers fit in.
+fn lift_needed(aim: Vector, bodies: [Body]) -> F64 {
+  var heights = List<F64>()
+  for body in bodies {
+    is_in_line = (body.at.x - aim.x).abs() < 2.0 * largest_radius
+    if is_in_line and body.velocity.length() < 40.0 { heights.push(aim.y - body.at.y) }
+  }
+
+  var lift = 0.0
+  for height in heights.sorted() {
+    if lift - clearance < height < lift + 3.0 * largest_radius { lift = height + clearance }
+  }
+
+  lift
+}

@@ -1,0 +1,46 @@
+import ./building { rest, tallness }
+
+fn hold(edit hand: Hand, edit pile: Pile, ticks: Int, pace: Pace, units: Runniness = 660) {
+  hand.squeeze(edit pile, units, pace)
+  for _ in 0..ticks {
+    _ = pile.tick()
+    hand.tick(edit pile, units, pace)
+  }
+
+  hand.relax()
+}
+
+test "a squeeze gives one blob at once, and then keeps to its pace" {
+  pace: Pace = each(1, 7, 13, 20)
+  var hand = Hand(Vector { x: 400.0, y: 100.0 }), pile = Pile()
+  hold(edit hand, edit pile, 2 * ticks_a_second, pace)
+  expect pile.bodies.size == 1 + 2 * pace
+}
+
+test "a second squeeze adds nothing while the first is held" {
+  var hand = Hand(Vector { x: 400.0, y: 100.0 }), pile = Pile()
+  hand.squeeze(edit pile, 660, 1)
+  rest(edit pile, 1)
+  hand.squeeze(edit pile, 660, 1)
+  expect pile.bodies.size == 1
+}
+
+test "a hand that's held still rises with its spire, and stops at the eaves" {
+  var hand = Hand(Vector { x: 400.0, y: 480.0 }), pile = Pile()
+  hold(edit hand, edit pile, 15 * ticks_a_second, 6)
+  rest(edit pile, 3)
+  expect tallness(pile) > 140.0 and hand.fingertips().y < ledge_top - tallness(pile)
+
+  hold(edit hand, edit pile, 40 * ticks_a_second, 6, units: 480)
+  count = pile.bodies.size
+  hold(edit hand, edit pile, 5 * ticks_a_second, 6, units: 480)
+  expect pile.bodies.size == count and pile.bodies.all(body => body.at.y > 30.0)
+}
+
+test "a blob never starts inside the stone, wherever the hand is aimed" (x: i16, y: i16) {
+  var hand = Hand(Vector { x: F64(x), y: F64(y) }), pile = Pile()
+  hand.squeeze(edit pile, 660, 5)
+  body = pile.bodies[0]
+  expect body.at.x - body.radius >= wall_face and body.at.y + body.radius < ledge_top
+  expect body.at.x < scene_width and body.at.y > 0.0
+}

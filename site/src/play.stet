@@ -1,0 +1,25 @@
+// What the page knows, and how it changes from one frame to the next.
+import ./mud/hand { Hand, Pace }
+import ./mud/motion { ticks_a_second }
+import ./mud/pile { Pile }
+import ./mud/water { Runniness }
+import ./vector { Vector }
+
+pub var pile = Pile()
+pub var hand = Hand(Vector { x: 560.0, y: 330.0 })
+pub var runniness: Runniness = 660
+pub var pace: Pace = 7
+
+pub fn set_runniness(units: Runniness) { @runniness = units }
+pub fn set_pace(blobs_a_second: Pace) { @pace = blobs_a_second }
+
+pub fn aim_at(point: Vector) { @hand.aim_at(point) }
+pub fn squeeze() { @hand.squeeze(edit @pile, @runniness, @pace) }
+pub fn relax() { @hand.relax() }
+
+// `heading` is the way that the arrow keys are moving the hand.
+pub fn tick(heading: Vector) {
+  @hand.aim_at(@hand.aim + heading * (150.0 / F64(ticks_a_second)))
+  _ = @pile.tick()
+  @hand.tick(edit @pile, @runniness, @pace)
+}

@@ -1,0 +1,99 @@
+// The canvas, with the pointer and the keys that work on it.
+import browser
+import ./mud/motion { ticks_a_second }
+import ./mud/stone { scene_width }
+import ./picture/painter
+import ./picture/scene { Scene }
+import ./play
+import ./vector { Vector }
+
+// The hand squeezes for as long as this pointer, or the space bar, is down.
+var pressed_pointer: Int? = none
+var held_keys = Set<Text>()
+
+const hand_keys: List<Text> = [" ", "ArrowLeft", "ArrowRight", "ArrowUp", "ArrowDown"]
+
+live heading = Vector { x: axis("ArrowLeft", "ArrowRight"), y: axis("ArrowUp", "ArrowDown") }
+
+fn axis(back: Str, forth: Str) -> F64 {
+  (if @held_keys.has(forth) { 1.0 } else { 0.0 }) - (if @held_keys.has(back) { 1.0 } else { 0.0 })
+}
+
+fn point_of(event: PointerEvent) -> Vector {
+  Vector { x: event.x, y: event.y } * (scene_width / event.width)
+}
+
+fn press(event: PointerEvent) {
+  if event.button != 0 or @pressed_pointer is not none { return }
+  @pressed_pointer = event.id
+  play.aim_at(point_of(event))
+  update_squeeze()
+}
+
+fn follow(event: PointerEvent) {
+  if (@pressed_pointer else event.id) == event.id { play.aim_at(point_of(event)) }
+}
+
+fn release(event: PointerEvent) {
+  if @pressed_pointer == event.id { @pressed_pointer = none }
+  update_squeeze()
+}
+
+fn hold_key(event: KeyEvent) {
+  if not hand_keys.has(event.key) or event.ctrl or event.meta or event.alt { return }
+  event.prevent_default()
+  @held_keys.add(event.key)
+  update_squeeze()
+}
+
+fn release_key(event: KeyEvent) {
+  @held_keys.swap_remove(event.key)
+  update_squeeze()
+}
+
+// Nothing that's let go after the focus has left is reported, so this lets go of it all.
+fn release_all() {
+  @pressed_pointer = none
+  @held_keys = Set<Text>()
+  update_squeeze()
+}
+
+fn update_squeeze() {
+  if @pressed_pointer is not none or @held_keys.has(" ") { play.squeeze() } else { play.relax() }
+}
+
+fn animate(canvas: HTMLCanvasElement) {
+  var scene = Scene(canvas)
+  var last_frame = await Window.next_frame(), ticks_owed = 0.0
+  loop {
+    now = await Window.next_frame()
+
+    // A hidden tab gets no frames, so a long gap counts as a short one.
+    ticks_owed += min(now - last_frame, 100.0) * F64(ticks_a_second) / 1000.0
+    last_frame = now
+    ticks = ticks_owed.round().to_int_clamped()
+    if ticks <= 0 { continue }
+    ticks_owed -= F64(ticks)
+    for _ in 0..ticks { play.tick(@heading) }
+    scene.draw(play.pile, play.hand, now / 1000.0)
+  }
+}
+
+pub view Stage() {
+  <canvas
+    width={painter.width}
+    height={painter.height}
+    tabindex="0"
+    role="application"
+    aria-label="The ledge. The arrow keys move your hand, and the space bar dribbles."
+    on.pointerdown={press(event)}
+    on.pointermove={follow(event)}
+    on.pointerup={release(event)}
+    on.pointercancel={release(event)}
+    on.keydown={hold_key(event)}
+    on.keyup={release_key(event)}
+    on.blur={release_all()}
+    on.contextmenu={if @pressed_pointer is not none { event.prevent_default() }}
+    on.mount={await animate(element)}
+  ></canvas>
+}
