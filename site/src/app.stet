@@ -1,5 +1,18 @@
+import ./controls { Sliders }
+import ./figures { Castle, Ledger }
+import ./play
 import ./stage { Stage }
 
 view Page() {
-  <main><Stage/></main>
+  <main>
+    <header>
+      <h1>"Dribbles of Wet Mud"</h1>
+    </header>
+    <div class="stage"><Stage/></div>
+    <aside>
+      <Sliders/>
+      <Castle tally={play.tally}/>
+      <Ledger tally={play.tally}/>
+    </aside>
+  </main>
 }

@@ -1,14 +1,63 @@
-import test_tabs { css, open_tab, wait }
+import test_tabs { css, wait }
+import ./player { blob_count, figure, hold, is_muddy, open_empty_ledge }
 
-test "a click drops a blob, which is painted where it lands" with test_tabs {
-  tab = open_tab("/")
-  tab.resize(1400, 950)
-  tab.point_at(css("canvas"), 600.0, 300.0)
-  tab.pointer_down()
-  tab.pointer_up()
-  bare = tab.color_at(css("canvas"), 600.0, 727.0)
-  expect (bare.r - bare.b).abs() < 15
+with test_tabs
+
+test "an empty ledge has nothing to count" {
+  tab = open_empty_ledge()
+  expect tab.texts(css(".castle dd")) == ["0.0 cm", "0", "0", "2,000"]
+  expect tab.texts(css(".ledger dd")) == ["0", "0", "0", "0"]
+}
+
+test "a click drops one blob, which is soft at first and then sets where it landed" {
+  tab = open_empty_ledge()
+  expect not is_muddy(tab, 400.0, 485.0)
+  hold(tab, 400.0, 400.0, 0s)
+  wait(800ms)
+  expect tab.texts(css(".castle dd")) == ["0.0 cm", "1", "0", "1,999"]
   wait(2s)
-  muddy = tab.color_at(css("canvas"), 600.0, 727.0)
-  expect muddy.r > muddy.b + 25
+  expect (figure(tab, "Soft"), figure(tab, "Set")) == (0, 1) and is_muddy(tab, 400.0, 485.0)
+
+  // The first blob's radius is 5.05 mm, and it sticks 0.45 mm short of the stone.
+  expect tab.texts(css(".castle dd"))[0] == "1.1 cm"
+}
+
+test "the sliders set how wet each blob is and how many fall, and all the water is accounted for" {
+  tab = open_empty_ledge()
+  tab.type("Runniness", "800")
+  tab.type("Pace", "3")
+  expect tab.texts(css("#mix, #pace")) == ["Runny, 800 units a blob", "3 blobs a second"]
+  hold(tab, 400.0, 300.0, 2150ms)
+  wait(1s)
+  expect blob_count(tab) == 7 and figure(tab, "Units poured") == 5600
+
+  shares = ["In the mud", "Drained", "Evaporated"].map(label => figure(tab, label))
+  expect shares.sum() == 5600 and shares.all(share => share > 0)
+  widths = tab.bounding_boxes(css(".shares span")).map(box => box.width)
+  for i, share in shares {
+    expect (widths[i] / widths.sum()).is_near(F64(share) / 5600.0, 0.01)
+  }
+}
+
+test "mud that misses the ledge is all drained" {
+  tab = open_empty_ledge()
+  hold(tab, 860.0, 400.0, 0s)
+  wait(2s)
+  expect tab.texts(css(".ledger dd")) == ["0", "660", "0", "660"] and blob_count(tab) == 0
+}
+
+test "each mix has its name" {
+  tab = open_empty_ledge()
+  for (units, name) in [(480, "Stiff"), (580, "Creamy"), (740, "Runny"), (1000, "Slurry")] {
+    tab.type("Runniness", "{units}")
+    expect tab.texts(css("#mix")) == ["{name}, {units} units a blob"]
+  }
+}
+
+test "the page fits a phone, and a laptop without scrolling" {
+  tab = open_empty_ledge()
+  tab.resize(360, 740)
+  expect not tab.overflows_horizontally(css("html"))
+  tab.resize(1280, 720)
+  expect tab.bounding_box(css("main")).height <= 720.0
 }

@@ -1,11 +1,13 @@
 // What the page knows, and how it changes from one frame to the next.
 import ./mud/hand { Hand, Pace }
 import ./mud/motion { ticks_a_second }
-import ./mud/pile { Pile }
+import ./mud/pile { Pile, ticks_a_beat }
+import ./mud/tally { tally_of }
 import ./mud/water { Runniness }
 import ./vector { Vector }
 
 pub var pile = Pile()
+pub var tally = tally_of(@pile)
 pub var hand = Hand(Vector { x: 560.0, y: 330.0 })
 pub var runniness: Runniness = 660
 pub var pace: Pace = 7
@@ -22,4 +24,7 @@ pub fn tick(heading: Vector) {
   @hand.aim_at(@hand.aim + heading * (150.0 / F64(ticks_a_second)))
   _ = @pile.tick()
   @hand.tick(edit @pile, @runniness, @pace)
+
+  // Figures that changed at every frame would be a blur.
+  if @pile.ticks % ticks_a_beat == 0 { @tally = tally_of(@pile) }
 }

@@ -13,7 +13,7 @@ import ./water { Runniness, Water }
 pub const most_blobs = 2000
 
 // Water moves more slowly than mud does, ten times a second.
-const ticks_a_beat = 6
+pub const ticks_a_beat = 6
 
 pub type Pile {
   pub readonly bodies: List<Body> = [],

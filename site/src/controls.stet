@@ -1,0 +1,53 @@
+// The choices that the player makes about the mud.
+import ./mud/water { saturated, softens_at }
+import ./play
+
+table Mix | label: Str | advice: Str {
+  stiff   | "Stiff"    | "Stays where it's put. Good for thin towers, and for the wall."
+  creamy  | "Creamy"   | "Trickles a little, and builds tapering spires."
+  runny   | "Runny"    | "Runs down the sides, and makes a broad footing."
+  slurry  | "Slurry"   | "Puddles, and soaks set mud until it's soft again."
+}
+
+table mix_of(units: Int) -> Mix {
+  480..=579 => :stiff
+  580..=739 => :creamy
+  740..=879 => :runny
+  else      => :slurry
+}
+
+pub view Sliders() {
+  live mix = mix_of(play.runniness)
+
+  <section class="sliders">
+    <label>
+      <span>
+        <b>"Runniness"</b><span id="mix">"{@mix.label}, {play.runniness} units a blob"</span>
+      </span>
+      <input
+        type="range"
+        class="runniness"
+        aria-label="Runniness"
+        min={softens_at}
+        max={saturated}
+        step="20"
+        value={play.runniness}
+        on.input={play.set_runniness(value)}
+      />
+      <small>{@mix.advice}</small>
+    </label>
+    <label>
+      <span>
+        <b>"Pace"</b><span id="pace">"{play.pace.with_noun("blob", "blobs")} a second"</span>
+      </span>
+      <input
+        type="range"
+        aria-label="Pace"
+        min="1"
+        max="20"
+        value={play.pace}
+        on.input={play.set_pace(value)}
+      />
+    </label>
+  </section>
+}

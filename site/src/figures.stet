@@ -1,0 +1,28 @@
+// The readings: how the castle stands, and where its water has gone.
+import ./mud/tally { Tally }
+
+pub view Castle(tally: Tally) {
+  <dl class="castle">
+    <div><dt>"Tallest"</dt><dd>"{(tally.tallest_spire / 10.0).to_fixed(1)} cm"</dd></div>
+    <div><dt>"Soft"</dt><dd>{tally.soft.with_commas()}</dd></div>
+    <div><dt>"Set"</dt><dd>{tally.set.with_commas()}</dd></div>
+    <div><dt>"Left"</dt><dd>{tally.blobs_left.with_commas()}</dd></div>
+  </dl>
+}
+
+pub view Ledger(tally: Tally) {
+  <section class="ledger">
+    <h2>"Where the water is"</h2>
+    <div class="shares" aria-hidden="true">
+      <span class="in-mud" style.flex-grow={tally.in_mud}></span>
+      <span class="drained" style.flex-grow={tally.drained}></span>
+      <span class="evaporated" style.flex-grow={tally.evaporated}></span>
+    </div>
+    <dl>
+      <div class="in-mud"><dt>"In the mud"</dt><dd>{tally.in_mud.with_commas()}</dd></div>
+      <div class="drained"><dt>"Drained"</dt><dd>{tally.drained.with_commas()}</dd></div>
+      <div class="evaporated"><dt>"Evaporated"</dt><dd>{tally.evaporated.with_commas()}</dd></div>
+      <div class="total"><dt>"Units poured"</dt><dd>{tally.poured.with_commas()}</dd></div>
+    </dl>
+  </section>
+}

@@ -1,0 +1,44 @@
+// What a player does and sees, for the page tests. Places are in the scene's units.
+import test_tabs { BrowserTab, TestColor, css, open_tab, wait }
+import ./mud/stone { scene_width }
+
+// Fewer frames make the tests quicker, and the mud still gets every tick.
+pub fn open_empty_ledge() -> BrowserTab {
+  tab = open_tab("/")
+  tab.set_frame_rate(10)
+  wait(200ms)
+  tab
+}
+
+pub fn pixels(tab: BrowserTab, units: F64) -> F64 {
+  units * tab.bounding_box(css("canvas")).width / scene_width
+}
+
+pub fn point(tab: BrowserTab, x: F64, y: F64) {
+  tab.point_at(css("canvas"), pixels(tab, x), pixels(tab, y))
+}
+
+pub fn hold(tab: BrowserTab, x: F64, y: F64, time: Duration) {
+  point(tab, x, y)
+  tab.pointer_down()
+  wait(time)
+  tab.pointer_up()
+}
+
+pub fn color(tab: BrowserTab, x: F64, y: F64) -> TestColor {
+  tab.color_at(css("canvas"), pixels(tab, x), pixels(tab, y))
+}
+
+// The stone is gray, and the sea and the upper sky are blue.
+pub fn is_muddy(tab: BrowserTab, x: F64, y: F64) -> Bool {
+  seen = color(tab, x, y)
+  seen.r > seen.b + 22
+}
+
+// The whole number that the page shows beside this label.
+pub fn figure(tab: BrowserTab, label: Str) -> Int {
+  row = tab.texts(css("aside dt")).find(label) else panic("no figure is labeled {label}")
+  tab.texts(css("aside dd"))[row].replace(",", "").to_int() else panic("{label} isn't a number")
+}
+
+pub fn blob_count(tab: BrowserTab) -> Int { figure(tab, "Soft") + figure(tab, "Set") }

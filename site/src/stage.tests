@@ -1,0 +1,63 @@
+import test_tabs { BrowserTab, css, wait }
+import ./player { blob_count, is_muddy, open_empty_ledge, pixels, point }
+
+with test_tabs
+
+fn is_dripping(tab: BrowserTab) -> Bool {
+  wait(200ms)
+  before = blob_count(tab)
+  wait(500ms)
+  blob_count(tab) > before
+}
+
+test "mud drips for as long as the pointer is held, even if it's let go outside the picture" {
+  tab = open_empty_ledge()
+  point(tab, 400.0, 300.0)
+  expect not is_dripping(tab)
+  tab.pointer_down()
+  expect is_dripping(tab)
+  point(tab, 400.0, -20.0)
+  tab.pointer_up()
+  expect not is_dripping(tab)
+}
+
+test "a right click drips nothing" {
+  tab = open_empty_ledge()
+  tab.right_click(css("canvas"))
+  wait(300ms)
+  expect blob_count(tab) == 0
+}
+
+test "a second finger neither moves the hand nor stops it, but an interruption stops it" {
+  tab = open_empty_ledge()
+  tab.finger_down(css("canvas"), pixels(tab, 300.0), pixels(tab, 400.0))
+  tab.finger_down(css("canvas"), pixels(tab, 600.0), pixels(tab, 400.0), finger: 2)
+  tab.finger_move(css("canvas"), pixels(tab, 610.0), pixels(tab, 400.0), finger: 2)
+  tab.finger_up(finger: 2)
+  expect is_dripping(tab)
+  tab.cancel_touch()
+  expect not is_dripping(tab)
+  expect is_muddy(tab, 300.0, 485.0) and not is_muddy(tab, 610.0, 485.0)
+}
+
+test "the arrow keys move the hand, and the space bar dribbles" {
+  tab = open_empty_ledge()
+  point(tab, 600.0, 400.0)
+  tab.focus(css("canvas"))
+  tab.key_down("left")
+  wait(2s)
+  tab.key_up("left")
+  tab.key_down("space")
+  expect is_dripping(tab)
+  tab.key_up("space")
+  expect not is_dripping(tab) and is_muddy(tab, 300.0, 485.0)
+}
+
+test "the hand lets go when the focus leaves with a key still down" {
+  tab = open_empty_ledge()
+  tab.focus(css("canvas"))
+  tab.key_down("space")
+  expect is_dripping(tab)
+  tab.focus("Pace")
+  expect not is_dripping(tab)
+}
