@@ -47,6 +47,11 @@ h1 { margin: 0; font-size: clamp(1.2rem, 4.5vw, 1.9rem); font-style: italic; fon
   -webkit-user-select: none;
 }
 
+.stage canvas.over-ledge { cursor: pointer }
+
+.actions { display: grid; grid-template-columns: 1fr 1fr; gap: 0.5rem }
+.actions button { min-height: 2.6rem; padding-inline: 0.4rem; background: var(--panel) }
+
 aside { display: grid; gap: 0.75rem }
 
 .sliders, .castle, .ledger {

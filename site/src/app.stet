@@ -1,4 +1,4 @@
-import ./controls { Sliders }
+import ./controls { Actions, Sliders }
 import ./figures { Castle, Ledger }
 import ./play
 import ./stage { Stage }
@@ -11,6 +11,7 @@ view Page() {
     <div class="stage"><Stage/></div>
     <aside>
       <Sliders/>
+      <Actions/>
       <Castle tally={play.tally}/>
       <Ledger tally={play.tally}/>
     </aside>

@@ -1,4 +1,5 @@
 // The choices that the player makes about the mud.
+import icons { Icon }
 import ./mud/water { saturated, softens_at }
 import ./play
 
@@ -50,4 +51,10 @@ pub view Sliders() {
       />
     </label>
   </section>
+}
+
+pub view Actions() {
+  <div class="actions">
+    <button on.click={play.tap_in_middle()}><Icon name={icons.vibrate}/>"Tap the ledge"</button>
+  </div>
 }

@@ -2,6 +2,7 @@
 import ./mud/hand { Hand, Pace }
 import ./mud/motion { ticks_a_second }
 import ./mud/pile { Pile, ticks_a_beat }
+import ./mud/stone { ledge_end, wall_face }
 import ./mud/tally { tally_of }
 import ./mud/water { Runniness }
 import ./vector { Vector }
@@ -9,11 +10,19 @@ import ./vector { Vector }
 pub var pile = Pile()
 pub var tally = tally_of(@pile)
 pub var hand = Hand(Vector { x: 560.0, y: 330.0 })
+pub var tapped_at = 0.0
 pub var runniness: Runniness = 660
 pub var pace: Pace = 7
 
 pub fn set_runniness(units: Runniness) { @runniness = units }
 pub fn set_pace(blobs_a_second: Pace) { @pace = blobs_a_second }
+
+pub fn tap(x: F64) {
+  @pile.tap()
+  @tapped_at = x
+}
+
+pub fn tap_in_middle() { tap((wall_face + ledge_end) / 2.0) }
 
 pub fn aim_at(point: Vector) { @hand.aim_at(point) }
 pub fn squeeze() { @hand.squeeze(edit @pile, @runniness, @pace) }

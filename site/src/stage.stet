@@ -1,15 +1,16 @@
 // The canvas, with the pointer and the keys that work on it.
 import browser
 import ./mud/motion { ticks_a_second }
-import ./mud/stone { scene_width }
+import ./mud/stone { Stone, scene_width }
 import ./picture/painter
-import ./picture/scene { Scene }
+import ./picture/scene { Extras, Scene }
 import ./play
 import ./vector { Vector }
 
 // The hand squeezes for as long as this pointer, or the space bar, is down.
 var pressed_pointer: Int? = none
 var held_keys = Set<Text>()
+var is_over_ledge = false
 
 const hand_keys: List<Text> = [" ", "ArrowLeft", "ArrowRight", "ArrowUp", "ArrowDown"]
 
@@ -23,14 +24,23 @@ fn point_of(event: PointerEvent) -> Vector {
   Vector { x: event.x, y: event.y } * (scene_width / event.width)
 }
 
+fn is_on_ledge(point: Vector) -> Bool { Stone.ledge.clearance(point).distance < 4.0 }
+
+// A press on the ledge itself is a tap, which a second finger can give while the first dribbles.
 fn press(event: PointerEvent) {
-  if event.button != 0 or @pressed_pointer is not none { return }
-  @pressed_pointer = event.id
-  play.aim_at(point_of(event))
-  update_squeeze()
+  if event.button != 0 { return }
+  point = point_of(event)
+  if is_on_ledge(point) {
+    play.tap(point.x)
+  } else if @pressed_pointer is none {
+    @pressed_pointer = event.id
+    play.aim_at(point)
+    update_squeeze()
+  }
 }
 
 fn follow(event: PointerEvent) {
+  @is_over_ledge = @pressed_pointer is none and is_on_ledge(point_of(event))
   if (@pressed_pointer else event.id) == event.id { play.aim_at(point_of(event)) }
 }
 
@@ -75,7 +85,7 @@ fn animate(canvas: HTMLCanvasElement) {
     if ticks <= 0 { continue }
     ticks_owed -= F64(ticks)
     for _ in 0..ticks { play.tick(@heading) }
-    scene.draw(play.pile, play.hand, now / 1000.0)
+    scene.draw(play.pile, play.hand, Extras { seconds: now / 1000.0, tapped_at: play.tapped_at })
   }
 }
 
@@ -83,6 +93,7 @@ pub view Stage() {
   <canvas
     width={painter.width}
     height={painter.height}
+    class.over-ledge={@is_over_ledge}
     tabindex="0"
     role="application"
     aria-label="The ledge. The arrow keys move your hand, and the space bar dribbles."

@@ -1,5 +1,5 @@
 import test_tabs { BrowserTab, css, wait }
-import ./player { blob_count, is_muddy, open_empty_ledge, pixels, point }
+import ./player { blob_count, color, hold, is_muddy, open_empty_ledge, pixels, point }
 
 with test_tabs
 
@@ -60,4 +60,25 @@ test "the hand lets go when the focus leaves with a key still down" {
   expect is_dripping(tab)
   tab.focus("Pace")
   expect not is_dripping(tab)
+}
+
+// A tap's rings are white, and the ledge's face is gray.
+fn is_ringing(tab: BrowserTab, x: F64) -> Bool {
+  wait(100ms)
+  List.filled_by(30, dx => color(tab, x + F64(dx), 521.0).r).any(red => red > 190)
+}
+
+test "a press on the ledge taps it there, and drips nothing" {
+  tab = open_empty_ledge()
+  expect not is_ringing(tab, 250.0)
+  hold(tab, 250.0, 520.0, 0s)
+  expect is_ringing(tab, 250.0) and blob_count(tab) == 0
+  wait(2s)
+  expect not is_ringing(tab, 250.0)
+}
+
+test "the button taps the middle of the ledge" {
+  tab = open_empty_ledge()
+  tab.click("Tap the ledge")
+  expect is_ringing(tab, 460.0)
 }

@@ -18,8 +18,9 @@ const splat_speed = 110.0
 
 pub data Splat { index: Int, speed: F64 }
 
-// Moves everything on by one tick, and returns the blobs that landed in it.
-pub fn advance(edit bodies: [Body], edit grips: [Grip]) -> List<Splat> {
+// Moves everything on by one tick, and returns the blobs that landed in it. `sway` is a sideways
+// shove on every blob, as a share of its weight.
+pub fn advance(edit bodies: [Body], edit grips: [Grip], sway: F64) -> List<Splat> {
   claim every i, before in old bodies { bodies[i].footing == before.footing }
   claim every i, before in old bodies {
     if before.footing == :firm { identical(bodies[i], before) }
@@ -29,7 +30,8 @@ pub fn advance(edit bodies: [Body], edit grips: [Grip]) -> List<Splat> {
   pieces = piece.members_of_each(bodies)
   var forces = List.filled(bodies.size, Vector {})
   for _ in 0..steps_a_tick {
-    gather_forces(edit forces, edit grips, bodies)
+    forces.fill(Vector { x: sway * gravity, y: gravity })
+    add_pulls(edit forces, edit grips, bodies)
     for i in 0..bodies.size {
       if bodies[i].footing != :firm { accelerate(edit bodies[i], forces[i]) }
       if bodies[i].footing == :soft { bodies[i].at += bodies[i].velocity * step_seconds }
@@ -58,8 +60,7 @@ fn land(edit bodies: [Body], grips: [Grip]) -> List<Splat> {
   splats
 }
 
-fn gather_forces(edit forces: [Vector], edit grips: [Grip], bodies: [Body]) {
-  forces.fill(Vector { y: gravity })
+fn add_pulls(edit forces: [Vector], edit grips: [Grip], bodies: [Body]) {
   for edit grip in grips {
     force = grip.pull(bodies, step_seconds)
     forces[grip.index] += force

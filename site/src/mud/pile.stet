@@ -15,12 +15,15 @@ pub const most_blobs = 2000
 // Water moves more slowly than mud does, ten times a second.
 pub const ticks_a_beat = 6
 
+const ticks_a_tremor = 80
+
 pub type Pile {
   pub readonly bodies: List<Body> = [],
   pub readonly water: Water = Water(),
   pub readonly ticks: Int = 0,
   grips: List<Grip> = [],
   next_id: Int = 0,
+  tremor_left: Int = 0,
 }
   claim @bodies.size == @water.blobs.size and @bodies.size <= most_blobs
   // A blob moves as soft mud exactly when its own water says that it isn't set.
@@ -48,20 +51,32 @@ pub fn Pile.drip(edit self, at: Vector, velocity: Vector, units: Runniness) -> i
   true
 }
 
+// Knocks on the ledge. That moves no water, but shakes and weakens whatever is soft.
+pub fn Pile.tap(edit self) {
+  claim identical(@water, old @water) and identical(@bodies, old @bodies)
+
+  @tremor_left = ticks_a_tremor
+}
+
+// This is 1 just after a tap, and dies away to 0.
+pub fn Pile.tremor(self) -> F64 { F64(@tremor_left) / F64(ticks_a_tremor) }
+
 // Lets a sixtieth of a second pass, and returns the blobs that landed in it.
 pub fn Pile.tick(edit self) -> List<Splat> {
   claim @water.poured == old @water.poured
 
   @ticks += 1
+  @tremor_left = max(@tremor_left - 1, 0)
   if @ticks % ticks_a_beat == 0 {
     @spill()
     @seep()
   }
 
   grid = neighbors.Grid(@bodies)
-  @grips = grips.find(@bodies, @water.blobs, grid, @grips, 1.0)
+  @grips = grips.find(@bodies, @water.blobs, grid, @grips, 1.0 - 0.55 * @tremor().powi(2))
   trickle.steer(edit @bodies, @water.blobs, grid, 1.0 / F64(motion.ticks_a_second))
-  motion.advance(edit @bodies, edit @grips)
+  sway = 0.9 * @tremor() * (F64(@tremor_left) * 0.7).sin()
+  motion.advance(edit @bodies, edit @grips, sway)
 }
 
 // Forgets the blobs that have fallen out of sight.

@@ -90,3 +90,24 @@ test "slurry at the foot of a thin spire softens it, and brings it down" {
   expect pile.bodies.all(body => body.footing == :firm)
   expect tallness(pile) < 0.7 * standing
 }
+
+fn tap_five_times(edit pile: Pile) {
+  for _ in 0..5 {
+    pile.tap()
+    for _ in 0..20 { _ = pile.tick() }
+  }
+}
+
+test "taps make a soft pile slump, and leave a set one as it was" {
+  var shaken = Pile()
+  dribble(edit shaken, 450.0, 150, 720, 4)
+  var left_alone = copy shaken
+  tap_five_times(edit shaken)
+  rest(edit shaken, 30)
+  rest(edit left_alone, 30)
+  expect tallness(shaken) < 0.9 * tallness(left_alone)
+
+  before = copy left_alone.bodies
+  tap_five_times(edit left_alone)
+  expect left_alone.bodies == before
+}

@@ -24,23 +24,28 @@ pub fn lumps_of(pile: Pile) -> List<Lump> {
   crowding = crowding_of(pile.bodies)
   List.filled_by(pile.bodies.size, i => {
     body = pile.bodies[i]
-    lump_of(body, pile.water.blobs[i], facing_of(body, crowding), pile.ticks)
+    lump_of(body, pile.water.blobs[i], facing_of(body, crowding), pile.ticks, pile.tremor())
   })
 }
 
-fn lump_of(body: Body, moisture: Moisture, facing: F64, ticks: Int) -> Lump {
+fn lump_of(body: Body, moisture: Moisture, facing: F64, ticks: Int, tremor: F64) -> Lump {
+  wetness = F64(moisture.units) / F64(saturated)
   flatness = body.shape.flatness
-  wobble = if moisture.is_set { 0.0 } else { body.shape.wobble }
+  spread = 1.1 + (0.75 + 0.25 * noise.signed(body.id, 3)) * flatness
+
+  // Set mud is still. Soft mud is always a little wobbly, and a tap sends ripples up through it.
+  wobble = if moisture.is_set { 0.0 } else { max(max(body.shape.wobble, tremor * 0.6), 0.12) }
+  ripple = if moisture.is_set { 0.0 } else { tremor * (1.0 + 2.5 * wetness) }
+  phase = F64(ticks) * 0.8 + body.at.y * 0.07
   stretch = if flatness < 0.5 { body.velocity.y.abs() / 1300.0 } else { 0.0 }
-  squash = 1.0 + 0.3 * wobble * (F64(ticks + body.id * 5) * 0.55).sin() - stretch
-  spread = 0.75 + 0.25 * noise.signed(body.id, 3)
+  squash = 1.0 + 0.3 * wobble * (F64(ticks + body.id * 5) * 0.5).sin() - stretch
   Lump {
-    x: rounded(body.at.x, 8.0),
-    y: rounded(body.at.y, 8.0),
-    half_width: rounded(body.radius * (1.1 + spread * flatness) * squash, 8.0),
+    x: rounded(body.at.x + ripple * phase.sin(), 8.0),
+    y: rounded(body.at.y + ripple * 0.4 * (phase + body.at.x * 0.1).cos(), 8.0),
+    half_width: rounded(body.radius * spread * squash, 8.0),
     half_height: rounded(body.radius * (1.1 + 0.12 * flatness) / squash, 8.0),
     tilt: rounded(body.shape.tilt, 32.0),
-    wetness: rounded(F64(moisture.units) / F64(saturated), 40.0),
+    wetness: rounded(wetness, 40.0),
     is_soft: not moisture.is_set,
     facing: rounded(facing * flatness, 6.0),
   }

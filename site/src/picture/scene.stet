@@ -1,5 +1,6 @@
 // Puts the whole picture together, from the back to the front.
 import browser
+import math { tau }
 import ./fingers
 import ./lumps
 import ./masonry { ledge_front }
@@ -12,6 +13,9 @@ import ../mud/pile { Pile, most_blobs }
 import ../mud/stone { ledge_bottom, ledge_end, ledge_top }
 import ../mud/water { saturated }
 
+// What's in the picture besides the mud and the hand.
+pub data Extras { seconds: F64, tapped_at: F64 }
+
 pub type Scene { pen: Pen, view_layer: Pen, stone_layer: Pen, mud_layer: Pen, painter: Painter }
 
 pub fn Scene.new(canvas: HTMLCanvasElement) -> Scene {
@@ -21,24 +25,26 @@ pub fn Scene.new(canvas: HTMLCanvasElement) -> Scene {
   Scene { pen: pen_of(canvas), view_layer, stone_layer, mud_layer: new_layer(), painter: Painter() }
 }
 
-pub fn Scene.draw(edit self, pile: Pile, hand: Hand, seconds: F64) {
+pub fn Scene.draw(edit self, pile: Pile, hand: Hand, extras: Extras) {
   for patch in @painter.repaint(lumps.lumps_of(pile)) {
     image = ImageData(Uint8ClampedArray(patch.pixels), tile_size)
     @mud_layer.put_image_data(image, patch.left, patch.top)
   }
 
   draw_layer(@pen, @view_layer)
-  seaside.draw_moving(@pen, seconds)
+  seaside.draw_moving(@pen, extras.seconds)
   draw_layer(@pen, @stone_layer)
+  @pen.save()
+  @pen.clip(Path2D("M0 {ledge_top - 11.0}H{ledge_end}V{ledge_bottom}H0Z"))
   draw_stains(@pen, pile)
+  draw_knock(@pen, extras.tapped_at, pile.tremor())
+  @pen.restore()
   draw_layer(@pen, @mud_layer)
   fingers.draw(@pen, hand, pile.bodies.size < most_blobs)
 }
 
 // Each blob on the ledge has a shadow, and a damp patch where the stone is draining it.
 fn draw_stains(pen: Pen, pile: Pile) {
-  pen.save()
-  pen.clip(Path2D("M0 {ledge_top - 11.0}H{ledge_end}V{ledge_bottom}H0Z"))
   for i, body in pile.bodies {
     if not (ledge_top - 9.0 < body.at.y < ledge_top) { continue }
     fill_glow(pen, "50 40 36", 0.5, body.at.x - 4.0, ledge_top + 2.0, 19.0, 7.0)
@@ -47,6 +53,17 @@ fn draw_stains(pen: Pen, pile: Pile) {
     depth = (14.0 + 46.0 * wetness.sqrt()) * (body.radius / 6.0).powi(2)
     fill_glow(pen, "38 52 66", 0.55 * wetness.sqrt(), body.at.x, ledge_front, 15.0, depth)
   }
+}
 
-  pen.restore()
+// Rings spread along the ledge from where it was tapped.
+fn draw_knock(pen: Pen, x: F64, tremor: F64) {
+  if tremor == 0.0 { return }
+  pen.stroke_style = "rgb(255 255 255 / {tremor.powi(3).to_fixed(2)})"
+  pen.line_width = 2
+  for speed in [120.0, 300.0, 520.0] {
+    radius = 6.0 + speed * (1.0 - tremor)
+    pen.begin_path()
+    pen.ellipse(x, ledge_front + 20.0, radius, radius * 0.55, 0, 0, tau)
+    pen.stroke()
+  }
 }
