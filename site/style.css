@@ -35,6 +35,8 @@ main > header {
 
 h1 { margin: 0; font-size: clamp(1.2rem, 4.5vw, 1.9rem); font-style: italic; font-weight: 600 }
 
+.stage { position: relative }
+
 .stage canvas {
   display: block;
   width: 100%;
@@ -51,6 +53,28 @@ h1 { margin: 0; font-size: clamp(1.2rem, 4.5vw, 1.9rem); font-style: italic; fon
 
 .actions { display: grid; grid-template-columns: 1fr 1fr; gap: 0.5rem }
 .actions button { min-height: 2.6rem; padding-inline: 0.4rem; background: var(--panel) }
+.actions button[aria-pressed=true] { background: var(--primary); color: var(--primary-foreground) }
+
+.legend {
+  position: absolute;
+  top: 0.75rem;
+  right: 0.75rem;
+  display: grid;
+  gap: 0.25rem;
+  padding: 0.6rem 0.75rem;
+  border-radius: 10px;
+  background: #14121ec0;
+  color: white;
+  font-size: 0.85rem;
+  font-variant-numeric: tabular-nums;
+  pointer-events: none;
+}
+
+.legend small { color: #d5d2e0 }
+.ramp { display: flex; border-radius: 1rem; overflow: hidden; color: #14121e; font-weight: 600 }
+.ramp span { padding: 0 0.6rem }
+.ramp :first-child { flex: 2; background: linear-gradient(to right, rgb(238 198 148), rgb(150 190 170)) }
+.ramp :last-child { flex: 3; background: linear-gradient(to right, rgb(50 200 255), rgb(50 80 255)) }
 
 aside { display: grid; gap: 0.75rem }
 
@@ -106,4 +130,6 @@ dd { margin: 0; font-variant-numeric: tabular-nums }
     align-content: start;
     padding: 0.5rem;
   }
+
+  .legend { position: static; margin-top: 0.5rem; background: #2a2736 }
 }

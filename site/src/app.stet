@@ -1,5 +1,5 @@
 import ./controls { Actions, Sliders }
-import ./figures { Castle, Ledger }
+import ./figures { Castle, Ledger, Legend }
 import ./play
 import ./stage { Stage }
 
@@ -8,7 +8,10 @@ view Page() {
     <header>
       <h1>"Dribbles of Wet Mud"</h1>
     </header>
-    <div class="stage"><Stage/></div>
+    <div class="stage">
+      <Stage/>
+      if play.is_tinted { <Legend blob={play.pointed_blob}/> }
+    </div>
     <aside>
       <Sliders/>
       <Actions/>

@@ -1,5 +1,5 @@
 import test_tabs { css, wait }
-import ./player { blob_count, figure, hold, is_muddy, open_empty_ledge }
+import ./player { blob_count, color, figure, hold, is_muddy, open_empty_ledge, point }
 
 with test_tabs
 
@@ -44,6 +44,35 @@ test "mud that misses the ledge is all drained" {
   hold(tab, 860.0, 400.0, 0s)
   wait(2s)
   expect tab.texts(css(".ledger dd")) == ["0", "660", "0", "660"] and blob_count(tab) == 0
+}
+
+test "the tint shows a blob in blue until it sets, and reads its water" {
+  tab = open_empty_ledge()
+  tab.type("Runniness", "1000")
+  hold(tab, 400.0, 440.0, 0s)
+  expect tab.count(css(".legend")) == 0
+  tab.click("Tint the wet")
+  wait(600ms)
+  expect tab.texts(css("output")) == ["Point at a blob to read it."]
+  point(tab, 400.0, 485.0)
+  expect tab.texts(css("output")) == ["This blob: {figure(tab, "In the mud")} units, soft"]
+  expect color(tab, 400.0, 485.0).b > color(tab, 400.0, 485.0).r + 60
+
+  wait(4s)
+  expect tab.texts(css("output")) == ["This blob: {figure(tab, "In the mud")} units, set"]
+  expect color(tab, 400.0, 485.0).b < color(tab, 400.0, 485.0).r
+}
+
+test "turning the tint off brings the mud's own color back" {
+  tab = open_empty_ledge()
+  tab.type("Runniness", "1000")
+  tab.click("Tint the wet")
+  hold(tab, 400.0, 440.0, 0s)
+  wait(600ms)
+  expect not is_muddy(tab, 400.0, 485.0)
+  tab.click("Tint the wet")
+  wait(100ms)
+  expect is_muddy(tab, 400.0, 485.0) and figure(tab, "Soft") == 1
 }
 
 test "each mix has its name" {

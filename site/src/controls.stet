@@ -56,5 +56,8 @@ pub view Sliders() {
 pub view Actions() {
   <div class="actions">
     <button on.click={play.tap_in_middle()}><Icon name={icons.vibrate}/>"Tap the ledge"</button>
+    <button aria-pressed={play.is_tinted} on.click={play.toggle_tint()}>
+      <Icon name={icons.droplets}/>"Tint the wet"
+    </button>
   </div>
 }

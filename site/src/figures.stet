@@ -1,5 +1,6 @@
 // The readings: how the castle stands, and where its water has gone.
 import ./mud/tally { Tally }
+import ./mud/water { Moisture, sets_at, softens_at }
 
 pub view Castle(tally: Tally) {
   <dl class="castle">
@@ -25,4 +26,19 @@ pub view Ledger(tally: Tally) {
       <div class="total"><dt>"Units poured"</dt><dd>{tally.poured.with_commas()}</dd></div>
     </dl>
   </section>
+}
+
+// Explains the tint, and reads the blob that's being pointed at.
+pub view Legend(blob: Moisture?) {
+  <div class="legend">
+    <div class="ramp"><span>"Set"</span><span>"Soft"</span></div>
+    <small>"Sets at {sets_at} units, and softens at {softens_at}."</small>
+    <output aria-live="off">
+      if blob is some(found) {
+        "This blob: {found.units.with_noun("unit", "units")}, {if found.is_set { "set" } else { "soft" }}"
+      } else {
+        "Point at a blob to read it."
+      }
+    </output>
+  </div>
 }

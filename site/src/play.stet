@@ -13,7 +13,13 @@ pub var hand = Hand(Vector { x: 560.0, y: 330.0 })
 pub var tapped_at = 0.0
 pub var runniness: Runniness = 660
 pub var pace: Pace = 7
+pub var is_tinted = false
 
+// The hand stays clear of the mud and the stone, so this isn't always where it is.
+var pointed_at = Vector {}
+pub live pointed_blob = @pile.moisture_at(@pointed_at)
+
+pub fn toggle_tint() { @is_tinted = not @is_tinted }
 pub fn set_runniness(units: Runniness) { @runniness = units }
 pub fn set_pace(blobs_a_second: Pace) { @pace = blobs_a_second }
 
@@ -24,13 +30,17 @@ pub fn tap(x: F64) {
 
 pub fn tap_in_middle() { tap((wall_face + ledge_end) / 2.0) }
 
-pub fn aim_at(point: Vector) { @hand.aim_at(point) }
+pub fn aim_at(point: Vector) {
+  @pointed_at = point
+  @hand.aim_at(point)
+}
+
 pub fn squeeze() { @hand.squeeze(edit @pile, @runniness, @pace) }
 pub fn relax() { @hand.relax() }
 
 // `heading` is the way that the arrow keys are moving the hand.
 pub fn tick(heading: Vector) {
-  @hand.aim_at(@hand.aim + heading * (150.0 / F64(ticks_a_second)))
+  if heading != Vector {} { aim_at(@hand.aim + heading * (150.0 / F64(ticks_a_second))) }
   _ = @pile.tick()
   @hand.tick(edit @pile, @runniness, @pace)
 

@@ -85,7 +85,11 @@ fn animate(canvas: HTMLCanvasElement) {
     if ticks <= 0 { continue }
     ticks_owed -= F64(ticks)
     for _ in 0..ticks { play.tick(@heading) }
-    scene.draw(play.pile, play.hand, Extras { seconds: now / 1000.0, tapped_at: play.tapped_at })
+    scene.draw(play.pile, play.hand, Extras {
+      seconds: now / 1000.0,
+      tapped_at: play.tapped_at,
+      is_tinted: play.is_tinted,
+    })
   }
 }
 

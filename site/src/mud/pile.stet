@@ -8,7 +8,7 @@ import ../noise
 import ./stone { scene_height }
 import ./trickle
 import ../vector { Vector }
-import ./water { Runniness, Water }
+import ./water { Moisture, Runniness, Water }
 
 pub const most_blobs = 2000
 
@@ -49,6 +49,17 @@ pub fn Pile.drip(edit self, at: Vector, velocity: Vector, units: Runniness) -> i
   @water.pour(units)
   @next_id += 1
   true
+}
+
+// The water in the blob that's at a point, if there is one.
+pub fn Pile.moisture_at(self, point: Vector) -> Moisture? {
+  var nearest: Int? = none, distance = 2.0 * largest_radius
+  for index, body in @bodies {
+    away = (body.at - point).length()
+    if away < distance { (nearest, distance) = (index, away) }
+  }
+
+  @water.blobs[try nearest]
 }
 
 // Knocks on the ledge. That moves no water, but shakes and weakens whatever is soft.

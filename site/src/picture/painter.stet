@@ -15,15 +15,15 @@ const rows = height.ceil_div(tile_size)
 // One tile's pixels, with four bytes for each.
 pub data Patch { left: Int, top: Int, pixels: List<u8> }
 
-pub type Painter { painted: List<Lump> = [] }
+pub type Painter { painted: List<Lump> = [], was_tinted: Bool = false }
 
 pub fn Painter.new() -> Painter { Painter {} }
 
 // Returns the patches that turn the last picture into one of these lumps.
-pub fn Painter.repaint(edit self, take lumps: List<Lump>) -> List<Patch> {
+pub fn Painter.repaint(edit self, take lumps: List<Lump>, is_tinted: Bool = false) -> List<Patch> {
   var is_stale = List.filled(columns * rows, false)
   for i in 0..max(lumps.size, @painted.size) {
-    if lumps.get(i) == @painted.get(i) { continue }
+    if lumps.get(i) == @painted.get(i) and is_tinted == @was_tinted { continue }
     if @painted.get(i) is some(lump) { each_tile(lump, tile => is_stale[tile] = true) }
     if lumps.get(i) is some(lump) { each_tile(lump, tile => is_stale[tile] = true) }
   }
@@ -42,8 +42,9 @@ pub fn Painter.repaint(edit self, take lumps: List<Lump>) -> List<Patch> {
   }
 
   @painted = lumps
+  @was_tinted = is_tinted
   lumps_in.map(
-    (tile, found) => paint(tile % columns * tile_size, tile / columns * tile_size, found)
+    (tile, found) => paint(tile % columns * tile_size, tile / columns * tile_size, found, is_tinted)
   )
 }
 
@@ -56,7 +57,7 @@ fn each_tile(lump: Lump, visit: fn(Int)) {
   }
 }
 
-fn paint(left: Int, top: Int, lumps: [Lump]) -> Patch {
+fn paint(left: Int, top: Int, lumps: [Lump], is_tinted: Bool) -> Patch {
   var spots = List.filled(tile_size * tile_size, Spot {})
   for lump in lumps { relief.press(edit spots, left, top, lump) }
 
@@ -64,7 +65,7 @@ fn paint(left: Int, top: Int, lumps: [Lump]) -> Patch {
   for i, spot in spots {
     if spot.bulk == 0.0 { continue }
     grain = noise.signed(left + i % tile_size, top + i / tile_size)
-    lighting.light(spot, grain, edit pixels, i * 4)
+    lighting.light(spot, grain, is_tinted, edit pixels, i * 4)
   }
 
   Patch { left, top, pixels }

@@ -5,16 +5,16 @@ import ./fingers
 import ./lumps
 import ./masonry { ledge_front }
 import ./painter { Painter }
-import ./pen { Pen, draw_layer, fill_glow, new_layer, pen_of }
+import ./pen { Pen, draw_layer, fill_glow, fill_shape, new_layer, pen_of }
 import ./relief { tile_size }
 import ./seaside
 import ../mud/hand { Hand }
 import ../mud/pile { Pile, most_blobs }
-import ../mud/stone { ledge_bottom, ledge_end, ledge_top }
+import ../mud/stone { ledge_bottom, ledge_end, ledge_top, scene_height, scene_width }
 import ../mud/water { saturated }
 
 // What's in the picture besides the mud and the hand.
-pub data Extras { seconds: F64, tapped_at: F64 }
+pub data Extras { seconds: F64, tapped_at: F64, is_tinted: Bool }
 
 pub type Scene { pen: Pen, view_layer: Pen, stone_layer: Pen, mud_layer: Pen, painter: Painter }
 
@@ -26,7 +26,7 @@ pub fn Scene.new(canvas: HTMLCanvasElement) -> Scene {
 }
 
 pub fn Scene.draw(edit self, pile: Pile, hand: Hand, extras: Extras) {
-  for patch in @painter.repaint(lumps.lumps_of(pile)) {
+  for patch in @painter.repaint(lumps.lumps_of(pile), is_tinted: extras.is_tinted) {
     image = ImageData(Uint8ClampedArray(patch.pixels), tile_size)
     @mud_layer.put_image_data(image, patch.left, patch.top)
   }
@@ -39,6 +39,12 @@ pub fn Scene.draw(edit self, pile: Pile, hand: Hand, extras: Extras) {
   draw_stains(@pen, pile)
   draw_knock(@pen, extras.tapped_at, pile.tremor())
   @pen.restore()
+
+  // The tint would be lost against the sea and the sky, so they're dimmed behind it.
+  if extras.is_tinted {
+    fill_shape(@pen, "#081c3cb0", "M0 0H{scene_width}V{scene_height}H0Z")
+  }
+
   draw_layer(@pen, @mud_layer)
   fingers.draw(@pen, hand, pile.bodies.size < most_blobs)
 }
