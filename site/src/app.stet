@@ -1,7 +1,10 @@
+import site
 import ./controls { Actions, Sliders }
 import ./figures { Castle, Ledger, Legend }
 import ./play
 import ./stage { Stage }
+
+const config = site.Config { base: "./", wasm: ["site/src/picture/patch"] }
 
 view Page() {
   <main>

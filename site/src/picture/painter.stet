@@ -1,9 +1,8 @@
 // Paints the mud a pixel at a time. Most of a castle is standing still, so this only paints the
 // tiles in which something has changed.
-import ./lighting
 import ./lumps { Lump }
-import ../noise
-import ./relief { Spot, pixels_a_unit, tile_size }
+import ./relief { pixels_a_unit, tile_size }
+import ./patch { Patch, paint }
 import ../mud/stone { scene_height, scene_width }
 
 pub const width = (scene_width * pixels_a_unit).to_int_clamped()
@@ -11,9 +10,6 @@ pub const height = (scene_height * pixels_a_unit).to_int_clamped()
 
 const columns = width.ceil_div(tile_size)
 const rows = height.ceil_div(tile_size)
-
-// One tile's pixels, with four bytes for each.
-pub data Patch { left: Int, top: Int, pixels: List<u8> }
 
 pub type Painter { painted: List<Lump> = [], was_tinted: Bool = false }
 
@@ -55,18 +51,4 @@ fn each_tile(lump: Lump, visit: fn(Int)) {
       visit(row * columns + column)
     }
   }
-}
-
-fn paint(left: Int, top: Int, lumps: [Lump], is_tinted: Bool) -> Patch {
-  var spots = List.filled(tile_size * tile_size, Spot {})
-  for lump in lumps { relief.press(edit spots, left, top, lump) }
-
-  var pixels = List.filled(spots.size * 4, u8(0))
-  for i, spot in spots {
-    if spot.bulk == 0.0 { continue }
-    grain = noise.signed(left + i % tile_size, top + i / tile_size)
-    lighting.light(spot, grain, is_tinted, edit pixels, i * 4)
-  }
-
-  Patch { left, top, pixels }
 }
