@@ -156,14 +156,14 @@ fn drawn_by_mud(wetter: Units, drier: Units) -> Int {
   claim if drier < softens_at and wetter - drier >= 2 { result > 0 }
 
   gap = wetter - drier
-  sucked = if drier >= softens_at {
-    0
-  } else {
-    percent_of(gap, if drier <= sets_at { 12 } else { 3 })
-  }
-
+  sucked = percent_of(gap, thirst_of(drier))
   shed = percent_of(max(wetter - max(drier, sheds_above), 0), 25)
   min(sucked + shed, gap / 2)
+}
+
+// A blob that has nearly set drinks less than the air takes from it, which lets a crust form.
+fn thirst_of(units: Units) -> Int {
+  if units <= sets_at { 12 } else if units < softens_at { 1 } else { 0 }
 }
 
 fn drawn_by_stone(units: Units) -> Int {
