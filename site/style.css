@@ -52,6 +52,7 @@ h1 { margin: 0; font-size: clamp(1.2rem, 4.5vw, 1.9rem); font-style: italic; fon
 .stage canvas.over-ledge { cursor: pointer }
 
 .actions { display: grid; grid-template-columns: 1fr 1fr; gap: 0.5rem }
+.actions .swallows { grid-column: 1 / -1 }
 .actions button { min-height: 2.6rem; padding-inline: 0.4rem; background: var(--panel) }
 .actions button[aria-pressed=true] { background: var(--primary); color: var(--primary-foreground) }
 

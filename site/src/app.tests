@@ -75,6 +75,23 @@ test "turning the tint off brings the mud's own color back" {
   expect is_muddy(tab, 400.0, 485.0) and figure(tab, "Soft") == 1
 }
 
+test "the swallows can be called and shooed, and their finished nest has chicks in it" {
+  set_time_limit(2m)
+  tab = open_empty_ledge()
+  tab.click("Call the swallows")
+  wait(3s)
+  tab.click("Shoo the swallows")
+  wait(3s)
+  expect blob_count(tab) == 2 and figure(tab, "Units poured") == 960
+
+  sky = color(tab, 142.0, 86.0)
+  tab.click("Call the swallows")
+  wait(35s)
+  expect tab.is_disabled("The nest is finished") and is_muddy(tab, 150.0, 112.0)
+  expect color(tab, 142.0, 86.0) != sky
+  expect tab.texts(css(".castle dd")) == ["0.0 cm", "0", "27", "1,973"]
+}
+
 test "each mix has its name" {
   tab = open_empty_ledge()
   for (units, name) in [(480, "Stiff"), (580, "Creamy"), (740, "Runny"), (1000, "Slurry")] {

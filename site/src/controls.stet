@@ -59,5 +59,19 @@ pub view Actions() {
     <button aria-pressed={play.is_tinted} on.click={play.toggle_tint()}>
       <Icon name={icons.droplets}/>"Tint the wet"
     </button>
+    <button
+      class="swallows"
+      disabled={not play.can_nest and not play.birds.are_building}
+      on.click={play.toggle_swallows()}
+    >
+      <Icon name={icons.bird}/>
+      if play.birds.are_building {
+        "Shoo the swallows"
+      } else if play.has_nest {
+        "The nest is finished"
+      } else {
+        "Call the swallows"
+      }
+    </button>
   </div>
 }

@@ -3,6 +3,7 @@ import ./mud/hand { Hand, Pace }
 import ./mud/motion { ticks_a_second }
 import ./mud/pile { Pile, ticks_a_beat }
 import ./mud/stone { ledge_end, wall_face }
+import ./mud/swallows { Swallows }
 import ./mud/tally { tally_of }
 import ./mud/water { Runniness }
 import ./vector { Vector }
@@ -10,6 +11,9 @@ import ./vector { Vector }
 pub var pile = Pile()
 pub var tally = tally_of(@pile)
 pub var hand = Hand(Vector { x: 560.0, y: 330.0 })
+pub var birds = Swallows()
+pub var has_nest = false
+pub var can_nest = true
 pub var tapped_at = 0.0
 pub var runniness: Runniness = 660
 pub var pace: Pace = 7
@@ -22,6 +26,10 @@ pub live pointed_blob = @pile.moisture_at(@pointed_at)
 pub fn toggle_tint() { @is_tinted = not @is_tinted }
 pub fn set_runniness(units: Runniness) { @runniness = units }
 pub fn set_pace(blobs_a_second: Pace) { @pace = blobs_a_second }
+
+pub fn toggle_swallows() {
+  if @birds.are_building { @birds.shoo() } else { @birds.call() }
+}
 
 pub fn tap(x: F64) {
   @pile.tap()
@@ -43,7 +51,14 @@ pub fn tick(heading: Vector) {
   if heading != Vector {} { aim_at(@hand.aim + heading * (150.0 / F64(ticks_a_second))) }
   _ = @pile.tick()
   @hand.tick(edit @pile, @runniness, @pace)
+  @birds.tick(edit @pile)
 
   // Figures that changed at every frame would be a blur.
-  if @pile.ticks % ticks_a_beat == 0 { @tally = tally_of(@pile) }
+  if @pile.ticks % ticks_a_beat == 0 { take_stock() }
+}
+
+fn take_stock() {
+  @tally = tally_of(@pile)
+  @has_nest = swallows.is_nest_finished(@pile)
+  @can_nest = swallows.next_place(@pile) is not none
 }

@@ -89,6 +89,8 @@ fn animate(canvas: HTMLCanvasElement) {
       seconds: now / 1000.0,
       tapped_at: play.tapped_at,
       is_tinted: play.is_tinted,
+      trips: play.birds.trips,
+      has_chicks: play.has_nest,
     })
   }
 }

@@ -5,12 +5,14 @@ import ./grips { Grip }
 import ./motion { Splat }
 import ./neighbors
 import ../noise
+import ./shape { Shape }
 import ./stone { scene_height }
 import ./trickle
 import ../vector { Vector }
-import ./water { Moisture, Runniness, Water }
+import ./water { Moisture, Runniness, Water, softens_at }
 
 pub const most_blobs = 2000
+pub const pellet_radius = 5.4
 
 // Water moves more slowly than mud does, ten times a second.
 pub const ticks_a_beat = 6
@@ -36,20 +38,27 @@ pub fn Pile.drip(edit self, at: Vector, velocity: Vector, units: Runniness) -> i
   claim result == (old @bodies.size < most_blobs)
   claim if result { @water.poured == old @water.poured + units } else { identical(self, old self) }
 
-  if @bodies.size >= most_blobs { return false }
   radius = smallest_radius + (largest_radius - smallest_radius) * noise.at(@next_id, 0)
-  @bodies.push(Body {
-    id: @next_id,
-    at,
-    radius,
-    velocity,
-    trickle_left: trickle.time_for(@next_id, units),
-  })
+  trickle_left = trickle.time_for(@next_id, units)
+  @add(Body { id: @next_id, at, radius, velocity, trickle_left }, units)
+}
 
+// Sticks on a pellet of the stiffest mud, as a swallow does. Returns false if there's no mud left.
+pub fn Pile.press_pellet(edit self, at: Vector) -> Bool {
+  @add(Body { id: @next_id, at, radius: pellet_radius, shape: Shape { wobble: 1.0 } }, softens_at)
+}
+
+fn Pile.add(edit self, body: Body, units: Runniness) -> Bool {
+  proved require body.footing == :soft
+
+  if @is_out_of_mud() { return false }
+  @bodies.push(body)
   @water.pour(units)
   @next_id += 1
   true
 }
+
+pub fn Pile.is_out_of_mud(self) -> Bool { @bodies.size >= most_blobs }
 
 // The water in the blob that's at a point, if there is one.
 pub fn Pile.moisture_at(self, point: Vector) -> Moisture? {

@@ -1,6 +1,7 @@
 // Puts the whole picture together, from the back to the front.
 import browser
 import math { tau }
+import ./birds
 import ./fingers
 import ./lumps
 import ./masonry { ledge_front }
@@ -9,12 +10,13 @@ import ./pen { Pen, draw_layer, fill_glow, fill_shape, new_layer, pen_of }
 import ./relief { tile_size }
 import ./seaside
 import ../mud/hand { Hand }
-import ../mud/pile { Pile, most_blobs }
+import ../mud/pile { Pile }
+import ../mud/swallows { Trip }
 import ../mud/stone { ledge_bottom, ledge_end, ledge_top, scene_height, scene_width }
 import ../mud/water { saturated }
 
 // What's in the picture besides the mud and the hand.
-pub data Extras { seconds: F64, tapped_at: F64, is_tinted: Bool }
+pub data Extras { seconds: F64, tapped_at: F64, is_tinted: Bool, trips: [Trip], has_chicks: Bool }
 
 pub type Scene { pen: Pen, view_layer: Pen, stone_layer: Pen, mud_layer: Pen, painter: Painter }
 
@@ -45,8 +47,10 @@ pub fn Scene.draw(edit self, pile: Pile, hand: Hand, extras: Extras) {
     fill_shape(@pen, "#081c3cb0", "M0 0H{scene_width}V{scene_height}H0Z")
   }
 
+  for trip in extras.trips { birds.draw_swallow(@pen, trip) }
+  if extras.has_chicks { birds.draw_chicks(@pen, extras.seconds) }
   draw_layer(@pen, @mud_layer)
-  fingers.draw(@pen, hand, pile.bodies.size < most_blobs)
+  fingers.draw(@pen, hand, not pile.is_out_of_mud())
 }
 
 // Each blob on the ledge has a shadow, and a damp patch where the stone is draining it.
