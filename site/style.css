@@ -35,6 +35,8 @@ main > header {
 
 h1 { margin: 0; font-size: clamp(1.2rem, 4.5vw, 1.9rem); font-style: italic; font-weight: 600 }
 
+.toolbar { display: flex; flex: none }
+
 .stage { position: relative }
 
 .stage canvas {

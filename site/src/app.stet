@@ -1,5 +1,6 @@
 import site
-import ./controls { Actions, Sliders }
+import widgets/toasts
+import ./controls { Actions, Sliders, Toolbar }
 import ./figures { Castle, Ledger, Legend }
 import ./play
 import ./stage { Stage }
@@ -10,6 +11,7 @@ view Page() {
   <main>
     <header>
       <h1>"Dribbles of Wet Mud"</h1>
+      <Toolbar/>
     </header>
     <div class="stage">
       <Stage/>
@@ -21,5 +23,6 @@ view Page() {
       <Castle tally={play.tally}/>
       <Ledger tally={play.tally}/>
     </aside>
+    <toasts.ToastList/>
   </main>
 }

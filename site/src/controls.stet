@@ -2,6 +2,7 @@
 import icons { Icon }
 import ./mud/water { saturated, softens_at }
 import ./play
+import ./saving
 
 table Mix | label: Str | advice: Str {
   stiff   | "Stiff"    | "Stays where it's put. Good for thin towers, and for the wall."
@@ -72,6 +73,19 @@ pub view Actions() {
       } else {
         "Call the swallows"
       }
+    </button>
+  </div>
+}
+
+pub view Toolbar() {
+  <div class="toolbar">
+    <button
+      class="ghost"
+      aria-label="Clear"
+      disabled={play.tally.poured == 0}
+      on.click={saving.clear_ledge()}
+    >
+      <Icon name={icons.waves}/><span class="wide-only">"Clear"</span>
     </button>
   </div>
 }

@@ -23,6 +23,12 @@ pub var is_tinted = false
 var pointed_at = Vector {}
 pub live pointed_blob = @pile.moisture_at(@pointed_at)
 
+pub fn start_from(take pile: Pile) {
+  @pile = pile
+  @birds.shoo()
+  take_stock()
+}
+
 pub fn toggle_tint() { @is_tinted = not @is_tinted }
 pub fn set_runniness(units: Runniness) { @runniness = units }
 pub fn set_pace(blobs_a_second: Pace) { @pace = blobs_a_second }

@@ -3,11 +3,23 @@
 import ./body { Body, Footing }
 import ./neighbors { Survey }
 import ./water { Moisture }
+import ../vector { Vector }
 
 // A piece that's moving faster than this doesn't fuse with what it brushes past.
 const tumbling_speed = 20.0
 
-pub fn find(bodies: [Body], wetness: [Moisture], survey: Survey) -> List<Footing> {
+pub fn update(edit bodies: [Body], wetness: [Moisture], survey: Survey) {
+  require bodies.size == wetness.size
+  claim every i, moisture in wetness { (bodies[i].footing == :soft) == not moisture.is_set }
+
+  for i, footing in find(bodies, wetness, survey) {
+    if bodies[i].footing == footing { continue }
+    bodies[i].footing = footing
+    if footing == :firm { bodies[i].velocity = Vector {} }
+  }
+}
+
+fn find(bodies: [Body], wetness: [Moisture], survey: Survey) -> List<Footing> {
   claim result.size == wetness.size
   claim every i, moisture in wetness { (result[i] == :soft) == not moisture.is_set }
 

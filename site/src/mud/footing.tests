@@ -1,6 +1,5 @@
 import ./neighbors
 import ./stone { ledge_top }
-import ../vector { Vector }
 import ./water { Exposure, Water, bare }
 
 // Blobs that stand one on another on the ledge.

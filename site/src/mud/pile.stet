@@ -33,6 +33,15 @@ pub type Pile {
 
 pub fn Pile.new() -> Pile { Pile {} }
 
+pub fn Pile.restored(take bodies: List<Body>, take water: Water) -> Pile {
+  require bodies.size == water.blobs.size and bodies.size <= most_blobs
+  claim identical(result.water, water)
+
+  footing.update(edit bodies, water.blobs, neighbors.survey(bodies))
+  next_id = bodies.map(body => body.id + 1).max() else 0
+  Pile { bodies, water, next_id }
+}
+
 // Lets go of one blob. Returns false if there's no mud left.
 pub fn Pile.drip(edit self, at: Vector, velocity: Vector, units: Runniness) -> ignorable Bool {
   claim result == (old @bodies.size < most_blobs)
@@ -110,10 +119,5 @@ fn Pile.spill(edit self) {
 fn Pile.seep(edit self) {
   survey = neighbors.survey(@bodies)
   @water.seep(survey.links, survey.exposures)
-  footings = footing.find(@bodies, @water.blobs, survey)
-  for i, footing in footings {
-    if @bodies[i].footing == footing { continue }
-    @bodies[i].footing = footing
-    if footing == :firm { @bodies[i].velocity = Vector {} }
-  }
+  footing.update(edit @bodies, @water.blobs, survey)
 }

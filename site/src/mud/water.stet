@@ -1,5 +1,6 @@
 // Where the water is, and which blobs it keeps soft. This file knows nothing of shapes or motion,
 // and no other file can change a count.
+import json { Json }
 
 // The most water that one blob can hold.
 pub const saturated = 1000
@@ -30,6 +31,8 @@ pub type Moisture { pub readonly units: Units, pub readonly is_set: Bool }
   claim if @units <= sets_at { @is_set }
   claim if @units >= softens_at { not @is_set }
 
+pub Moisture is Json
+
 // Between the two levels, a blob stays as it was.
 fn Moisture.holding(self, units: Units) -> Moisture {
   Moisture { units, is_set: if @is_set { units < softens_at } else { units <= sets_at } }
@@ -44,6 +47,8 @@ pub type Water {
   // Every unit that was poured is in the mud, drained or evaporated.
   claim @poured == @blobs.sum(blob => blob.units) + @drained + @evaporated
   claim @drained >= 0 and @evaporated >= 0
+
+pub Water is Json
 
 pub fn Water.new() -> Water { Water {} }
 

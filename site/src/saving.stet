@@ -1,0 +1,64 @@
+// Keeps the castle in the browser, and clears it away.
+import storage
+import widgets/toasts
+import ./mud/keepsake { Keepsake }
+import ./mud/pile { Pile }
+import ./play
+
+live slot = storage.slot("castle", Keepsake.of(Pile()), on.outside_change: follow_other_tab())
+
+// Only the tab in which mud was last poured saves, so that an old tab can't undo a newer one's
+// work.
+var is_keeper = false
+var poured_at_save = 0
+var in_mud_at_save = 0
+
+live has_new_mud = play.pile.water.poured != @poured_at_save
+
+task keep_castle {
+  load()
+  loop {
+    await sleep(2s)
+    save_changes()
+  }
+}
+
+task save_on_leaving {
+  loop {
+    await Window.wait_for(["pagehide", "visibilitychange"])
+    save_changes()
+  }
+}
+
+fn load() {
+  play.start_from(@slot.value.pile())
+  @is_keeper = false
+  @poured_at_save = play.pile.water.poured
+}
+
+fn follow_other_tab() {
+  if not @has_new_mud { load() }
+}
+
+fn save_changes() {
+  if @has_new_mud or (@is_keeper and play.pile.water.in_mud() != @in_mud_at_save) { save() }
+}
+
+fn save() {
+  @is_keeper = true
+  @poured_at_save = play.pile.water.poured
+  @in_mud_at_save = play.pile.water.in_mud()
+  @slot.set(Keepsake.of(play.pile))
+}
+
+pub action clear_ledge() {
+  overlap if running
+
+  castle = copy play.pile
+  play.start_from(Pile())
+  save()
+  if await toasts.show_with_button("The ledge is washed clean.", "Undo") {
+    play.start_from(castle)
+    save()
+  }
+}
