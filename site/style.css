@@ -53,6 +53,22 @@ h1 { margin: 0; font-size: clamp(1.2rem, 4.5vw, 1.9rem); font-style: italic; fon
 
 .stage canvas.over-ledge { cursor: pointer }
 
+.hint {
+  position: absolute;
+  inset: auto 0 2%;
+  width: fit-content;
+  margin: 0 auto;
+  padding: 0.25rem 1rem;
+  border-radius: 2rem;
+  background: #fffaf1e0;
+  color: #3d2f20;
+  font-size: 0.9rem;
+  text-align: center;
+  pointer-events: none;
+}
+
+.hint.first { background: #173f55; color: white; font-size: 1.05rem; font-weight: 600 }
+
 .actions { display: grid; grid-template-columns: 1fr 1fr; gap: 0.5rem }
 .actions .swallows { grid-column: 1 / -1 }
 .actions button { min-height: 2.6rem; padding-inline: 0.4rem; background: var(--panel) }
@@ -132,6 +148,18 @@ dd { margin: 0; font-variant-numeric: tabular-nums }
     grid-template-columns: minmax(0, max(20rem, (100dvh - 4rem) * 1.5));
     align-content: start;
     padding: 0.5rem;
+  }
+
+  /* A hint always takes two lines, so that the controls below it stay still. */
+  .hint, .hint.first {
+    position: static;
+    display: grid;
+    align-items: center;
+    width: auto;
+    min-height: calc(2lh + 0.5rem);
+    margin-top: 0.5rem;
+    border-radius: 14px;
+    font-size: 0.9rem;
   }
 
   .legend { position: static; margin-top: 0.5rem; background: #2a2736 }

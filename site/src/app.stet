@@ -1,7 +1,7 @@
 import site
 import widgets/toasts
 import ./controls { Actions, Sliders, Toolbar }
-import ./figures { Castle, Ledger, Legend }
+import ./figures { Castle, Hint, Ledger, Legend }
 import ./play
 import ./stage { Stage }
 
@@ -15,6 +15,7 @@ view Page() {
     </header>
     <div class="stage">
       <Stage/>
+      <Hint tally={play.tally} has_dribbled={play.has_dribbled} is_soggy={play.is_soggy}/>
       if play.is_tinted { <Legend blob={play.pointed_blob}/> }
     </div>
     <aside>

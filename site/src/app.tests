@@ -1,5 +1,6 @@
-import test_tabs { css, wait }
-import ./player { blob_count, color, figure, hold, is_muddy, open_empty_ledge, point }
+import json
+import test_tabs { becomes_true, css, wait }
+import ./player { blob_count, color, figure, hold, is_muddy, open_empty_ledge, open_ledge, point }
 
 with test_tabs
 
@@ -90,6 +91,42 @@ test "the swallows can be called and shooed, and their finished nest has chicks 
   expect tab.is_disabled("The nest is finished") and is_muddy(tab, 150.0, 112.0)
   expect color(tab, 142.0, 86.0) != sky
   expect tab.texts(css(".castle dd")) == ["0.0 cm", "0", "27", "1,973"]
+}
+
+test "the hint follows the building" {
+  tab = open_empty_ledge()
+  expect tab.texts(css(".hint")) == ["Press and hold above the ledge to dribble."]
+  hold(tab, 400.0, 400.0, 1s)
+  expect tab.has_text(css(".hint"), "Go slowly")
+  tab.type("Pace", "20")
+  hold(tab, 400.0, 400.0, 4s)
+  expect tab.has_text(css(".hint"), "staying soft inside")
+  expect becomes_true(20s, () => tab.has_text(css(".hint"), "Go slowly"))
+}
+
+// A save of dry blobs, in rows of sixty on the ledge.
+fn dry_slab(count: Int) -> Text {
+  blobs = List.filled_by(count, id => {
+    (x, y) = (200 + id % 60 * 10, 485 - id / 60 * 10)
+    json.fill(`{"id":?,"x":?,"y":?,"radius":5,"tilt":0,"flatness":1}`, id, x, y)
+  })
+
+  water = List.filled(count, `{"units":0,"is_set":true}`).join(",")
+  `{"blobs":[` + blobs.join(",") + `],"water":{"blobs":[` + water + "]}}"
+}
+
+test "the mud runs out at 2,000 blobs, and clearing the ledge brings it back" {
+  set_time_limit(2m)
+  tab = open_ledge(dry_slab(1998))
+  expect tab.texts(css(".castle dd")) == ["34.0 cm", "0", "1,998", "2"]
+  hold(tab, 400.0, 100.0, 2s)
+  expect figure(tab, "Left") == 0 and figure(tab, "Units poured") == 1320
+  expect tab.has_text(css(".hint"), "That's all the mud") and tab.is_disabled("Call the swallows")
+
+  tab.click("Clear")
+  hold(tab, 400.0, 100.0, 0s)
+  wait(200ms)
+  expect figure(tab, "Left") == 1999 and tab.is_enabled("Call the swallows")
 }
 
 test "each mix has its name" {

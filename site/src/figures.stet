@@ -42,3 +42,16 @@ pub view Legend(blob: Moisture?) {
     </output>
   </div>
 }
+
+table hint_for(has_mud: Bool, has_dribbled: Bool, is_soggy: Bool) -> Str {
+  false | _     | _    => "That's all the mud there is. Clear the ledge to start again."
+  _     | false | _    => "Press and hold above the ledge to dribble."
+  _     | _     | true => "That's staying soft inside. Tap the ledge, and see it tremble."
+  _     | _     | _    => "Go slowly, and let the pile drink each blob's water."
+}
+
+pub view Hint(tally: Tally, has_dribbled: Bool, is_soggy: Bool) {
+  <p class="hint" class.first={not has_dribbled} role="status">
+    {hint_for(tally.blobs_left > 0, has_dribbled, is_soggy)}
+  </p>
+}

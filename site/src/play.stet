@@ -10,7 +10,7 @@ import ./vector { Vector }
 
 pub var pile = Pile()
 pub var tally = tally_of(@pile)
-pub var hand = Hand(Vector { x: 560.0, y: 330.0 })
+pub var hand = Hand(Vector { x: 370.0, y: 350.0 })
 pub var birds = Swallows()
 pub var has_nest = false
 pub var can_nest = true
@@ -18,6 +18,9 @@ pub var tapped_at = 0.0
 pub var runniness: Runniness = 660
 pub var pace: Pace = 7
 pub var is_tinted = false
+pub var has_dribbled = false
+pub var is_soggy = false
+pub var wants_calm = Window.matches_media("(prefers-reduced-motion: reduce)")
 
 // The hand stays clear of the mud and the stone, so this isn't always where it is.
 var pointed_at = Vector {}
@@ -49,7 +52,11 @@ pub fn aim_at(point: Vector) {
   @hand.aim_at(point)
 }
 
-pub fn squeeze() { @hand.squeeze(edit @pile, @runniness, @pace) }
+pub fn squeeze() {
+  @has_dribbled = true
+  @hand.squeeze(edit @pile, @runniness, @pace)
+}
+
 pub fn relax() { @hand.relax() }
 
 // `heading` is the way that the arrow keys are moving the hand.
@@ -65,6 +72,9 @@ pub fn tick(heading: Vector) {
 
 fn take_stock() {
   @tally = tally_of(@pile)
+
+  // It takes more soft blobs to start this than to keep it, so that the hint doesn't flicker.
+  @is_soggy = @tally.soft >= (if @is_soggy { 20 } else { 60 })
   @has_nest = swallows.is_nest_finished(@pile)
   @can_nest = swallows.next_place(@pile) is not none
 }

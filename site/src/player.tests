@@ -1,14 +1,18 @@
 // What a player does and sees, for the page tests. Places are in the scene's units.
-import test_tabs { BrowserTab, TestColor, css, open_tab, wait }
+import test_tabs { BrowserTab, TestColor, css, open_blank_tab, wait }
 import ./mud/stone { scene_width }
 
 // Fewer frames make the tests quicker, and the mud still gets every tick.
-pub fn open_empty_ledge() -> BrowserTab {
-  tab = open_tab("/")
+pub fn open_ledge(saved: Str) -> BrowserTab {
+  tab = open_blank_tab()
+  tab.store(:local, "castle", saved)
+  tab.visit("/")
   tab.set_frame_rate(10)
   wait(200ms)
   tab
 }
+
+pub fn open_empty_ledge() -> BrowserTab { open_ledge(`{"blobs":[],"water":{}}`) }
 
 pub fn pixels(tab: BrowserTab, units: F64) -> F64 {
   units * tab.bounding_box(css("canvas")).width / scene_width

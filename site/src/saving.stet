@@ -1,11 +1,19 @@
 // Keeps the castle in the browser, and clears it away.
+import json
 import storage
 import widgets/toasts
 import ./mud/keepsake { Keepsake }
 import ./mud/pile { Pile }
 import ./play
 
-live slot = storage.slot("castle", Keepsake.of(Pile()), on.outside_change: follow_other_tab())
+// This was built on the page, and copied from its storage. It greets a first visit.
+const first_castle_text: Str = embed "first_castle.json"
+
+fn first_castle() -> Keepsake {
+  json.try_decode<Keepsake>(first_castle_text) else panic("the first castle can't be read")
+}
+
+live slot = storage.slot("castle", first_castle(), on.outside_change: follow_other_tab())
 
 // Only the tab in which mud was last poured saves, so that an old tab can't undo a newer one's
 // work.
@@ -17,6 +25,7 @@ live has_new_mud = play.pile.water.poured != @poured_at_save
 
 task keep_castle {
   load()
+  if @slot.found is none and not play.wants_calm { play.toggle_swallows() }
   loop {
     await sleep(2s)
     save_changes()

@@ -1,5 +1,5 @@
 import test_tabs { css, open_blank_tab, open_tab, wait }
-import ./player { blob_count, figure, hold, is_muddy, open_empty_ledge }
+import ./player { blob_count, figure, hold, is_muddy, open_empty_ledge, open_ledge }
 
 with test_tabs
 
@@ -47,14 +47,26 @@ test "two tabs share one castle, and the idle one doesn't undo the other's work"
   expect (blob_count(first), blob_count(second)) == (6, 6)
 }
 
-test "a damaged save doesn't stop the page" {
+test "a first visit finds a castle, with the swallows at work" {
+  tab = open_tab("/")
+  wait(200ms)
+  expect blob_count(tab) == 299 and figure(tab, "Units poured") == 196_700
+  expect is_muddy(tab, 640.0, 440.0) and tab.is_visible("Shoo the swallows")
+
+  wait(2s)
+  tab.reload()
+  wait(200ms)
+  expect blob_count(tab) == 300 and tab.is_visible("Call the swallows")
+}
+
+test "the swallows wait to be called for someone who has asked for less motion" {
   tab = open_blank_tab()
-  tab.store(:local, "castle", `{"blobs":[],"water":{"poured":5}}`)
+  tab.set_reduced_motion(true)
   tab.visit("/")
-  tab.set_frame_rate(10)
   wait(200ms)
-  before = blob_count(tab)
-  hold(tab, 780.0, 440.0, 0s)
-  wait(200ms)
-  expect blob_count(tab) == before + 1
+  expect blob_count(tab) == 299 and tab.is_visible("Call the swallows")
+}
+
+test "a save whose water doesn't add up gives way to the first castle" {
+  expect blob_count(open_ledge(`{"blobs":[],"water":{"poured":5}}`)) == 299
 }

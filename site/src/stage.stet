@@ -86,7 +86,7 @@ fn animate(canvas: HTMLCanvasElement) {
     ticks_owed -= F64(ticks)
     for _ in 0..ticks { play.tick(@heading) }
     scene.draw(play.pile, play.hand, Extras {
-      seconds: now / 1000.0,
+      seconds: if play.wants_calm { 0.0 } else { now / 1000.0 },
       tapped_at: play.tapped_at,
       is_tinted: play.is_tinted,
       trips: play.birds.trips,
