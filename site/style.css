@@ -143,6 +143,9 @@ dd { margin: 0; font-variant-numeric: tabular-nums }
 .drained { --share: var(--drained) }
 .evaporated { --share: var(--evaporated) }
 
+.help header { display: flex; justify-content: space-between; align-items: center }
+.help h3 { font-size: 1.05rem }
+
 @media (max-width: 56rem) {
   main {
     grid-template-columns: minmax(0, max(20rem, (100dvh - 4rem) * 1.5));

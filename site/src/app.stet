@@ -1,5 +1,7 @@
 import site
 import widgets/toasts
+import widgets/tooltips
+import ./commands { Help }
 import ./controls { Actions, Sliders, Toolbar }
 import ./figures { Castle, Hint, Ledger, Legend }
 import ./play
@@ -8,7 +10,7 @@ import ./stage { Stage }
 const config = site.Config { base: "./", wasm: ["site/src/picture/patch"] }
 
 view Page() {
-  <main>
+  <main on.keydown={commands.press(event)}>
     <header>
       <h1>"Dribbles of Wet Mud"</h1>
       <Toolbar/>
@@ -24,6 +26,8 @@ view Page() {
       <Castle tally={play.tally}/>
       <Ledger tally={play.tally}/>
     </aside>
+    <Help/>
+    <tooltips.Tooltips/>
     <toasts.ToastList/>
   </main>
 }

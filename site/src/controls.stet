@@ -1,5 +1,6 @@
 // The choices that the player makes about the mud.
 import icons { Icon }
+import ./commands
 import ./mud/water { saturated, softens_at }
 import ./play
 import ./saving
@@ -32,7 +33,7 @@ pub view Sliders() {
         aria-label="Runniness"
         min={softens_at}
         max={saturated}
-        step="20"
+        step={commands.runniness_step}
         value={play.runniness}
         on.input={play.set_runniness(value)}
       />
@@ -56,8 +57,15 @@ pub view Sliders() {
 
 pub view Actions() {
   <div class="actions">
-    <button on.click={play.tap_in_middle()}><Icon name={icons.vibrate}/>"Tap the ledge"</button>
-    <button aria-pressed={play.is_tinted} on.click={play.toggle_tint()}>
+    <button data-tip="Shake whatever is soft" data-tip-keys="T" on.click={play.tap_in_middle()}>
+      <Icon name={icons.vibrate}/>"Tap the ledge"
+    </button>
+    <button
+      data-tip="Show the soft mud in blue"
+      data-tip-keys="W"
+      aria-pressed={play.is_tinted}
+      on.click={play.toggle_tint()}
+    >
       <Icon name={icons.droplets}/>"Tint the wet"
     </button>
     <button
@@ -86,6 +94,15 @@ pub view Toolbar() {
       on.click={saving.clear_ledge()}
     >
       <Icon name={icons.waves}/><span class="wide-only">"Clear"</span>
+    </button>
+    <button
+      class="ghost icon"
+      aria-label="How it works"
+      data-tip="How it works"
+      data-tip-keys="?"
+      on.click={commands.open_help()}
+    >
+      <Icon name={icons.circle_question_mark}/>
     </button>
   </div>
 }

@@ -1,0 +1,66 @@
+// The keyboard's shortcuts, and the help that lists them.
+import widgets/dialog
+import widgets/shortcuts { Command }
+import ./mud/hand { Pace }
+import ./mud/water { Runniness, saturated, sets_at, softens_at }
+import ./play
+
+type Shortcut = tap | tint | swallows | stiffer | runnier | slower | faster | help
+
+const commands: List<Command<Shortcut>> = [
+  Command { id: :tap, label: "Tap the ledge", keys: "t" },
+  Command { id: :tint, label: "Tint the wet", keys: "w" },
+  Command { id: :swallows, label: "Call or shoo the swallows", keys: "s" },
+  Command { id: :stiffer, label: "Stiffer mud", keys: "1" },
+  Command { id: :runnier, label: "Runnier mud", keys: "2" },
+  Command { id: :slower, label: "Slower pace", keys: "3" },
+  Command { id: :faster, label: "Faster pace", keys: "4" },
+  Command { id: :help, label: "How it works", keys: "?" },
+]
+
+pub const runniness_step = 20
+
+var listener = shortcuts.Listener()
+var is_help_open = false
+
+pub fn open_help() { @is_help_open = true }
+
+// A key that would push a slider past its end does nothing.
+pub fn press(event: KeyEvent) {
+  shortcut = @listener.press(event, commands) else return
+  match shortcut {
+    :tap => play.tap_in_middle()
+    :tint => if not event.repeat { play.toggle_tint() }
+    :swallows => if not event.repeat { play.toggle_swallows() }
+    :stiffer => play.set_runniness(Runniness.of(play.runniness - runniness_step) else return)
+    :runnier => play.set_runniness(Runniness.of(play.runniness + runniness_step) else return)
+    :slower => play.set_pace(Pace.of(play.pace - 1) else return)
+    :faster => play.set_pace(Pace.of(play.pace + 1) else return)
+    :help => open_help()
+  }
+}
+
+pub view Help() {
+  if not @is_help_open { return }
+  <dialog.Dialog class="help" aria-label="How it works" on.close={@is_help_open = false}>
+    <header>
+      <h2>"How it works"</h2>
+      <button on.click={@is_help_open = false}>"Close"</button>
+    </header>
+    <p>
+      "Each blob holds up to {saturated.with_commas()} units of water. It sets when it's down to "
+      "{sets_at}, and softens again if its neighbors soak it to {softens_at}. Dry mud drinks "
+      "quickly, stone drains what touches it, and the air dries the outside."
+    </p>
+    <h3>"Things to try"</h3>
+    <ul>
+      <li>"Take turns between three spires, so that each has time to drink."</li>
+      <li>"Build at the fastest pace, and turn on the tint to see the soft core."</li>
+      <li>"Pour slurry down the foot of a thin tower until it topples."</li>
+      <li>"Stick stiff mud to the wall, and build outward as the swallows do."</li>
+    </ul>
+    <h3>"Keys"</h3>
+    <p>"While the picture has the focus, the arrow keys move your hand and Space dribbles."</p>
+    <shortcuts.Sheet commands={commands}/>
+  </dialog.Dialog>
+}
