@@ -4,6 +4,7 @@ import ./commands
 import ./mud/water { saturated, softens_at }
 import ./play
 import ./saving
+import ./stage
 
 table Mix | label: Str | advice: Str {
   stiff   | "Stiff"    | "Stays where it's put. Good for thin towers, and for the wall."
@@ -94,6 +95,9 @@ pub view Toolbar() {
       on.click={saving.clear_ledge()}
     >
       <Icon name={icons.waves}/><span class="wide-only">"Clear"</span>
+    </button>
+    <button class="ghost" aria-label="Save a picture" on.click={stage.take_picture()}>
+      <Icon name={icons.camera}/><span class="wide-only">"Save a picture"</span>
     </button>
     <button
       class="ghost icon"

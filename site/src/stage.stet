@@ -1,5 +1,6 @@
 // The canvas, with the pointer and the keys that work on it.
 import browser
+import widgets/toasts
 import ./mud/motion { ticks_a_second }
 import ./mud/stone { Stone, scene_width }
 import ./picture/painter
@@ -11,6 +12,7 @@ import ./vector { Vector }
 var pressed_pointer: Int? = none
 var held_keys = Set<Text>()
 var is_over_ledge = false
+var wants_picture = false
 
 const hand_keys: List<Text> = [" ", "ArrowLeft", "ArrowRight", "ArrowUp", "ArrowDown"]
 
@@ -85,14 +87,36 @@ fn animate(canvas: HTMLCanvasElement) {
     if ticks <= 0 { continue }
     ticks_owed -= F64(ticks)
     for _ in 0..ticks { play.tick(@heading) }
-    scene.draw(play.pile, play.hand, Extras {
-      seconds: if play.wants_calm { 0.0 } else { now / 1000.0 },
-      tapped_at: play.tapped_at,
-      is_tinted: play.is_tinted,
-      trips: play.birds.trips,
-      has_chicks: play.has_nest,
-    })
+    draw(edit scene, canvas, now / 1000.0)
   }
+}
+
+fn draw(edit scene: Scene, canvas: HTMLCanvasElement, seconds: F64) {
+  scene.draw(play.pile, Extras {
+    seconds: if play.wants_calm { 0.0 } else { seconds },
+    tapped_at: play.tapped_at,
+    is_tinted: play.is_tinted,
+    trips: play.birds.trips,
+    has_chicks: play.has_nest,
+  })
+
+  // A picture is taken before the hand is drawn, to leave it out.
+  if @wants_picture { download_picture(canvas) }
+  @wants_picture = false
+  scene.draw_hand(play.hand, not play.pile.is_out_of_mud())
+}
+
+pub fn take_picture() { @wants_picture = true }
+
+action download_picture(canvas: HTMLCanvasElement) {
+  skip if running
+
+  picture = await canvas.blob("image/png") else {
+    toasts.show("This browser couldn't make the picture.", kind: :error)
+    return
+  }
+
+  Files.download(File([picture], "mud-castle.png", type: "image/png"))
 }
 
 pub view Stage() {

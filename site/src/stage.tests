@@ -1,4 +1,4 @@
-import test_tabs { BrowserTab, css, wait }
+import test_tabs { BrowserTab, becomes_true, css, wait }
 import ./player { blob_count, color, hold, is_muddy, open_empty_ledge, pixels, point }
 
 with test_tabs
@@ -81,4 +81,14 @@ test "the button taps the middle of the ledge" {
   tab = open_empty_ledge()
   tab.click("Tap the ledge")
   expect is_ringing(tab, 460.0)
+}
+
+test "a picture is saved once for each click, at the canvas's full size" {
+  tab = open_empty_ledge()
+  tab.click("Save a picture")
+  expect becomes_true(10s, () => not tab.downloads().is_empty())
+  wait(1s)
+  [picture] = tab.downloads() else panic("there should be one download")
+  expect picture.name == "mud-castle.png" and picture.body[1..4] == "PNG"
+  expect (picture.body.be32(16), picture.body.be32(20)) == (some(1350), some(900))
 }

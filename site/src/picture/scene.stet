@@ -27,7 +27,7 @@ pub fn Scene.new(canvas: HTMLCanvasElement) -> Scene {
   Scene { pen: pen_of(canvas), view_layer, stone_layer, mud_layer: new_layer(), painter: Painter() }
 }
 
-pub fn Scene.draw(edit self, pile: Pile, hand: Hand, extras: Extras) {
+pub fn Scene.draw(edit self, pile: Pile, extras: Extras) {
   for patch in @painter.repaint(lumps.lumps_of(pile), is_tinted: extras.is_tinted) {
     image = ImageData(Uint8ClampedArray(patch.pixels), tile_size)
     @mud_layer.put_image_data(image, patch.left, patch.top)
@@ -50,8 +50,9 @@ pub fn Scene.draw(edit self, pile: Pile, hand: Hand, extras: Extras) {
   for trip in extras.trips { birds.draw_swallow(@pen, trip) }
   if extras.has_chicks { birds.draw_chicks(@pen, extras.seconds) }
   draw_layer(@pen, @mud_layer)
-  fingers.draw(@pen, hand, not pile.is_out_of_mud())
 }
+
+pub fn Scene.draw_hand(self, hand: Hand, has_mud: Bool) { fingers.draw(@pen, hand, has_mud) }
 
 // Each blob on the ledge has a shadow, and a damp patch where the stone is draining it.
 fn draw_stains(pen: Pen, pile: Pile) {
