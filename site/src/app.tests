@@ -144,3 +144,22 @@ test "the page fits a phone, and a laptop without scrolling" {
   tab.resize(1280, 720)
   expect tab.bounding_box(css("main")).height <= 720.0
 }
+
+test "muting is remembered, and the mud works just the same" {
+  tab = open_empty_ledge()
+  expect tab.attribute("Mute", "aria-pressed") == "false"
+  tab.click("Mute")
+  tab.reload()
+  hold(tab, 400.0, 400.0, 0s)
+  wait(1s)
+  expect tab.attribute("Mute", "aria-pressed") == "true" and blob_count(tab) == 1
+}
+
+test "nothing that's clicked or typed at random breaks the page, or loses any water" {
+  set_time_limit(3m)
+  tab = open_empty_ledge()
+  hold(tab, 400.0, 400.0, 2s)
+  tab.run_random_steps(40)
+  shares = ["In the mud", "Drained", "Evaporated"].map(label => figure(tab, label))
+  expect shares.sum() == figure(tab, "Units poured")
+}

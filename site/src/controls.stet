@@ -4,6 +4,7 @@ import ./commands
 import ./mud/water { saturated, softens_at }
 import ./play
 import ./saving
+import ./sound
 import ./stage
 
 table Mix | label: Str | advice: Str {
@@ -98,6 +99,15 @@ pub view Toolbar() {
     </button>
     <button class="ghost" aria-label="Save a picture" on.click={stage.take_picture()}>
       <Icon name={icons.camera}/><span class="wide-only">"Save a picture"</span>
+    </button>
+    <button
+      class="ghost icon"
+      aria-label="Mute"
+      data-tip="Mute"
+      aria-pressed={sound.is_muted}
+      on.click={sound.toggle()}
+    >
+      <Icon name={if sound.is_muted { icons.volume_x } else { icons.volume_2 }}/>
     </button>
     <button
       class="ghost icon"

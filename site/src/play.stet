@@ -6,6 +6,7 @@ import ./mud/stone { ledge_end, wall_face }
 import ./mud/swallows { Swallows }
 import ./mud/tally { tally_of }
 import ./mud/water { Runniness }
+import ./sound
 import ./vector { Vector }
 
 pub var pile = Pile()
@@ -43,6 +44,8 @@ pub fn toggle_swallows() {
 pub fn tap(x: F64) {
   @pile.tap()
   @tapped_at = x
+  sound.wake()
+  sound.knock()
 }
 
 pub fn tap_in_middle() { tap((wall_face + ledge_end) / 2.0) }
@@ -54,6 +57,7 @@ pub fn aim_at(point: Vector) {
 
 pub fn squeeze() {
   @has_dribbled = true
+  sound.wake()
   @hand.squeeze(edit @pile, @runniness, @pace)
 }
 
@@ -62,7 +66,10 @@ pub fn relax() { @hand.relax() }
 // `heading` is the way that the arrow keys are moving the hand.
 pub fn tick(heading: Vector) {
   if heading != Vector {} { aim_at(@hand.aim + heading * (150.0 / F64(ticks_a_second))) }
-  _ = @pile.tick()
+  if @pile.tick().max_by(splat => splat.speed) is some(loudest) {
+    sound.plop(@pile.bodies[loudest.index].radius, loudest.speed)
+  }
+
   @hand.tick(edit @pile, @runniness, @pace)
   @birds.tick(edit @pile)
 
