@@ -116,7 +116,7 @@ aside { display: grid; gap: 0.75rem }
 
 dd { margin: 0; font-variant-numeric: tabular-nums }
 
-.castle { grid-template-columns: 1.5fr 1fr 1fr 1fr; gap: 0.25rem }
+.castle { grid-template-columns: 1.4fr 0.9fr 1fr 1.1fr; gap: 0.25rem }
 .castle dt { color: var(--muted-foreground); font-size: 0.8rem }
 .castle dd { font-size: 1.1rem; font-weight: 600; white-space: nowrap }
 
@@ -143,6 +143,8 @@ dd { margin: 0; font-variant-numeric: tabular-nums }
 .drained { --share: var(--drained) }
 .evaporated { --share: var(--evaporated) }
 
+.help { width: min(42rem, 100vw - 2rem) }
+.help .shortcuts { display: grid; grid-template-columns: repeat(auto-fit, minmax(15rem, 1fr)); gap: 0 2rem }
 .help header { display: flex; justify-content: space-between; align-items: center }
 .help h3 { font-size: 1.05rem }
 
@@ -165,5 +167,7 @@ dd { margin: 0; font-variant-numeric: tabular-nums }
     font-size: 0.9rem;
   }
 
-  .legend { position: static; margin-top: 0.5rem; background: #2a2736 }
+  /* The legend takes the hint's place, since there's no room for it on the picture. */
+  .legend { inset: auto 0 0; gap: 0.1rem; padding: 0.3rem 0.75rem; border-radius: 14px; background: #2a2736 }
+  .legend small { display: none }
 }

@@ -120,13 +120,13 @@ test "the mud runs out at 2,000 blobs, and clearing the ledge brings it back" {
   tab = open_ledge(dry_slab(1998))
   expect tab.texts(css(".castle dd")) == ["34.0 cm", "0", "1,998", "2"]
   hold(tab, 400.0, 100.0, 2s)
-  expect figure(tab, "Left") == 0 and figure(tab, "Units poured") == 1320
+  expect figure(tab, "Blobs left") == 0 and figure(tab, "Units poured") == 1320
   expect tab.has_text(css(".hint"), "That's all the mud") and tab.is_disabled("Call the swallows")
 
   tab.click("Clear")
   hold(tab, 400.0, 100.0, 0s)
   wait(200ms)
-  expect figure(tab, "Left") == 1999 and tab.is_enabled("Call the swallows")
+  expect figure(tab, "Blobs left") == 1999 and tab.is_enabled("Call the swallows")
 }
 
 test "each mix has its name" {

@@ -10,11 +10,11 @@ type Shortcut = tap | tint | swallows | stiffer | runnier | slower | faster | he
 const commands: List<Command<Shortcut>> = [
   Command { id: :tap, label: "Tap the ledge", keys: "t" },
   Command { id: :tint, label: "Tint the wet", keys: "w" },
-  Command { id: :swallows, label: "Call or shoo the swallows", keys: "s" },
   Command { id: :stiffer, label: "Stiffer mud", keys: "1" },
   Command { id: :runnier, label: "Runnier mud", keys: "2" },
   Command { id: :slower, label: "Slower pace", keys: "3" },
   Command { id: :faster, label: "Faster pace", keys: "4" },
+  Command { id: :swallows, label: "Call or shoo the swallows", keys: "s" },
   Command { id: :help, label: "How it works", keys: "?" },
 ]
 

@@ -95,7 +95,7 @@ pub view Toolbar() {
       disabled={play.tally.poured == 0}
       on.click={saving.clear_ledge()}
     >
-      <Icon name={icons.waves}/><span class="wide-only">"Clear"</span>
+      <Icon name={icons.trash_2}/><span class="wide-only">"Clear"</span>
     </button>
     <button class="ghost" aria-label="Save a picture" on.click={stage.take_picture()}>
       <Icon name={icons.camera}/><span class="wide-only">"Save a picture"</span>

@@ -7,7 +7,7 @@ pub view Castle(tally: Tally) {
     <div><dt>"Tallest"</dt><dd>"{(tally.tallest_spire / 10.0).to_fixed(1)} cm"</dd></div>
     <div><dt>"Soft"</dt><dd>{tally.soft.with_commas()}</dd></div>
     <div><dt>"Set"</dt><dd>{tally.set.with_commas()}</dd></div>
-    <div><dt>"Left"</dt><dd>{tally.blobs_left.with_commas()}</dd></div>
+    <div><dt>"Blobs left"</dt><dd>{tally.blobs_left.with_commas()}</dd></div>
   </dl>
 }
 
