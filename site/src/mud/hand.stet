@@ -80,7 +80,8 @@ fn lift_needed(aim: Vector, bodies: [Body]) -> F64 {
   var heights = List<F64>()
   for body in bodies {
     is_in_line = (body.at.x - aim.x).abs() < 2.0 * largest_radius
-    if is_in_line and body.velocity.length() < 40.0 { heights.push(aim.y - body.at.y) }
+    is_still = not body.is_trickling() and body.velocity.length() < 40.0
+    if is_in_line and is_still { heights.push(aim.y - body.at.y) }
   }
 
   var lift = 0.0

@@ -44,3 +44,12 @@ test "a blob never starts inside the stone, wherever the hand is aimed" (x: i16,
   expect body.at.x - body.radius >= wall_face and body.at.y + body.radius < ledge_top
   expect body.at.x < scene_width and body.at.y > 0.0
 }
+
+test "mud that's dribbled against the wall clings to it in one unbroken run" {
+  var hand = Hand(Vector { x: 0.0, y: 300.0 }), pile = Pile()
+  hold(edit hand, edit pile, 3 * ticks_a_second, 7, units: 560)
+  rest(edit pile, 5)
+  heights = pile.bodies.map(body => body.at.y).filter(y => y < 400.0).sorted()
+  expect heights.size >= 18
+  for i in 1..heights.size { expect heights[i] - heights[i - 1] < 16.0 }
+}

@@ -48,8 +48,8 @@ pub fn Pile.drip(edit self, at: Vector, velocity: Vector, units: Runniness) -> i
   claim if result { @water.poured == old @water.poured + units } else { identical(self, old self) }
 
   radius = smallest_radius + (largest_radius - smallest_radius) * noise.at(@next_id, 0)
-  trickle_left = trickle.time_for(@next_id, units)
-  @add(Body { id: @next_id, at, radius, velocity, trickle_left }, units)
+  body = Body { id: @next_id, at, radius, velocity }
+  @add(Body { ..body, trickle_left: trickle.time_for(body, units) }, units)
 }
 
 // Sticks on a pellet of the stiffest mud, as a swallow does. Returns false if there's no mud left.

@@ -50,12 +50,12 @@ test "a pile that's built fast is lower, and stays soft inside" {
   expect hidden.count(it => it) * 3 > fast.water.soft_count() * 2
 }
 
-test "stiff mud sticks to the wall, and runny mud slides down it" {
+test "stiff mud sticks to the wall just below the fingers, and runny mud slides down it" {
   var pile = Pile()
   pile.drip(Vector { x: wall_face + 6.0, y: 300.0 }, Vector {}, 1000)
   pile.drip(Vector { x: wall_face + 6.0, y: 200.0 }, Vector {}, 550)
   rest(edit pile, 5)
-  expect pile.bodies[0].at.y > 350.0 and pile.bodies[1].at.y < 205.0
+  expect pile.bodies[0].at.y > 350.0 and 220.0 < pile.bodies[1].at.y < 240.0
 }
 
 test "mud that misses the ledge takes its water with it" {

@@ -9,9 +9,11 @@ import ./water { Moisture, Runniness, saturated, softens_at }
 
 const sideways_speed = 75.0
 
-// The seconds for which a fresh blob can trickle. The stiffest mud stays just where it's put.
-pub fn time_for(id: Int, units: Runniness) -> F64 {
-  min(runniness_of(units) * 12.0, 3.0) * (0.5 + noise.at(id, 1))
+// The seconds for which a fresh blob can trickle. The stiffest mud stays just where it lands.
+pub fn time_for(body: Body, units: Runniness) -> F64 {
+  // Mud that's let go against the wall slides clear of the fingers before it sticks.
+  if body.touches_stone(Stone.wall) { return 0.24 + 0.15 * runniness_of(units) }
+  min(runniness_of(units) * 12.0, 3.0) * (0.5 + noise.at(body.id, 1))
 }
 
 // From 0 for the stiffest mud to 1 for the runniest.
@@ -39,8 +41,9 @@ pub fn steer(edit bodies: [Body], wetness: [Moisture], grid: Grid, seconds: F64)
 type Course = fall | rest | sink | veer(side: F64)
 
 fn choose(body: Body, units: Int, bodies: [Body], grid: Grid) -> Course {
-  if Stone.all.any(stone => body.touches_stone(stone)) { return :rest }
-  props = props_of(body, bodies, grid) else return :fall
+  if body.touches_stone(Stone.ledge) { return :rest }
+  is_on_wall = body.touches_stone(Stone.wall)
+  props = props_of(body, bodies, grid) else return if is_on_wall { :sink } else { :fall }
 
   // It rests where there's something under it on both sides. Runnier mud needs a wider and nearer
   // shoulder, so it builds a gentler slope.
