@@ -1,4 +1,5 @@
 import ./building { rest, tallness }
+import ./stone { Stone }
 
 fn hold(edit hand: Hand, edit pile: Pile, ticks: Int, pace: Pace, units: Runniness = 660) {
   hand.squeeze(edit pile, units, pace)
@@ -52,4 +53,27 @@ test "mud that's dribbled against the wall clings to it in one unbroken run" {
   heights = pile.bodies.map(body => body.at.y).filter(y => y < 400.0).sorted()
   expect heights.size >= 18
   for i in 1..heights.size { expect heights[i] - heights[i - 1] < 16.0 }
+}
+
+data Stroke { x: u8, y: u8, units: Runniness, pace: Pace, taps: Bool }
+
+test "whatever is built dries out, and ends up standing clear of the stone" (strokes: [Stroke; 4]) {
+  set_time_limit(3m)
+  var hand = Hand(Vector {}), pile = Pile()
+  for stroke in strokes {
+    hand.aim_at(Vector { x: 100.0 + 3.0 * F64(stroke.x), y: 490.0 - F64(stroke.y) })
+    hold(edit hand, edit pile, 2 * ticks_a_second, stroke.pace, units: stroke.units)
+    if stroke.taps { pile.tap() }
+  }
+
+  // A buried blob keeps a few units for good, since a difference of one can't be shared.
+  for _ in 0..120 {
+    if pile.water.blobs.any(blob => blob.units > 10) { rest(edit pile, 1) }
+  }
+
+  expect pile.water.blobs.all(blob => blob.units <= 10)
+  for body in pile.bodies {
+    expect body.footing == :firm
+    expect Stone.all.all(stone => stone.clearance(body.at).distance > 0.0)
+  }
 }

@@ -86,6 +86,8 @@ pub fn Water.seep(edit self, links: [Link], exposures: [Exposure]) {
   require exposures.size == @blobs.size
   claim @blobs.size == old @blobs.size and @poured == old @poured
   claim @drained >= old @drained and @evaporated >= old @evaporated
+  claim if not exposures.any(it => it.is_on_stone) { @drained == old @drained }
+  claim if exposures.all(it => it.air == 0) { @evaporated == old @evaporated }
 
   // A blob sets only when its own water is low, and softens only when it has been soaked.
   claim every i, before in old @blobs {
@@ -115,6 +117,8 @@ pub fn Water.seep(edit self, links: [Link], exposures: [Exposure]) {
 fn dry(edit levels: [Units], exposures: [Exposure]) -> (Int, Int) {
   require exposures.size == levels.size
   claim result.0 >= 0 and result.1 >= 0
+  claim if not exposures.any(it => it.is_on_stone) { result.0 == 0 }
+  claim if exposures.all(it => it.air == 0) { result.1 == 0 }
   claim levels.sum() + result.0 + result.1 == (old levels).sum()
   claim every i, before in old levels { levels[i] <= before }
 
