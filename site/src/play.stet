@@ -19,7 +19,8 @@ pub var tapped_at = 0.0
 pub var runniness: Runniness = 660
 pub var pace: Pace = 7
 pub var is_tinted = false
-pub var has_dribbled = false
+pub var squeezes = 0
+pub live has_dribbled = @squeezes > 0
 pub var is_soggy = false
 pub var wants_calm = Window.matches_media("(prefers-reduced-motion: reduce)")
 
@@ -56,7 +57,7 @@ pub fn aim_at(point: Vector) {
 }
 
 pub fn squeeze() {
-  @has_dribbled = true
+  @squeezes += 1
   sound.wake()
   @hand.squeeze(edit @pile, @runniness, @pace)
 }

@@ -20,8 +20,7 @@ live slot = storage.slot("castle", first_castle(), on.outside_change: follow_oth
 var is_keeper = false
 var poured_at_save = 0
 var in_mud_at_save = 0
-
-live has_new_mud = play.pile.water.poured != @poured_at_save
+var squeezes_at_save = 0
 
 task keep_castle {
   load()
@@ -45,12 +44,16 @@ fn load() {
   @poured_at_save = play.pile.water.poured
 }
 
+// The other tab's castle wins, unless the player is at work in this one.
 fn follow_other_tab() {
-  if not @has_new_mud { load() }
+  if play.squeezes == @squeezes_at_save and not play.hand.is_squeezing { load() }
 }
 
 fn save_changes() {
-  if @has_new_mud or (@is_keeper and play.pile.water.in_mud() != @in_mud_at_save) { save() }
+  water = play.pile.water
+  has_dried = water.in_mud() != @in_mud_at_save
+  if water.poured != @poured_at_save or (@is_keeper and has_dried) { save() }
+  @squeezes_at_save = play.squeezes
 }
 
 fn save() {

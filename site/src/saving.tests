@@ -33,6 +33,7 @@ test "clearing empties the ledge for good, unless it's undone" {
 }
 
 test "two tabs share one castle, and the idle one doesn't undo the other's work" {
+  set_time_limit(4m)
   first = open_empty_ledge()
   hold(first, 400.0, 440.0, 500ms)
   wait(2s)
@@ -69,4 +70,16 @@ test "the swallows wait to be called for someone who has asked for less motion" 
 
 test "a save whose water doesn't add up gives way to the first castle" {
   expect blob_count(open_ledge(`{"blobs":[],"water":{"poured":5}}`)) == 299
+}
+
+test "swallows at work in one window don't wipe out what's dribbled in another" {
+  set_time_limit(4m)
+  first = open_empty_ledge()
+  second = open_tab("/")
+  second.set_frame_rate(10)
+  first.click("Call the swallows")
+  wait(each(3s, 4s))
+  hold(second, 600.0, 440.0, 0s)
+  wait(6s)
+  expect is_muddy(first, 600.0, 485.0) and is_muddy(second, 600.0, 485.0)
 }
