@@ -101,6 +101,17 @@ pub fn Pile.tick(edit self) -> List<Splat> {
     @seep()
   }
 
+  @move()
+}
+
+fn Pile.move(edit self) -> List<Splat> {
+  claim identical(@water, old @water)
+
+  // Set mud that's joined to the stone stays just as it is, however hard the ledge is shaking.
+  claim every i, before in old @bodies {
+    if before.footing == :firm { identical(@bodies[i], before) }
+  }
+
   grid = neighbors.Grid(@bodies)
   @grips = grips.find(@bodies, @water.blobs, grid, @grips, 1.0 - 0.55 * @tremor().powi(2))
   trickle.steer(edit @bodies, @water.blobs, grid, 1.0 / F64(motion.ticks_a_second))
