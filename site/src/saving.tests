@@ -32,6 +32,15 @@ test "clearing empties the ledge for good, unless it's undone" {
   expect blob_count(tab) == 0
 }
 
+test "clearing sends the swallows away, so the ledge stays empty" {
+  tab = open_empty_ledge()
+  tab.click("Call the swallows")
+  wait(2s)
+  tab.click("Clear")
+  wait(3s)
+  expect blob_count(tab) == 0 and tab.is_visible("Call the swallows")
+}
+
 test "two tabs share one castle, and the idle one doesn't undo the other's work" {
   set_time_limit(4m)
   first = open_empty_ledge()

@@ -77,10 +77,25 @@ test "a press on the ledge taps it there, and drips nothing" {
   expect not is_ringing(tab, 250.0)
 }
 
-test "the button taps the middle of the ledge" {
+test "the button and the T key tap the middle of the ledge" {
   tab = open_empty_ledge()
   tab.click("Tap the ledge")
   expect is_ringing(tab, 460.0)
+  wait(2s)
+  expect not is_ringing(tab, 460.0)
+  tab.press("t")
+  expect is_ringing(tab, 460.0)
+}
+
+test "the stone darkens under mud that's draining, and dries again" {
+  tab = open_empty_ledge()
+  dry = color(tab, 300.0, 506.0)
+  tab.type("Runniness", "1000")
+  hold(tab, 300.0, 440.0, 0s)
+  wait(800ms)
+  expect color(tab, 300.0, 506.0).r < dry.r - 10
+  wait(10s)
+  expect color(tab, 300.0, 506.0) == dry
 }
 
 test "a picture is saved once for each click, at the canvas's full size" {
