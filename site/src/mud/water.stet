@@ -142,17 +142,20 @@ fn share(edit levels: [Units], links: [Link]) {
     }
   }
 
-  for link in links {
-    (wetter, drier) = if levels[link.a] > levels[link.b] {
-      (link.a, link.b)
-    } else {
-      (link.b, link.a)
-    }
+  for link in links { exchange(edit levels, link.a, link.b) }
+}
 
-    flow = drawn_by_mud(levels[wetter], levels[drier])
-    levels[wetter] -= flow
-    levels[drier] += flow
-  }
+fn exchange(edit levels: [Units], a: Size, b: Size) {
+  spec was_a = (old levels)[a]
+  spec was_b = (old levels)[b]
+  claim if was_a >= was_b { was_a >= levels[a] >= levels[b] >= was_b }
+  claim if was_b >= was_a { was_b >= levels[b] >= levels[a] >= was_a }
+  claim if min(was_a, was_b) < softens_at and (was_a - was_b).abs() >= 2 { levels[a] != was_a }
+
+  (wetter, drier) = if levels[a] > levels[b] { (a, b) } else { (b, a) }
+  flow = drawn_by_mud(levels[wetter], levels[drier])
+  levels[wetter] -= flow
+  levels[drier] += flow
 }
 
 // What the drier of two blobs drinks from the other in a beat. Dry mud pulls hard and soaked mud
