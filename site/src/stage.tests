@@ -1,5 +1,5 @@
 import test_tabs { BrowserTab, becomes_true, css, wait }
-import ./player { blob_count, color, hold, is_muddy, open_empty_ledge, pixels, point }
+import ./player { blob_count, color, figure, hold, is_muddy, open_empty_ledge, pixels, point }
 
 with test_tabs
 
@@ -60,6 +60,34 @@ test "the hand lets go when the focus leaves with a key still down" {
   expect is_dripping(tab)
   tab.focus("Pace")
   expect not is_dripping(tab)
+}
+
+// How much redder than blue each pixel is, on a line out through the edge of a blob on the ledge.
+fn edge_of(tab: BrowserTab, x: F64) -> List<Int> {
+  List.filled_by(16, step => color(tab, x + 3.0 + F64(step) / 2.0, 485.0)).map(it => it.r - it.b)
+}
+
+// Drying changes a pixel by a few levels in a frame, and an edge that moves changes it by many.
+fn is_wobbling(tab: BrowserTab, x: F64) -> Bool {
+  for _ in 0..3 {
+    before = edge_of(tab, x)
+    wait(100ms)
+    for i, warmth in edge_of(tab, x) {
+      if (warmth - before[i]).abs() > 12 { return true }
+    }
+  }
+
+  false
+}
+
+test "a blob on the ledge goes on wobbling in the picture until it has set" {
+  tab = open_empty_ledge()
+  tab.type("Runniness", "1000")
+  hold(tab, 400.0, 440.0, 0s)
+  wait(1500ms)
+  expect is_wobbling(tab, 400.0) and figure(tab, "Soft") == 1
+  wait(2s)
+  expect figure(tab, "Set") == 1 and not is_wobbling(tab, 400.0)
 }
 
 // A tap's rings are white, and the ledge's face is gray.
