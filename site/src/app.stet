@@ -5,9 +5,12 @@ import ./commands { Help }
 import ./controls { Actions, Sliders, Toolbar }
 import ./figures { Castle, Hint, Ledger, Legend }
 import ./play
+import ./speaker { Speaker, WebAudio }
 import ./stage { Stage }
 
 const config = site.Config { base: "./", wasm: ["site/src/picture/patch"] }
+
+with Speaker = WebAudio {}
 
 view Page() {
   <main on.keydown={commands.press(event)}>
