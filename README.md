@@ -15,7 +15,8 @@ it has only been tried in Chromium.
   picture, move with the arrow keys and hold Space.
 - **Runniness** is how much water each blob starts with. Stiff mud makes thin towers, creamy mud
   tapers, and slurry soaks what it touches, which can topple a tower.
-- **Pace** is how fast the blobs fall. Too fast, and the pile stays soft under its crust.
+- **Pace** is how fast the blobs fall, if nothing is in their way. Too fast, and the pile stays soft
+  under its crust.
 - **Tap the ledge,** by pressing on it or with T, to shake whatever is soft.
 - **Tint the wet** (W) shows soft mud in blue, and reads the blob that you point at.
 - **The swallows** (S) build a nest on the wall, from the same mud and by the same rules.
@@ -50,6 +51,11 @@ saves. No test listens to the sound.
 - A fresh blob keeps its water until it has stopped trickling, and a buried one keeps its last few
   units for good.
 - Set mud never cracks. It only comes loose when the mud that holds it is soft.
+- The hand falls behind its pace when there's mud just under its fingers, since a blob waits for
+  room. It makes up a wait of one blob, and forgets the rest. Well above the mud, it keeps every
+  pace. Close over a pile it keeps up to about 10 a second, and past that fresh mud can't trickle
+  away in time: held at 9 cm for ten seconds, 13 gives about 12.5, and 20 gives 14 to 16. Mud backs
+  up sooner against the wall, and the hand stops when a tower reaches the top of the picture.
 - Clearing the ledge starts the count of water again from nothing.
 
 ## The code

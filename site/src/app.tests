@@ -99,9 +99,12 @@ test "the hint follows the building" {
   hold(tab, 400.0, 400.0, 1s)
   expect tab.has_text(css(".hint"), "Go slowly")
   tab.type("Pace", "20")
-  hold(tab, 400.0, 400.0, 4s)
-  expect tab.has_text(css(".hint"), "staying soft inside")
+  tab.pointer_down()
+  expect becomes_true(8s, () => tab.has_text(css(".hint"), "staying soft inside"))
+  expect 60 <= figure(tab, "Soft") <= 62
+  tab.pointer_up()
   expect becomes_true(20s, () => tab.has_text(css(".hint"), "Go slowly"))
+  expect 0 < figure(tab, "Soft") < 20
 }
 
 // A save of dry blobs, in rows of sixty on the ledge.

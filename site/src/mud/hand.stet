@@ -1,7 +1,7 @@
 // The hand that the mud drips from.
 import ./body { Body, largest_radius }
 import ./motion { ticks_a_second }
-import ./pile { Pile }
+import ./pile { Pile, most_blobs }
 import ./stone { ledge_top, scene_width, wall_face }
 import ./water { Runniness }
 import ../noise
@@ -17,6 +17,10 @@ const highest = 44.0
 // The fingertips stay this far above the ledge, and above any mud.
 const clearance = 36.0
 
+// A hand that's held up can owe one more blob, to make up for a short wait. It forgets a longer
+// one, so that mud never comes in a burst.
+const most_swelling = 2 * ticks_a_second - 1
+
 pub type Hand {
   pub readonly aim: Vector,
   // How far the hand has risen from where it's aimed, to keep out of the mud.
@@ -25,6 +29,7 @@ pub type Hand {
   // The next blob swells by the pace at each tick, and falls at `ticks_a_second`.
   swelling: Int = 0,
 }
+  claim 0 <= @swelling <= most_swelling
 
 pub fn Hand.new(aim: Vector) -> Hand { Hand { aim: within_reach(aim) } }
 
@@ -41,6 +46,8 @@ pub fn Hand.ripeness(self) -> F64 { min(F64(@swelling) / F64(ticks_a_second), 1.
 
 // The first blob falls at once, so that even the shortest squeeze gives one.
 pub fn Hand.squeeze(edit self, edit pile: Pile, units: Runniness, pace: Pace) {
+  claim if old @is_squeezing { identical(pile, old pile) and identical(self, old self) }
+
   if @is_squeezing { return }
   @is_squeezing = true
   @lift = lift_needed(@aim, pile.bodies)
@@ -54,25 +61,51 @@ pub fn Hand.relax(edit self) {
 }
 
 pub fn Hand.tick(edit self, edit pile: Pile, units: Runniness, pace: Pace) {
+  spec count = old pile.bodies.size
+  spec owed = min(old @swelling + pace, most_swelling)
+
   // A relaxed hand never drips.
   claim if not old @is_squeezing { identical(pile, old pile) }
+
+  // Each blob is paid for out of the pace, so the hand is never ahead of it.
+  claim if old @is_squeezing {
+    @swelling + (pile.bodies.size - count) * ticks_a_second == owed
+  }
+
+  claim identical(pile, old pile)
+    or (pile.bodies.size == count + 1 and pile.water.poured == old pile.water.poured + units)
+
+  // A blob that's due waits only if there's mud in its way, or none left.
+  claim if old @is_squeezing and owed >= ticks_a_second and pile.bodies.size == count {
+    is_crowded(@spout(pile.ticks), pile.bodies) or count == most_blobs
+  }
 
   needed = lift_needed(@aim, pile.bodies)
   @lift += (needed - @lift) * (if needed > @lift { 0.3 } else { 0.12 })
   if not @is_squeezing { return }
-  if @swelling < ticks_a_second { @swelling += pace }
+  @swelling = min(@swelling + pace, most_swelling)
   if @swelling >= ticks_a_second { @drip(edit pile, units, pace) }
 }
 
 // A ripe blob waits on the fingers until there's room for it.
 fn Hand.drip(edit self, edit pile: Pile, units: Runniness, pace: Pace) {
-  // No hand is quite steady, which is where a spire's knobs come from.
-  tips = @fingertips()
-  at = Vector { ..tips, x: max(tips.x + 4.5 * noise.signed(pile.ticks, 5), leftmost) }
-  if pile.bodies.any(body => (body.at - at).length() < body.radius + largest_radius) { return }
+  proved require @swelling >= ticks_a_second
+
+  at = @spout(pile.ticks)
+  if is_crowded(at, pile.bodies) { return }
 
   // A harder squeeze sends each blob off faster, and so out of the next one's way.
   if pile.drip(at, Vector { y: 70.0 + 9.0 * F64(pace) }, units) { @swelling -= ticks_a_second }
+}
+
+// Where a blob starts. No hand is quite steady, which is where a spire's knobs come from.
+fn Hand.spout(self, ticks: Int) -> Vector {
+  tips = @fingertips()
+  Vector { ..tips, x: max(tips.x + 4.5 * noise.signed(ticks, 5), leftmost) }
+}
+
+fn is_crowded(at: Vector, bodies: [Body]) -> Bool {
+  bodies.any(body => (body.at - at).length() < body.radius + largest_radius)
 }
 
 // How far above `aim` the first gap is that the fingers fit in.

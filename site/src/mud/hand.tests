@@ -18,6 +18,47 @@ test "a squeeze gives one blob at once, and then keeps to its pace" {
   expect pile.bodies.size == 1 + 2 * pace
 }
 
+test "well above the mud, every pace is kept for ten seconds" {
+  pace: Pace = each(1..=20)
+  var hand = Hand(Vector { x: 400.0, y: 100.0 }), pile = Pile()
+  hold(edit hand, edit pile, 10 * ticks_a_second, pace)
+  expect pile.water.poured == (1 + 10 * pace) * 660
+}
+
+// README.md gives these figures.
+test "close over a pile, a slow pace is kept and a fast one falls behind, but only so far" {
+  (pace, fewest) = each((4, 40), (7, 70), (10, 95), (13, 115), (16, 120), (20, 135))
+  units: Runniness = each(560, 660, 800)
+  var hand = Hand(Vector { x: 400.0, y: ledge_top - 90.0 }), pile = Pile()
+  hold(edit hand, edit pile, 10 * ticks_a_second, Pace(pace), units: units)
+  expect fewest <= pile.water.poured / units - 1 <= 10 * pace
+}
+
+test "a blob never starts inside another, however fast the pace" {
+  var hand = Hand(Vector { x: each(0.0, 400.0), y: 450.0 }), pile = Pile()
+  hand.squeeze(edit pile, 660, 20)
+  for _ in 0..5 * ticks_a_second {
+    _ = pile.tick()
+    count = pile.bodies.size
+    hand.tick(edit pile, 660, 20)
+    fresh = pile.bodies.get(count) else continue
+    for body in pile.bodies[..count] {
+      expect (body.at - fresh.at).length() >= body.radius + fresh.radius
+    }
+  }
+}
+
+test "a hand that has been held up for long makes up just one blob" {
+  var hand = Hand(Vector { x: 400.0, y: 100.0 }), pile = Pile()
+  hand.squeeze(edit pile, 660, 2)
+
+  // The pile isn't ticking, so the first blob stays in the way.
+  for _ in 0..10 * ticks_a_second { hand.tick(edit pile, 660, 2) }
+  expect pile.bodies.size == 1
+  hold(edit hand, edit pile, 2 * ticks_a_second, 2)
+  expect pile.bodies.size == 1 + 1 + 2 * 2
+}
+
 test "a second squeeze adds nothing while the first is held" {
   var hand = Hand(Vector { x: 400.0, y: 100.0 }), pile = Pile()
   hand.squeeze(edit pile, 660, 1)
