@@ -56,7 +56,9 @@ saves. No test listens to the sound.
   pace. Close over a pile it keeps up to about 10 a second, and past that fresh mud can't trickle
   away in time: held at 9 cm for ten seconds, 13 gives about 12.5, and 20 gives 14 to 16. Mud backs
   up sooner against the wall, and the hand stops when a tower reaches the top of the picture.
-- Clearing the ledge starts the count of water again from nothing.
+- Clearing the ledge starts the count of water again from nothing. For ten seconds, Undo brings the
+  castle back with its count. It takes the place of any mud that has been dribbled since, in any
+  tab, and "Swap back" is then offered for that mud in the same way.
 
 ## The code
 
