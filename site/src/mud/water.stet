@@ -81,13 +81,20 @@ pub fn Water.spill(edit self, index: Size) {
   @drained += @blobs.remove(index).units
 }
 
-// Lets water move for one beat: between the blobs that touch, into stone and into the air.
+// Lets water move for one beat: between the blobs that touch, and then into stone and into the air.
 pub fn Water.seep(edit self, links: [Link], exposures: [Exposure]) {
   require exposures.size == @blobs.size
   claim @blobs.size == old @blobs.size and @poured == old @poured
   claim @drained >= old @drained and @evaporated >= old @evaporated
   claim if not exposures.any(it => it.is_on_stone) { @drained == old @drained }
   claim if exposures.all(it => it.air == 0) { @evaporated == old @evaporated }
+  claim has_dried(
+    shared(old @blobs, links),
+    @blobs.map(blob => blob.units),
+    exposures,
+    @drained - old @drained,
+    @evaporated - old @evaporated,
+  )
 
   // A blob sets only when its own water is low, and softens only when it has been soaked.
   claim every i, before in old @blobs {
@@ -105,12 +112,37 @@ pub fn Water.seep(edit self, links: [Link], exposures: [Exposure]) {
     }
   }
 
-  var levels: List<Units> = @blobs.map(blob => blob.units)
-  share(edit levels, links)
+  var levels = shared(@blobs, links)
   (drained, evaporated) = dry(edit levels, exposures)
   @drained += drained
   @evaporated += evaporated
   @blobs = List.filled_by(levels.size, i => @blobs[i].holding(levels[i]))
+}
+
+// Says which blobs the stone and the air may take water from, though not how fast.
+spec fn has_dried(
+  before: [Units],
+  after: [Units],
+  exposures: [Exposure],
+  drained: Int,
+  evaporated: Int,
+) -> Bool {
+  if not (before.size == after.size == exposures.size) { return false }
+
+  // A blob loses water exactly when it has some, and is on stone or in the air.
+  is_each_right = every i, exposure in exposures {
+    if before[i] > 0 and (exposure.is_on_stone or exposure.air > 0) {
+      after[i] < before[i]
+    } else {
+      after[i] == before[i]
+    }
+  }
+
+  // All that's drained was lost by blobs on stone, and all that's evaporated by blobs in the air.
+  all = range_list(0, exposures.size)
+  is_each_right
+    and drained <= all.sum(i => if exposures[i].is_on_stone { before[i] - after[i] } else { 0 })
+    and evaporated <= all.sum(i => if exposures[i].air > 0 { before[i] - after[i] } else { 0 })
 }
 
 // Returns how much the stone took, and how much the air did.
@@ -121,6 +153,7 @@ fn dry(edit levels: [Units], exposures: [Exposure]) -> (Int, Int) {
   claim if exposures.all(it => it.air == 0) { result.1 == 0 }
   claim levels.sum() + result.0 + result.1 == (old levels).sum()
   claim every i, before in old levels { levels[i] <= before }
+  claim has_dried(old levels, levels, exposures, result.0, result.1)
 
   var drained = 0, evaporated = 0
   for i, exposure in exposures {
@@ -134,15 +167,22 @@ fn dry(edit levels: [Units], exposures: [Exposure]) -> (Int, Int) {
   (drained, evaporated)
 }
 
-fn share(edit levels: [Units], links: [Link]) {
-  claim levels.sum() == (old levels).sum()
-  claim every i, before in old levels {
-    if levels[i] != before {
+// Each blob's water, once each pair of neighbors has had its exchange.
+fn shared(blobs: [Moisture], links: [Link]) -> List<Units> {
+  claim result.size == blobs.size and result.sum() == blobs.sum(blob => blob.units)
+  claim every i, before in blobs {
+    if result[i] != before.units {
       any link in links { link.a == i or link.b == i }
     }
   }
 
+  // Each link gets one exchange, in its turn.
+  claim exchange.calls.size == links.size
+  claim before exchange(_, a, b) { links.get(exchange.calls.size) == Link { a, b } }
+
+  var levels: List<Units> = blobs.map(blob => blob.units)
   for link in links { exchange(edit levels, link.a, link.b) }
+  levels
 }
 
 fn exchange(edit levels: [Units], a: Size, b: Size) {
@@ -151,6 +191,10 @@ fn exchange(edit levels: [Units], a: Size, b: Size) {
   claim if was_a >= was_b { was_a >= levels[a] >= levels[b] >= was_b }
   claim if was_b >= was_a { was_b >= levels[b] >= levels[a] >= was_a }
   claim if min(was_a, was_b) < softens_at and (was_a - was_b).abs() >= 2 { levels[a] != was_a }
+
+  // What one loses the other gains, and no third blob has any part in it.
+  claim levels[a] + levels[b] == was_a + was_b
+  claim every i, before in old levels { i == a or i == b or levels[i] == before }
 
   (wetter, drier) = if levels[a] > levels[b] { (a, b) } else { (b, a) }
   flow = drawn_by_mud(levels[wetter], levels[drier])

@@ -34,6 +34,15 @@ test "stone drains a blob, air dries it, and a buried one keeps its water" {
   expect (water.poured, water.in_mud(), water.drained, water.evaporated) == (1800, 1772, 18, 10)
 }
 
+test "a buried blob between one on stone and one in the air loses water only to them" {
+  var water = poured([600, 600, 600])
+  links = [Link { a: 0, b: 1 }, Link { a: 1, b: 2 }]
+  water.seep(links, [on_stone, buried, in_the_air])
+  expect levels_of(water) == [582, 600, 590]
+  for _ in 0..30 { water.seep(links, [on_stone, buried, in_the_air]) }
+  expect water.blobs[1].units < sets_at
+}
+
 test "a dry neighbor sets fresh mud several times sooner than the air does" {
   var pair = dried_to(0)
   pair.pour(650)
