@@ -13,6 +13,20 @@ test "the castle and its water are still there after a reload, even a sudden one
   expect is_muddy(tab, 400.0, 485.0)
 }
 
+test "a blob's tilt is drawn, and is still there after it has been saved again" {
+  tab = open_ledge("""
+    \{"blobs":[\{"id":0,"x":400,"y":485,"radius":6,"tilt":-0.8,"flatness":1}],
+    "water":\{"blobs":[\{"units":0,"is_set":true}]}}
+    """)
+
+  expect is_muddy(tab, 406.0, 479.5) and not is_muddy(tab, 394.0, 479.5)
+  hold(tab, 600.0, 440.0, 0s)
+  tab.reload()
+  wait(200ms)
+  expect blob_count(tab) == 2
+  expect is_muddy(tab, 406.0, 479.5) and not is_muddy(tab, 394.0, 479.5)
+}
+
 test "clearing empties the ledge for good, unless it's undone" {
   tab = open_empty_ledge()
   expect tab.is_disabled("Clear")

@@ -15,6 +15,25 @@ test "a castle reads back with the same water, and its set mud still firm" {
   expect restored.bodies[80].id == 80
 }
 
+test "each blob reads back with its own id, size, tilt and flatness" {
+  var pile = Pile()
+
+  // The first blob misses the ledge, so that no blob's id is its index.
+  pile.drip(Vector { x: 860.0, y: 500.0 }, Vector {}, 600)
+  dribble(edit pile, 450.0, 60, 700, 5)
+  expect pile.bodies[0].id == 1 and pile.bodies.any(body => 0.1 < body.shape.flatness < 0.9)
+  expect pile.bodies.any(body => body.shape.tilt < -0.5)
+  expect pile.bodies.any(body => body.shape.tilt > 0.5)
+
+  restored = json.decode<Keepsake>(json.encode(Keepsake.of(pile))).pile()
+  for i, body in pile.bodies {
+    again = restored.bodies[i]
+    expect again.id == body.id and again.radius.is_near(body.radius, 0.006)
+    expect again.shape.tilt.is_near(body.shape.tilt, 0.006)
+    expect again.shape.flatness.is_near(body.shape.flatness, 0.006)
+  }
+}
+
 const one_blob = """
   \{"blobs":[\{"id":0,"x":300,"y":485,"radius":5,"tilt":0,"flatness":1}],
   "water":\{"blobs":[\{"units":100,"is_set":true}],"poured":600,"drained":200,"evaporated":300}}
