@@ -59,6 +59,9 @@ saves. No test listens to the sound.
 - Clearing the ledge starts the count of water again from nothing. For ten seconds, Undo brings the
   castle back with its count. It takes the place of any mud that has been dribbled since, in any
   tab, and "Swap back" is then offered for that mud in the same way.
+- A save that can't be read gives way to the first visit's castle. That's one whose water doesn't add
+  up, that has one id twice, or that has a blob more than 2.5 cm inside the stone or 10 cm below the
+  picture. A toppling tower can drive a blob about half that far into the stone.
 
 ## The code
 

@@ -160,6 +160,17 @@ test "a save whose water doesn't add up gives way to the first castle" {
   expect blob_count(open_ledge(`{"blobs":[],"water":{"poured":5}}`)) == 299
 }
 
+test "a save with one id twice, or a blob far inside the wall, gives way to the first castle" {
+  (id, x, count) = each((1, 410, 2), (0, 410, 299), (1, 40, 299))
+  saved = """
+    \{"blobs":[\{"id":0,"x":400,"y":485,"radius":5,"tilt":0,"flatness":1},
+    \{"id":{id},"x":{x},"y":485,"radius":5,"tilt":0,"flatness":1}],
+    "water":\{"blobs":[\{"units":0,"is_set":true},\{"units":0,"is_set":true}]}}
+    """
+
+  expect blob_count(open_ledge(saved)) == count
+}
+
 test "swallows at work in one window don't wipe out what's dribbled in another" {
   set_time_limit(4m)
   first = open_empty_ledge()

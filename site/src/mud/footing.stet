@@ -11,6 +11,7 @@ const tumbling_speed = 20.0
 pub fn update(edit bodies: [Body], wetness: [Moisture], survey: Survey) {
   require bodies.size == wetness.size
   claim every i, moisture in wetness { (bodies[i].footing == :soft) == not moisture.is_set }
+  claim every i, before in old bodies { bodies[i].id == before.id }
 
   for i, footing in find(bodies, wetness, survey) {
     if bodies[i].footing == footing { continue }

@@ -1,38 +1,71 @@
-// A castle as it's kept between visits. One whose water doesn't add up can't be read.
+// A castle as it's kept between visits. A save can't be read if its water doesn't add up, if two of
+// its blobs have the same id, or if one is where no mud could be.
 import json { Json }
 import ./body { Body, largest_radius, smallest_radius }
 import ./pile { Pile, most_blobs }
 import ./shape { Shape }
+import ./stone { ledge_bottom, ledge_end, ledge_top, scene_height, wall_face }
 import ./water { Water }
 import ../vector { Vector }
 
 // Nobody can play long enough to reach these limits, which keep a damaged save from overflowing.
-type Id = Int where 0 <= it < 100_000_000
-type Figure = F64 where -10_000.0 <= it <= 10_000.0
+const id_limit = 100_000_000
+const largest_figure = 10_000.0
+
+type Id = Int where 0 <= it < id_limit
+type Figure = F64 where -largest_figure <= it <= largest_figure
+
+// A toppling tower can drive a blob half this far into the stone, and a blob that's falling out of
+// sight gets half this far below the scene before it's forgotten.
+const deepest = 25.0
+const lowest = scene_height + 100.0
 
 data KeptBlob { id: Id, x: Figure, y: Figure, radius: F64, tilt: Figure, flatness: F64 }
   where smallest_radius <= radius <= largest_radius and 0.0 <= flatness <= 1.0
 
 KeptBlob is Json
 
+fn is_deep_in_ledge(x: F64, y: F64) -> Bool {
+  x < ledge_end - deepest and ledge_top + deepest < y < ledge_bottom
+}
+
+fn KeptBlob.is_astray(self) -> Bool {
+  @x < wall_face - deepest or @y > lowest or is_deep_in_ledge(@x, @y)
+}
+
 pub type Keepsake { blobs: List<KeptBlob>, water: Water }
   claim @blobs.size == @water.blobs.size and @blobs.size <= most_blobs
+  // allow(slow-guard): the claim above keeps the list to 2,000 blobs.
+  claim every later in 0..@blobs.size {
+    every earlier in 0..later { @blobs[earlier].id != @blobs[later].id }
+  }
+  claim every blob in @blobs { not blob.is_astray() }
 
 pub Keepsake is Json
 
+// This has to keep the claims above, so whatever the page saves can be read again.
 pub fn Keepsake.of(pile: Pile) -> Keepsake {
   claim identical(result.water, pile.water)
 
-  Keepsake { blobs: pile.bodies.map(kept), water: pile.water }
+  // A save that was written by hand may have left no ids to spare.
+  needs_new_ids = pile.bodies.any(body => body.id >= id_limit)
+  blobs = List.filled_by(pile.bodies.size, i => {
+    kept(pile.bodies[i], if needs_new_ids { i } else { pile.bodies[i].id })
+  })
+
+  Keepsake { blobs, water: pile.water }
 }
 
-fn kept(body: Body) -> KeptBlob {
+// A blob that's astray is moved, since a save that couldn't be read would lose the whole castle.
+fn kept(body: Body, id: Id) -> KeptBlob {
+  x = body.at.x.round_to(2).clamp(wall_face - deepest, largest_figure)
+  y = body.at.y.round_to(2).clamp(-largest_figure, lowest)
   KeptBlob {
-    id: body.id,
-    x: body.at.x.round_to(2),
-    y: body.at.y.round_to(2),
+    id,
+    x,
+    y: if is_deep_in_ledge(x, y) { ledge_top + deepest } else { y },
     radius: body.radius.round_to(2),
-    tilt: body.shape.tilt.round_to(2),
+    tilt: body.shape.tilt.round_to(2).clamp(-largest_figure, largest_figure),
     flatness: body.shape.flatness.round_to(2),
   }
 }

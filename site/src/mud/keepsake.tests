@@ -44,9 +44,56 @@ test "a save that breaks a rule can't be read" {
     (`"poured":600`, `"poured":601`),
     (`"is_set":true`, `"is_set":false`),
     (`"radius":5`, `"radius":50`),
+    (`"x":300`, `"x":40`),
+    (`"x":300`, `"x":84.9`),
+    (`"y":485`, `"y":520`),
+    (`"y":485`, `"y":5000`),
     (`{"units":100,"is_set":true}`, `{"units":100,"is_set":true},{"units":0,"is_set":true}`),
   )
 
   expect json.try_decode<Keepsake>(one_blob) is not none
   expect json.try_decode<Keepsake>(one_blob.replace(good, bad)) is none
+}
+
+test "a save is read if its blob is anywhere that play could leave one" {
+  place = each(
+    `"x":116,"y":200`,
+    `"x":98,"y":200`,
+    `"x":300,"y":502`,
+    `"x":800,"y":530`,
+    `"x":780,"y":551`,
+    `"x":950,"y":650`,
+    `"x":300,"y":-40`,
+  )
+
+  expect json.try_decode<Keepsake>(one_blob.replace(`"x":300,"y":485`, place)) is not none
+}
+
+// A save of dry blobs with these ids, in a row on the ledge.
+fn row_of(ids: [Int]) -> Text {
+  blobs = List.filled_by(ids.size, i => {
+    json.fill(`{"id":?,"x":?,"y":485,"radius":5,"tilt":0,"flatness":1}`, ids[i], 200 + 10 * i)
+  })
+
+  water = List.filled(ids.size, `{"units":0,"is_set":true}`).join(",")
+  `{"blobs":[` + blobs.join(",") + `],"water":{"blobs":[` + water + "]}}"
+}
+
+test "a save is read just if no two of its blobs have the same id" {
+  (a, b, c) = (each(0..3), each(0..3), each(0..3))
+  is_read = json.try_decode<Keepsake>(row_of([a, b, c])) is not none
+  expect is_read == (a != b and b != c and a != c)
+}
+
+test "a castle whose save has the very last id can be built on, and saved again" {
+  var pile = json.decode<Keepsake>(row_of([99_999_999, 5])).pile()
+  dribble(edit pile, 205.0, 3, 600, 20)
+  expect json.decode<Keepsake>(json.encode(Keepsake.of(pile))).pile().bodies.size == 5
+}
+
+test "a castle's save can be read, wherever a blob has got to" (x: i16, y: i16, is_near: Bool) {
+  var pile = Pile()
+  at = Vector { x: F64(x), y: F64(y) }
+  pile.drip(if is_near { Vector { x: 400.0, y: 520.0 } + at / 100.0 } else { at }, Vector {}, 600)
+  expect json.decode<Keepsake>(json.encode(Keepsake.of(pile))).water == pile.water
 }

@@ -22,6 +22,7 @@ pub data Splat { index: Int, speed: F64 }
 // shove on every blob, as a share of its weight.
 pub fn advance(edit bodies: [Body], edit grips: [Grip], sway: F64) -> List<Splat> {
   claim every i, before in old bodies { bodies[i].footing == before.footing }
+  claim every i, before in old bodies { bodies[i].id == before.id }
   claim every i, before in old bodies {
     if before.footing == :firm { identical(bodies[i], before) }
   }

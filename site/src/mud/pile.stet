@@ -28,6 +28,9 @@ pub type Pile {
   tremor_left: Int = 0,
 }
   claim @bodies.size == @water.blobs.size and @bodies.size <= most_blobs
+  // Blobs are told apart by their ids, and two with the same one would pass through each other.
+  claim @bodies.all_distinct(body => body.id)
+  claim @next_id >= 0 and every body in @bodies { 0 <= body.id < @next_id }
   // A blob moves as soft mud exactly when its own water says that it isn't set.
   claim every i, body in @bodies { (body.footing == :soft) == not @water.blobs[i].is_set }
 
@@ -35,6 +38,7 @@ pub fn Pile.new() -> Pile { Pile {} }
 
 pub fn Pile.restored(take bodies: List<Body>, take water: Water) -> Pile {
   require bodies.size == water.blobs.size and bodies.size <= most_blobs
+  proved require bodies.all_distinct(body => body.id) and bodies.all(body => body.id >= 0)
   claim identical(result.water, water)
 
   footing.update(edit bodies, water.blobs, neighbors.survey(bodies))
@@ -58,7 +62,7 @@ pub fn Pile.press_pellet(edit self, at: Vector) -> Bool {
 }
 
 fn Pile.add(edit self, body: Body, units: Runniness) -> Bool {
-  proved require body.footing == :soft
+  proved require body.footing == :soft and body.id == @next_id
 
   if @is_out_of_mud() { return false }
   @bodies.push(body)
