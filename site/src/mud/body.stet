@@ -6,6 +6,8 @@ import ../vector { Vector }
 pub const smallest_radius = 4.2
 pub const largest_radius = 6.4
 
+pub type Radius = F64 where 0.0 < it <= largest_radius
+
 // Mud is sticky, so two surfaces count as touching across a gap this small.
 pub const reach = 3.0
 
@@ -17,7 +19,7 @@ pub data Body {
   // This stays the same when an earlier blob is spilled, though the blob's index doesn't.
   id: Int,
   at: Vector,
-  radius: F64,
+  radius: Radius,
   velocity: Vector = Vector {},
   footing: Footing = :soft,
   // The seconds for which it can still trickle. They count down while it's touching something.
@@ -28,9 +30,15 @@ pub data Body {
 pub fn Body.is_trickling(self) -> Bool { @trickle_left > 0.0 and @footing == :soft }
 
 pub fn Body.touches(self, other: Body) -> Bool {
-  (dx, dy, span) = (@at.x - other.at.x, @at.y - other.at.y, @radius + other.radius + reach)
+  (dx, dy) = (apart(@at.x, other.at.x), apart(@at.y, other.at.y))
+  span = @radius + other.radius + reach
   dx * dx + dy * dy < span * span
 }
+
+// In this form, it's plain to the prover that the order makes no difference.
+pub fn apart(a: F64, b: F64) -> F64 { max(a, b) - min(a, b) }
+
+pub fn Body.is_neighbor_of(self, other: Body) -> Bool { @id != other.id and @touches(other) }
 
 pub fn Body.touches_stone(self, stone: Stone) -> Bool {
   stone.clearance(@at).distance < @radius + reach

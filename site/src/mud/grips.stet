@@ -52,12 +52,12 @@ pub fn find(
       grips.push(grip_of(key, index, :stone(stone), strains, strength))
     }
 
-    grid.each_touching(bodies, body, other => {
-      if not is_gripped_by(body, bodies[other]) { return }
+    for other in grid.touching(bodies, body) {
+      if not is_gripped_by(body, bodies[other]) { continue }
       weaker = min(strength, strength_of(bodies[other], wetness[other].units) * firmness)
       key = pair_key(body.id, bodies[other].id)
       grips.push(grip_of(key, index, :blob(other), strains, weaker))
-    })
+    }
   }
 
   grips

@@ -1,44 +1,132 @@
 // Finds which blobs touch, without trying every pair.
-import ./body { Body, largest_radius, reach }
+import ./body { Body, apart, reach }
 import ./stone { Stone, scene_height, scene_width }
 import ./water { Exposure, Link, Openness }
 
-// Blobs that touch are always in the same cell or in adjoining ones.
-const cell_size = 2.0 * largest_radius + reach
+part proofs/neighbors
+
+// This is a little more than the largest blobs can touch across, to leave room for rounding. So
+// blobs that touch are always in the same cell or in adjoining ones.
+const cell_size = 16.0
 const columns = (scene_width / cell_size).ceil().to_int_clamped()
 const rows = (scene_height / cell_size).ceil().to_int_clamped()
 const nobody = -1
 
-// Each cell has a chain of the blobs that are in it.
-pub type Grid { first_in_cell: List<Int>, next_in_cell: List<Int> }
+// Each cell has a chain of the blobs that are in it, from the last to the first.
+pub type Grid { first_in_cell: List<Int>, next_in_cell: List<Int>, cells: ProofOnly<List<Int>> }
+  claim @first_in_cell.size == columns * rows and @next_in_cell.size == @cells.size
+  claim every cell, first in @first_in_cell { is_last_in(cell, @cells, @cells.size, first) }
+  claim every i, next in @next_in_cell { is_last_in(@cells[i], @cells, i, next) }
+
+// Whether `found` is the last blob before `end` that's in this cell, or nobody if there's none.
+spec fn is_last_in(cell: Int, cells: [Int], end: Int, found: Int) -> Bool {
+  nobody <= found < end <= cells.size
+    and (found == nobody or cells[found] == cell)
+    and every i in found + 1..end { cells[i] != cell }
+}
+
+pub spec fn Grid.is_of(self, bodies: [Body]) -> Bool {
+  @cells.size == bodies.size and every i, body in bodies { @cells[i] == cell_of(body) }
+}
 
 pub fn Grid.new(bodies: [Body]) -> Grid {
+  claim result.is_of(bodies)
+
+  spec cells = bodies.map(cell_of)
   var first_in_cell = List.filled(columns * rows, nobody)
   var next_in_cell = List<Int>()
   for index, body in bodies {
-    cell = row_of(body) * columns + column_of(body)
+    invariant every cell, first in first_in_cell { is_last_in(cell, cells, index, first) }
+    invariant every i, next in next_in_cell { is_last_in(cells[i], cells, i, next) }
+
+    cell = cell_of(body)
     next_in_cell.push(first_in_cell[cell])
     first_in_cell[cell] = index
   }
 
-  Grid { first_in_cell, next_in_cell }
+  Grid { first_in_cell, next_in_cell, cells: proof_only(cells) }
 }
 
-// A blob that's outside the scene goes in the nearest cell.
-fn column_of(body: Body) -> Int { (body.at.x / cell_size).to_int_clamped(0, columns - 1) }
-fn row_of(body: Body) -> Int { (body.at.y / cell_size).to_int_clamped(0, rows - 1) }
+fn cell_of(body: Body) -> Int { row_of(body) * columns + column_of(body) }
+fn column_of(body: Body) -> Int { band_of(body.at.x, columns - 1) }
+fn row_of(body: Body) -> Int { band_of(body.at.y, rows - 1) }
 
-// Visits the index of each blob that touches `body`, apart from itself.
-pub fn Grid.each_touching(self, bodies: [Body], body: Body, visit: fn(Int)) {
+// A blob that's outside the scene goes in the nearest cell.
+fn band_of(place: F64, last: Size) -> Int { (place / cell_size).to_int_clamped(0, last) }
+
+// The index of each blob that touches `body`, apart from itself, once each.
+pub fn Grid.touching(self, bodies: [Body], body: Body) -> List<Int> {
+  require bodies.size == @next_in_cell.size
+  claim are_neighbors(result, bodies, body)
+  claim if @is_of(bodies) {
+    every i, other in bodies { result.count_of(i) == Int(body.is_neighbor_of(other)) }
+  }
+
   (column, row) = (column_of(body), row_of(body))
-  for y in max(row - 1, 0)..min(row + 2, rows) {
-    for x in max(column - 1, 0)..min(column + 2, columns) {
-      var other = @first_in_cell[y * columns + x]
-      while other != nobody {
-        if bodies[other].id != body.id and body.touches(bodies[other]) { visit(other) }
-        other = @next_in_cell[other]
-      }
+  (left, right) = (max(column - 1, 0), min(column + 2, columns))
+  (top, bottom) = (max(row - 1, 0), min(row + 2, rows))
+  var found = List<Int>()
+  for y in top..bottom {
+    invariant are_neighbors(found, bodies, body)
+    invariant every i, cell in @cells {
+      found.count_of(i)
+        == Int(body.is_neighbor_of(bodies[i]) and is_searched(cell, left, right, top, y * columns))
     }
+
+    for x in left..right {
+      invariant are_neighbors(found, bodies, body)
+      invariant every i, cell in @cells {
+        found.count_of(i) == Int(
+          body.is_neighbor_of(bodies[i]) and is_searched(cell, left, right, top, y * columns + x)
+        )
+      }
+
+      @search(y * columns + x, bodies, body, edit found)
+    }
+  }
+
+  prove every other in bodies {
+    if body.touches(other) {
+      is_searched(cell_of(other), left, right, top, bottom * columns)
+    }
+  } by {
+    touching_blobs_adjoin(body, other)
+  }
+
+  found
+}
+
+pub spec fn are_neighbors(found: [Int], bodies: [Body], body: Body) -> Bool {
+  every i in found { 0 <= i < bodies.size and body.is_neighbor_of(bodies[i]) }
+}
+
+// Whether a cell is in the block that's being searched, and comes before the cell `end`.
+spec fn is_searched(cell: Int, left: Int, right: Int, top: Int, end: Int) -> Bool {
+  top * columns <= cell < end and left <= cell % columns < right
+}
+
+// Adds the neighbors that are in one cell.
+fn Grid.search(self, cell: Int, bodies: [Body], body: Body, edit found: List<Int>) {
+  proved require bodies.size == @next_in_cell.size
+  proved require are_neighbors(found, bodies, body)
+  claim are_neighbors(found, bodies, body)
+  claim every i, other in bodies {
+    found.count_of(i)
+      == (old found).count_of(i) + Int(@cells[i] == cell and body.is_neighbor_of(other))
+  }
+
+  var next = @first_in_cell[cell]
+  while next != nobody {
+    invariant next == nobody or (0 <= next < bodies.size and @cells[next] == cell)
+    invariant are_neighbors(found, bodies, body)
+    invariant every i, other in bodies {
+      found.count_of(i)
+        == (old found).count_of(i)
+          + Int(i > next and @cells[i] == cell and body.is_neighbor_of(other))
+    }
+
+    if body.is_neighbor_of(bodies[next]) { found.push(next) }
+    next = @next_in_cell[next]
   }
 }
 
@@ -56,16 +144,14 @@ pub fn survey(bodies: [Body]) -> Survey {
     }
 
     stones = Stone.all.count(stone => body.touches_stone(stone))
-    var covered = 2 * stones
-    grid.each_touching(bodies, body, other => {
-      covered += 1
-
+    others = grid.touching(bodies, body)
+    for other in others {
       if index < other and not bodies[other].is_trickling() {
         links.push(Link { a: index, b: other })
       }
-    })
+    }
 
-    exposures.push(Exposure { air: openness(covered), is_on_stone: stones > 0 })
+    exposures.push(Exposure { air: openness(2 * stones + others.size), is_on_stone: stones > 0 })
   }
 
   Survey { links, exposures }

@@ -1,3 +1,4 @@
+import ./body { largest_radius }
 import ./stone { ledge_top, wall_face }
 import ../vector { Vector }
 

@@ -48,12 +48,12 @@ fn tallest_spire(bodies: [Body]) -> F64 {
   while waiting.pop() is some(index) {
     body = bodies[index]
     tallest = max(tallest, ledge_top - body.at.y + body.radius)
-    grid.each_touching(bodies, body, other => {
+    for other in grid.touching(bodies, body) {
       if bodies[other].footing == :firm and not is_reached[other] {
         is_reached[other] = true
         waiting.push(other)
       }
-    })
+    }
   }
 
   tallest

@@ -69,16 +69,16 @@ data Props { left: Bool = false, right: Bool = false, lean: F64 = 0.0 }
 // This is none if the blob isn't touching the pile at all.
 fn props_of(body: Body, bodies: [Body], grid: Grid) -> Props? {
   var props = Props {}, is_touching = false
-  grid.each_touching(bodies, body, index => {
+  for index in grid.touching(bodies, body) {
     other = bodies[index]
-    if other.is_trickling() { return }
+    if other.is_trickling() { continue }
     is_touching = true
     away = body.at - other.at
     props.lean += away.x
     if away.y < 1.0 and away.length() <= body.radius + other.radius + 1.0 {
       if away.x > 0.0 { props.left = true } else { props.right = true }
     }
-  })
+  }
 
   if is_touching { props } else { none }
 }
@@ -90,10 +90,6 @@ fn is_shoulder(from: Vector, slope: Vector, bodies: [Body], grid: Grid) -> Bool 
 
 fn is_solid(point: Vector, bodies: [Body], grid: Grid) -> Bool {
   probe = Body { id: -1, at: Vector { ..point, y: min(point.y, ledge_top) }, radius: 1.5 }
-  var is_found = Stone.all.any(stone => probe.touches_stone(stone))
-  grid.each_touching(bodies, probe, index => {
-    if not bodies[index].is_trickling() { is_found = true }
-  })
-
-  is_found
+  Stone.all.any(stone => probe.touches_stone(stone))
+    or grid.touching(bodies, probe).any(index => not bodies[index].is_trickling())
 }

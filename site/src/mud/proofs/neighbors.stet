@@ -1,0 +1,34 @@
+// The lemmas for neighbors.stet.
+part of neighbors
+
+proof fn touching_blobs_adjoin(a: Body, b: Body) {
+  claim if a.touches(b) {
+    (column_of(a) - column_of(b)).abs() <= 1 and (row_of(a) - row_of(b)).abs() <= 1
+  }
+
+  if a.touches(b) {
+    prove 0.0 <= a.radius + b.radius + reach <= 15.9
+    prove apart(a.at.x, b.at.x) < 15.95 and apart(a.at.y, b.at.y) < 15.95
+    near_places_adjoin(a.at.x, b.at.x, columns - 1)
+    near_places_adjoin(b.at.x, a.at.x, columns - 1)
+    near_places_adjoin(a.at.y, b.at.y, rows - 1)
+    near_places_adjoin(b.at.y, a.at.y, rows - 1)
+  }
+}
+
+// The prover follows rounding only within a range, so places far outside the scene go separately.
+proof fn near_places_adjoin(a: F64, b: F64, last: Size) {
+  require apart(a, b) < 15.95 and last <= 60
+  claim band_of(a, last) <= band_of(b, last) + 1
+
+  if a <= b or a < 0.0 {
+    prove band_of(a, last) <= band_of(b, last)
+  } else if a > 2000.0 {
+    prove a - b < 15.95
+    prove b > 1000.0
+    prove band_of(b, last) == last
+  } else {
+    prove a - b < 15.95
+    prove b.abs() <= 3000.0
+  }
+}
