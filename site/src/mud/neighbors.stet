@@ -133,10 +133,44 @@ fn Grid.search(self, cell: Int, bodies: [Body], body: Body, edit found: List<Int
 // All the ways that water can leave each blob.
 pub data Survey { links: List<Link>, exposures: List<Exposure> }
 
+// Says what a survey has to find, by trying every pair, and without the grid.
+pub spec fn Survey.is_of(self, bodies: [Body]) -> Bool {
+  @exposures.size == bodies.size
+    and (every i, body in bodies { is_exposure_of(@exposures[i], body, bodies) })
+    and (every link in @links { link.a < link.b < bodies.size })
+    and every b, second in bodies {
+      every a, first in bodies[..b] {
+        @links.count_of(Link { a, b }) == Int(can_share(first, second))
+      }
+    }
+}
+
+pub spec fn can_share(a: Body, b: Body) -> Bool {
+  a.is_neighbor_of(b) and not a.is_trickling() and not b.is_trickling()
+}
+
+pub spec fn is_exposure_of(exposure: Exposure, body: Body, bodies: [Body]) -> Bool {
+  stones = Int(body.touches_stone(:wall)) + Int(body.touches_stone(:ledge))
+  is_buried = bodies.count(other => body.is_neighbor_of(other)) + 2 * stones >= 5
+  exposure.is_on_stone == (stones > 0 and not body.is_trickling())
+    and (exposure.air == 0) == (is_buried or body.is_trickling())
+}
+
 pub fn survey(bodies: [Body]) -> Survey {
+  claim result.is_of(bodies)
+
   grid = Grid(bodies)
   var links = List<Link>(), exposures = List<Exposure>()
   for index, body in bodies {
+    invariant exposures.size == index
+    invariant every i, exposure in exposures { is_exposure_of(exposure, bodies[i], bodies) }
+    invariant every link in links { link.a < link.b < bodies.size }
+    invariant every b, second in bodies {
+      every a, first in bodies[..b] {
+        links.count_of(Link { a, b }) == Int(a < index and can_share(first, second))
+      }
+    }
+
     // A fresh blob holds on to its water until it has come to rest.
     if body.is_trickling() {
       exposures.push(Exposure {})
@@ -145,12 +179,27 @@ pub fn survey(bodies: [Body]) -> Survey {
 
     stones = Stone.all.count(stone => body.touches_stone(stone))
     others = grid.touching(bodies, body)
-    for other in others {
+    spec earlier = links
+    for at, other in others {
+      invariant every link in links { link.a < link.b < bodies.size }
+      invariant every b, second in bodies {
+        every a in 0..b {
+          links.count_of(Link { a, b })
+            == earlier.count_of(Link { a, b })
+              + (if a == index and not second.is_trickling() {
+                others[..at].count_of(b)
+              } else {
+                0
+              })
+        }
+      }
+
       if index < other and not bodies[other].is_trickling() {
         links.push(Link { a: index, b: other })
       }
     }
 
+    proof counts_each_once(others, bodies, body, bodies.size)
     exposures.push(Exposure { air: openness(2 * stones + others.size), is_on_stone: stones > 0 })
   }
 

@@ -32,3 +32,19 @@ proof fn near_places_adjoin(a: F64, b: F64, last: Size) {
     prove b.abs() <= 3000.0
   }
 }
+
+// A list that has each neighbor once is as long as there are neighbors.
+proof fn counts_each_once(found: [Int], bodies: [Body], body: Body, end: Int) {
+  require 0 <= end <= bodies.size and are_neighbors(found, bodies, body)
+  require every i, other in bodies { found.count_of(i) == Int(body.is_neighbor_of(other)) }
+  claim found.count(i => i < end) == bodies[..end].count(other => body.is_neighbor_of(other))
+
+  if end > 0 {
+    counts_each_once(found, bodies, body, end - 1)
+    counts_one_more(found, end - 1)
+  }
+}
+
+proof fn counts_one_more(found: [Int], last: Int) {
+  claim found.count(i => i < last + 1) == found.count(i => i < last) + found.count_of(last)
+}
