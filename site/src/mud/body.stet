@@ -35,6 +35,8 @@ pub fn Body.touches(self, other: Body) -> Bool {
   dx * dx + dy * dy < span * span
 }
 
+pub proof fn touch_is_mutual(a: Body, b: Body) { claim a.touches(b) == b.touches(a) }
+
 // In this form, it's plain to the prover that the order makes no difference.
 pub fn apart(a: F64, b: F64) -> F64 { max(a, b) - min(a, b) }
 

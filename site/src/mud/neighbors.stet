@@ -1,5 +1,5 @@
 // Finds which blobs touch, without trying every pair.
-import ./body { Body, apart, reach }
+import ./body { Body, apart, reach, touch_is_mutual }
 import ./stone { Stone, scene_height, scene_width }
 import ./water { Exposure, Link, Openness }
 

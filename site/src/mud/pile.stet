@@ -3,7 +3,7 @@ import ./body { Body, largest_radius, smallest_radius }
 import ./footing
 import ./grips { Grip }
 import ./motion { Splat }
-import ./neighbors
+import ./neighbors { Survey }
 import ../noise
 import ./shape { Shape }
 import ./stone { scene_height }
@@ -97,6 +97,23 @@ pub fn Pile.tremor(self) -> F64 { F64(@tremor_left) / F64(ticks_a_tremor) }
 // Lets a sixtieth of a second pass, and returns the blobs that landed in it.
 pub fn Pile.tick(edit self) -> List<Splat> {
   claim @water.poured == old @water.poured
+  claim @ticks == old @ticks + 1
+
+  // Water moves only on a beat, among the blobs that haven't fallen, and by what they really touch.
+  claim if @ticks % ticks_a_beat == 0 {
+    any rest: Pile { rest.is_left_of(old self) and @has_seeped(rest) }
+  } else {
+    identical(@water, old @water)
+  }
+
+  // So a blob gets wetter only if it touches another.
+  claim every i, was in old @bodies {
+    every j, now in @bodies {
+      if now.id == was.id and @water.blobs[j].units > (old @water).blobs[i].units {
+        any other in old @bodies { was.is_neighbor_of(other) }
+      }
+    }
+  }
 
   @ticks += 1
   @tremor_left = max(@tremor_left - 1, 0)
@@ -108,8 +125,43 @@ pub fn Pile.tick(edit self) -> List<Splat> {
   @move()
 }
 
+// Whether this is `before` without its fallen blobs, and with the others' water as it was.
+pub spec fn Pile.is_left_of(self, before: Pile) -> Bool {
+  @is_part_of(before) and @bodies.all(body => not has_fallen(body))
+}
+
+spec fn Pile.is_part_of(self, before: Pile) -> Bool {
+  is_from_before = every j, now in @bodies {
+    any i, was in before.bodies {
+      identical(now, was) and @water.blobs[j] == before.water.blobs[i]
+    }
+  }
+
+  is_none_lost = every was in before.bodies {
+    has_fallen(was) or any now in @bodies { identical(now, was) }
+  }
+
+  is_from_before
+    and is_none_lost
+    and @water.poured == before.water.poured
+    and @water.evaporated == before.water.evaporated
+}
+
+// Whether this pile's water is that of `before` after a beat, by the blobs that touched there.
+pub spec fn Pile.has_seeped(self, before: Pile) -> Bool {
+  has_same_blobs = @bodies.size == before.bodies.size
+    and every i, was in before.bodies { @bodies[i].id == was.id }
+  has_same_blobs and any survey: Survey {
+    survey.is_of(before.bodies) and @water.has_seeped(before.water, survey.links, survey.exposures)
+  }
+}
+
 fn Pile.move(edit self) -> List<Splat> {
-  claim identical(@water, old @water)
+  claim identical(@water, old @water) and @ticks == old @ticks
+  claim @bodies.size == old @bodies.size
+  claim every i, before in old @bodies {
+    @bodies[i].id == before.id and @bodies[i].footing == before.footing
+  }
 
   // Set mud that's joined to the stone stays just as it is, however hard the ledge is shaking.
   claim every i, before in old @bodies {
@@ -125,14 +177,33 @@ fn Pile.move(edit self) -> List<Splat> {
 
 // Forgets the blobs that have fallen out of sight.
 fn Pile.spill(edit self) {
-  while @bodies.find_where(body => body.at.y > scene_height + 2.0 * largest_radius) is some(index) {
+  claim @is_left_of(old self) and @ticks == old @ticks
+
+  while @bodies.find_where(has_fallen) is some(index) {
+    invariant @is_part_of(old self)
+
     _ = @bodies.remove(index)
     @water.spill(index)
   }
 }
 
+pub fn has_fallen(body: Body) -> Bool { body.at.y > scene_height + 2.0 * largest_radius }
+
 fn Pile.seep(edit self) {
+  claim @has_seeped(old self) and @ticks == old @ticks and @water.poured == old @water.poured
+  claim every i, before in old @bodies {
+    if @water.blobs[i].units > (old @water).blobs[i].units {
+      any other in old @bodies { before.is_neighbor_of(other) }
+    }
+  }
+
+  // A fresh blob keeps its water until it has stopped trickling.
+  claim every i, before in old @bodies {
+    if before.is_trickling() { @water.blobs[i] == (old @water).blobs[i] }
+  }
+
   survey = neighbors.survey(@bodies)
+  proof neighbors.links_go_both_ways(survey, @bodies)
   @water.seep(survey.links, survey.exposures)
   footing.update(edit @bodies, @water.blobs, survey)
 }

@@ -1,5 +1,6 @@
 import ./building { breadth, dribble, rest, tallness }
 import ./stone { ledge_end, ledge_top, wall_face }
+import ./water { Exposure, bare }
 
 fn built(count: Int, units: Runniness, ticks_apart: Int) -> Pile {
   var pile = Pile()
@@ -65,6 +66,32 @@ test "mud that misses the ledge takes its water with it" {
   rest(edit pile, 2)
   expect pile.bodies.map(body => body.id) == [1]
   expect pile.water.drained > 700 and pile.water.poured == 1400
+}
+
+test "dry mud drinks from a blob that touches it, and not from one that's just out of reach" {
+  (gap, is_touching) = each((2.9, true), (3.1, false))
+  var water = Water()
+  water.pour(480)
+  while water.in_mud() > 0 { water.seep([], [Exposure { air: bare }]) }
+  water.pour(800)
+  dry = Body { id: 0, at: Vector { x: 300.0, y: ledge_top - 5.0 }, radius: 5.0 }
+  wet = Body { ..dry, id: 1, at: dry.at + Vector { x: 10.0 + gap } }
+  var pile = Pile.restored([dry, wet], water)
+  for _ in 0..ticks_a_beat { _ = pile.tick() }
+  expect (pile.water.blobs[0].units > 0) == is_touching
+}
+
+test "a blob keeps all its water until it has stopped trickling" {
+  var pile = built(60, 640, 12), ticks = 0
+  pile.drip(Vector { x: 450.0, y: ledge_top - tallness(pile) - 40.0 }, Vector {}, 900)
+  while pile.bodies[60].is_trickling() {
+    expect pile.water.blobs[60].units == 900
+    _ = pile.tick()
+    ticks += 1
+  }
+
+  rest(edit pile, 1)
+  expect ticks > 30 and pile.water.blobs[60].units < 700
 }
 
 test "mud that sets in the air goes on falling" {

@@ -88,13 +88,7 @@ pub fn Water.seep(edit self, links: [Link], exposures: [Exposure]) {
   claim @drained >= old @drained and @evaporated >= old @evaporated
   claim if not exposures.any(it => it.is_on_stone) { @drained == old @drained }
   claim if exposures.all(it => it.air == 0) { @evaporated == old @evaporated }
-  claim has_dried(
-    shared(old @blobs, links),
-    @blobs.map(blob => blob.units),
-    exposures,
-    @drained - old @drained,
-    @evaporated - old @evaporated,
-  )
+  claim @has_seeped(old self, links, exposures)
 
   // A blob sets only when its own water is low, and softens only when it has been soaked.
   claim every i, before in old @blobs {
@@ -112,11 +106,29 @@ pub fn Water.seep(edit self, links: [Link], exposures: [Exposure]) {
     }
   }
 
+  // A blob that nothing touches is left just as it was.
+  claim every i, before in old @blobs {
+    if exposures[i] == Exposure {} and links.all(link => link.a != i and link.b != i) {
+      @blobs[i] == before
+    }
+  }
+
   var levels = shared(@blobs, links)
   (drained, evaporated) = dry(edit levels, exposures)
   @drained += drained
   @evaporated += evaporated
   @blobs = List.filled_by(levels.size, i => @blobs[i].holding(levels[i]))
+}
+
+pub spec fn Water.has_seeped(self, before: Water, links: [Link], exposures: [Exposure]) -> Bool {
+  (drained, evaporated) = (@drained - before.drained, @evaporated - before.evaporated)
+  has_dried(
+    shared(before.blobs, links),
+    @blobs.map(blob => blob.units),
+    exposures,
+    drained,
+    evaporated,
+  )
 }
 
 // Says which blobs the stone and the air may take water from, though not how fast.

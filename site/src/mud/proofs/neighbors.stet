@@ -48,3 +48,17 @@ proof fn counts_each_once(found: [Int], bodies: [Body], body: Body, end: Int) {
 proof fn counts_one_more(found: [Int], last: Int) {
   claim found.count(i => i < last + 1) == found.count(i => i < last) + found.count_of(last)
 }
+
+pub proof fn links_go_both_ways(survey: Survey, bodies: [Body]) {
+  require survey.is_of(bodies)
+  claim every link in survey.links {
+    can_share(bodies[link.a], bodies[link.b]) and can_share(bodies[link.b], bodies[link.a])
+  }
+
+  prove every link in survey.links {
+    can_share(bodies[link.a], bodies[link.b]) and can_share(bodies[link.b], bodies[link.a])
+  } by {
+    prove survey.links.count_of(Link { a: link.a, b: link.b }) > 0
+    touch_is_mutual(bodies[link.a], bodies[link.b])
+  }
+}
