@@ -42,6 +42,8 @@ pub fn apart(a: F64, b: F64) -> F64 { max(a, b) - min(a, b) }
 
 pub fn Body.is_neighbor_of(self, other: Body) -> Bool { @id != other.id and @touches(other) }
 
+pub spec fn Body.is_on_stone(self) -> Bool { @touches_stone(:wall) or @touches_stone(:ledge) }
+
 pub fn Body.touches_stone(self, stone: Stone) -> Bool {
   stone.clearance(@at).distance < @radius + reach
 }

@@ -33,12 +33,15 @@ pub type Pile {
   claim @next_id >= 0 and every body in @bodies { 0 <= body.id < @next_id }
   // A blob moves as soft mud exactly when its own water says that it isn't set.
   claim every i, body in @bodies { (body.footing == :soft) == not @water.blobs[i].is_set }
+  // Every firm blob is joined to the stone by a chain of firm blobs that touch.
+  claim footing.is_grounded(@bodies)
 
 pub fn Pile.new() -> Pile { Pile {} }
 
 pub fn Pile.restored(take bodies: List<Body>, take water: Water) -> Pile {
   require bodies.size == water.blobs.size and bodies.size <= most_blobs
   proved require bodies.all_distinct(body => body.id) and bodies.all(body => body.id >= 0)
+  require bodies.all(body => not body.is_trickling())
   claim identical(result.water, water)
 
   footing.update(edit bodies, water.blobs, neighbors.survey(bodies))
@@ -66,6 +69,7 @@ fn Pile.add(edit self, body: Body, units: Runniness) -> Bool {
 
   if @is_out_of_mud() { return false }
   @bodies.push(body)
+  proof footing.stays_grounded(old @bodies, @bodies)
   @water.pour(units)
   @next_id += 1
   true
@@ -172,7 +176,9 @@ fn Pile.move(edit self) -> List<Splat> {
   @grips = grips.find(@bodies, @water.blobs, grid, @grips, 1.0 - 0.55 * @tremor().powi(2))
   trickle.steer(edit @bodies, @water.blobs, grid, 1.0 / F64(motion.ticks_a_second))
   sway = 0.9 * @tremor() * (F64(@tremor_left) * 0.7).sin()
-  motion.advance(edit @bodies, edit @grips, sway)
+  splats = motion.advance(edit @bodies, edit @grips, sway)
+  proof footing.stays_grounded(old @bodies, @bodies)
+  splats
 }
 
 // Forgets the blobs that have fallen out of sight.
@@ -185,9 +191,13 @@ fn Pile.spill(edit self) {
     _ = @bodies.remove(index)
     @water.spill(index)
   }
+
+  proof footing.stays_grounded(old @bodies, @bodies)
 }
 
-pub fn has_fallen(body: Body) -> Bool { body.at.y > scene_height + 2.0 * largest_radius }
+pub fn has_fallen(body: Body) -> Bool {
+  body.footing != :firm and body.at.y > scene_height + 2.0 * largest_radius
+}
 
 fn Pile.seep(edit self) {
   claim @has_seeped(old self) and @ticks == old @ticks and @water.poured == old @water.poured

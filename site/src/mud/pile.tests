@@ -118,6 +118,38 @@ test "slurry at the foot of a thin spire softens it, and brings it down" {
   expect tallness(pile) < 0.7 * standing
 }
 
+// Marks the firm blobs that a chain of firm blobs joins to the ledge's top. This has its own sums,
+// since the claims share `touches` and `touches_stone` with the code.
+fn joined_to_ledge(bodies: [Body]) -> List<Bool> {
+  var is_joined = bodies.map(it => it.footing == :firm and it.at.y + it.radius + 3.0 > ledge_top)
+  var has_grown = true
+  while has_grown {
+    has_grown = false
+    for i, body in bodies {
+      if is_joined[i] or body.footing != :firm { continue }
+      for j, other in bodies {
+        gap = (body.at.x - other.at.x).hypot(body.at.y - other.at.y) - body.radius - other.radius
+        if is_joined[j] and gap < 3.0 { (is_joined[i], has_grown) = (true, true) }
+      }
+    }
+  }
+
+  is_joined
+}
+
+test "while a spire is soaked and topples, all its firm mud is joined to the ledge" {
+  var pile = built(60, 500, 15), has_come_loose = false
+  for i in 0..200 {
+    side = if i % 2 == 0 { -28.0 } else { 28.0 }
+    pile.drip(Vector { x: 450.0 + side, y: ledge_top - 110.0 }, Vector { y: 120.0 }, 1000)
+    for _ in 0..3 { _ = pile.tick() }
+    expect joined_to_ledge(pile.bodies) == pile.bodies.map(body => body.footing == :firm)
+    if pile.bodies[..60].any(body => body.footing is :loose(_)) { has_come_loose = true }
+  }
+
+  expect has_come_loose
+}
+
 fn tap_five_times(edit pile: Pile) {
   for _ in 0..5 {
     pile.tap()
