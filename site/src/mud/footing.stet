@@ -45,6 +45,30 @@ pub spec fn is_held(body: Body, bodies: [Body]) -> Bool {
     or any other in bodies { other.footing == :firm and body.is_neighbor_of(other) }
 }
 
+// Each firm blob is still just as it was, unless it has softened, or nothing holds it any more.
+pub spec fn has_stayed_put(was: [Body], now: [Body]) -> Bool {
+  every before in was {
+    if before.footing == :firm {
+      any after in now { after.id == before.id and is_kept(before, after, now) }
+    }
+  }
+}
+
+pub spec fn is_kept(before: Body, after: Body, bodies: [Body]) -> Bool {
+  match after.footing {
+    :firm => identical(after, before)
+    :soft => true
+    :loose(_) => not is_held(before, bodies)
+  }
+}
+
+pub spec fn has_softened(was: [Body], now: [Body]) -> Bool {
+  any before in was {
+    before.footing == :firm
+      and any after in now { after.id == before.id and after.footing == :soft }
+  }
+}
+
 pub spec fn is_tumbling(body: Body, bodies: [Body]) -> Bool {
   body.footing is :loose(_) and any other in bodies {
     other.footing == body.footing and other.velocity.length() > tumbling_speed

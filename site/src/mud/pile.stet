@@ -119,6 +119,10 @@ pub fn Pile.tick(edit self) -> List<Splat> {
     }
   }
 
+  // Firm mud stays where it is for as long as it's held, and all of it does unless some softens.
+  claim footing.has_stayed_put(old @bodies, @bodies)
+  claim footing.has_softened(old @bodies, @bodies) or footing.has_firm_mud_of(@bodies, old @bodies)
+
   @ticks += 1
   @tremor_left = max(@tremor_left - 1, 0)
   if @ticks % ticks_a_beat == 0 {
@@ -126,7 +130,12 @@ pub fn Pile.tick(edit self) -> List<Splat> {
     @seep()
   }
 
-  @move()
+  spec seeped = @bodies
+  prove footing.has_stayed_put(old @bodies, seeped)
+  splats = @move()
+  proof footing.still_stays_put(old @bodies, seeped, @bodies)
+  proof footing.only_softening_loosens(old @bodies, @bodies)
+  splats
 }
 
 // Whether this is `before` without its fallen blobs, and with the others' water as it was.
@@ -206,6 +215,8 @@ fn Pile.seep(edit self) {
       any other in old @bodies { before.is_neighbor_of(other) }
     }
   }
+
+  claim footing.has_stayed_put(old @bodies, @bodies)
 
   // A fresh blob keeps its water until it has stopped trickling.
   claim every i, before in old @bodies {

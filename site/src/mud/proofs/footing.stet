@@ -196,3 +196,30 @@ pub proof fn stays_grounded(was: [Body], now: [Body]) {
     prove is_floating(ids, was)
   }
 }
+
+// If no firm blob has softened, any that had come loose would have been floating before.
+pub proof fn only_softening_loosens(was: [Body], now: [Body]) {
+  require is_grounded(was) and has_stayed_put(was, now) and now.all_distinct(body => body.id)
+  claim has_softened(was, now) or has_firm_mud_of(now, was)
+
+  if not has_softened(was, now) {
+    loose = now.filter(body => body.footing is :loose(_)).map(body => body.id)
+    prove every body in now { loose.has(body.id) == (body.footing is :loose(_)) }
+    prove is_floating(loose, was)
+  }
+}
+
+pub proof fn still_stays_put(was: [Body], seeped: [Body], now: [Body]) {
+  require has_stayed_put(was, seeped) and seeped.size == now.size
+  require every i, body in seeped {
+    now[i].id == body.id
+      and now[i].footing == body.footing
+      and (body.footing != :firm or identical(now[i], body))
+  }
+
+  claim has_stayed_put(was, now)
+
+  prove every before in was {
+    if is_held(before, now) { is_held(before, seeped) }
+  }
+}
