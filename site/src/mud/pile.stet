@@ -53,6 +53,7 @@ pub fn Pile.restored(take bodies: List<Body>, take water: Water) -> Pile {
 pub fn Pile.drip(edit self, at: Vector, velocity: Vector, units: Runniness) -> ignorable Bool {
   claim result == (old @bodies.size < most_blobs)
   claim if result { @water.poured == old @water.poured + units } else { identical(self, old self) }
+  claim if result { @has_one_more_than(old self, at, units) }
 
   radius = smallest_radius + (largest_radius - smallest_radius) * noise.at(@next_id, 0)
   body = Body { id: @next_id, at, radius, velocity }
@@ -61,7 +62,26 @@ pub fn Pile.drip(edit self, at: Vector, velocity: Vector, units: Runniness) -> i
 
 // Sticks on a pellet of the stiffest mud, as a swallow does. Returns false if there's no mud left.
 pub fn Pile.press_pellet(edit self, at: Vector) -> Bool {
+  claim result == (old @bodies.size < most_blobs)
+  claim if result {
+    @has_one_more_than(old self, at, softens_at)
+  } else {
+    identical(self, old self)
+  }
+
   @add(Body { id: @next_id, at, radius: pellet_radius, shape: Shape { wobble: 1.0 } }, softens_at)
+}
+
+// There's a soft blob at the end with this much water, and the rest of the mud is as it was.
+pub spec fn Pile.has_one_more_than(self, before: Pile, at: Vector, units: Int) -> Bool {
+  last = before.bodies.size
+  @bodies.size == last + 1
+    and identical(@bodies[..last], before.bodies[..])
+    and @water.blobs[..last] == before.water.blobs
+    and identical(@bodies[last].at, at)
+    and @bodies[last].footing == :soft
+    and @water.blobs[last].units == units
+    and @water.poured == before.water.poured + units
 }
 
 fn Pile.add(edit self, body: Body, units: Runniness) -> Bool {
