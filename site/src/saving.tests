@@ -13,6 +13,16 @@ test "the castle and its water are still there after a reload, even a sudden one
   expect is_muddy(tab, 400.0, 485.0)
 }
 
+test "mud that has dried since it was last poured is still dry after a reload" {
+  tab = open_empty_ledge()
+  hold(tab, 400.0, 440.0, 0s)
+  wait(7s)
+  in_mud = figure(tab, "In the mud")
+  tab.reload()
+  wait(200ms)
+  expect figure(tab, "Set") == 1 and figure(tab, "In the mud") <= in_mud < 100
+}
+
 test "a blob's tilt is drawn, and is still there after it has been saved again" {
   tab = open_ledge("""
     \{"blobs":[\{"id":0,"x":400,"y":485,"radius":6,"tilt":-0.8,"flatness":1}],

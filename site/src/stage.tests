@@ -1,4 +1,4 @@
-import test_tabs { BrowserTab, becomes_true, css, wait }
+import test_tabs { BrowserTab, becomes_true, css, open_blank_tab, wait }
 import ./player { blob_count, color, figure, hold, is_muddy, open_empty_ledge, pixels, point }
 
 with test_tabs
@@ -51,6 +51,51 @@ test "the arrow keys move the hand, and the space bar dribbles" {
   expect is_dripping(tab)
   tab.key_up("space")
   expect not is_dripping(tab) and is_muddy(tab, 300.0, 485.0)
+}
+
+test "each arrow key moves the hand its own way" {
+  (key, x, y) = each(
+    ("left", 250.0, 250.0),
+    ("right", 550.0, 250.0),
+    ("up", 400.0, 100.0),
+    ("down", 400.0, 400.0),
+  )
+  tab = open_empty_ledge()
+  tab.click("Tint the wet")
+  point(tab, 400.0, 250.0)
+  tab.focus(css("canvas"))
+  tab.key_down(key)
+  wait(1s)
+  tab.key_up(key)
+
+  // The tint darkens all but the hand, whose palm is up and to the right of where it's aimed.
+  expect color(tab, x + 24.0, y - 72.0).r > 200 and color(tab, 424.0, 178.0).r < 120
+}
+
+test "mud waits while its tab is hidden" {
+  tab = open_empty_ledge()
+  hold(tab, 400.0, 440.0, 0s)
+  tab.hide()
+  wait(10s)
+  tab.show()
+  wait(300ms)
+  expect figure(tab, "Soft") == 1
+}
+
+fn sea_of(tab: BrowserTab) -> List<Int> {
+  List.filled_by(40, step => color(tab, 830.0, 400.0 + 4.0 * F64(step)).r)
+}
+
+test "the sea is still for someone who has asked for less motion" {
+  wants_calm = each(false, true)
+  tab = open_blank_tab()
+  tab.set_reduced_motion(wants_calm)
+  tab.visit("/")
+  tab.set_frame_rate(10)
+  wait(200ms)
+  before = sea_of(tab)
+  wait(1500ms)
+  expect (sea_of(tab) == before) == wants_calm
 }
 
 test "the hand lets go when the focus leaves with a key still down" {

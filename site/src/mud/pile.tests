@@ -22,6 +22,22 @@ test "a blob lands on the ledge without bouncing, stays soft for a while, and se
   expect (body.at.y + body.radius).is_near(ledge_top, 1.0)
 }
 
+test "a blob falls as a drop, and has spread into a dollop a third of a second after it lands" {
+  var pile = Pile()
+  pile.drip(Vector { x: 300.0, y: 400.0 }, Vector {}, 700)
+  while pile.tick().is_empty() { expect pile.bodies[0].shape.flatness == 0.0 }
+  for _ in 0..20 { _ = pile.tick() }
+  expect pile.bodies[0].shape.flatness > 0.95
+}
+
+test "pointing between two blobs reads the nearer one" {
+  var pile = Pile()
+  pile.drip(Vector { x: 300.0, y: 100.0 }, Vector {}, 600)
+  pile.drip(Vector { x: 310.0, y: 100.0 }, Vector {}, 900)
+  readings = [280.0, 304.0, 306.0, 330.0].map(x => pile.moisture_at(Vector { x, y: 100.0 }))
+  expect readings.map(it => it?.units else 0) == [0, 600, 900, 0]
+}
+
 test "stiff mud stands tall, and runny mud spreads" {
   (stiff, runny) = (built(120, 520, 10), built(120, 1000, 10))
   expect tallness(stiff) > 2.0 * tallness(runny)
@@ -155,6 +171,21 @@ fn tap_five_times(edit pile: Pile) {
     pile.tap()
     for _ in 0..20 { _ = pile.tick() }
   }
+}
+
+test "a tap rocks a soft blob both ways, and the rocking dies away" {
+  var pile = Pile(), speeds = List<F64>()
+  pile.drip(Vector { x: 300.0, y: 480.0 }, Vector {}, 1000)
+  for _ in 0..20 { _ = pile.tick() }
+  expect pile.bodies[0].velocity.x == 0.0
+  pile.tap()
+  for _ in 0..95 {
+    _ = pile.tick()
+    speeds.push(pile.bodies[0].velocity.x)
+  }
+
+  expect speeds[..20].any(it => it > 5.0) and speeds[..20].any(it => it < -5.0)
+  expect pile.bodies[0].footing == :soft and speeds[90..].all(it => it.abs() < 0.5)
 }
 
 test "taps make a soft pile slump, and leave a set one as it was" {
