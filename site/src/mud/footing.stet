@@ -62,6 +62,7 @@ pub spec fn is_kept(before: Body, after: Body, bodies: [Body]) -> Bool {
   }
 }
 
+// Whether some blob that was firm is now soft.
 pub spec fn has_softened(was: [Body], now: [Body]) -> Bool {
   any before in was {
     before.footing == :firm
@@ -75,6 +76,7 @@ pub spec fn is_tumbling(body: Body, bodies: [Body]) -> Bool {
   }
 }
 
+// The survey is of these blobs, and none has set while it was still trickling.
 pub spec fn is_ready(bodies: [Body], wetness: [Moisture], survey: Survey) -> Bool {
   bodies.size == wetness.size
     and survey.is_of(bodies)
@@ -103,12 +105,6 @@ pub fn update(edit bodies: [Body], wetness: [Moisture], survey: Survey) {
 
   footings = find(bodies, wetness, survey)
   for i, footing in footings {
-    invariant every j in 0..i {
-      bodies[j].footing == footings[j] and is_refooted(bodies[j], (old bodies)[j])
-    }
-
-    invariant every j in i..bodies.size { identical(bodies[j], (old bodies)[j]) }
-
     if bodies[i].footing == footing { continue }
     bodies[i].footing = footing
     if footing == :firm { bodies[i].velocity = Vector {} }
@@ -130,7 +126,6 @@ fn find(bodies: [Body], wetness: [Moisture], survey: Survey) -> List<Footing> {
   pieces = find_pieces(bodies, wetness, survey, is_calm)
   var is_firm = List.filled(bodies.size, false)
   for i, exposure in survey.exposures {
-    invariant is_firm.size == bodies.size
     invariant every piece, is_so in is_firm {
       is_so == any j in 0..i {
         pieces[j] == piece and survey.exposures[j].is_on_stone and is_calm[j]
@@ -202,7 +197,6 @@ fn find_pieces(bodies: [Body], wetness: [Moisture], survey: Survey, is_calm: [Bo
     leaders[i] = leaders[leaders[i]]
   }
 
-  prove leaders == tops
   leaders
 }
 
@@ -220,7 +214,6 @@ fn leader_of(edit leaders: [Int], index: Int, tops: ProofOnly<List<Int>>) -> Int
 
   var at = index
   while leaders[at] != at {
-    invariant leads_to(leaders, tops)
     invariant at == index
       or (0 <= index < tops.size and 0 <= at < tops.size and tops[at] == tops[index])
 

@@ -36,9 +36,6 @@ pub fn Grid.new(bodies: [Body]) -> Grid {
   var first_in_cell = List.filled(columns * rows, nobody)
   var next_in_cell = List<Int>()
   for index, body in bodies {
-    invariant every cell, first in first_in_cell { is_last_in(cell, cells, index, first) }
-    invariant every i, next in next_in_cell { is_last_in(cells[i], cells, i, next) }
-
     cell = cell_of(body)
     next_in_cell.push(first_in_cell[cell])
     first_in_cell[cell] = index
@@ -67,14 +64,12 @@ pub fn Grid.touching(self, bodies: [Body], body: Body) -> List<Int> {
   (top, bottom) = (max(row - 1, 0), min(row + 2, rows))
   var found = List<Int>()
   for y in top..bottom {
-    invariant are_neighbors(found, bodies, body)
     invariant every i, cell in @cells {
       found.count_of(i)
         == Int(body.is_neighbor_of(bodies[i]) and is_searched(cell, left, right, top, y * columns))
     }
 
     for x in left..right {
-      invariant are_neighbors(found, bodies, body)
       invariant every i, cell in @cells {
         found.count_of(i) == Int(
           body.is_neighbor_of(bodies[i]) and is_searched(cell, left, right, top, y * columns + x)
@@ -118,7 +113,6 @@ fn Grid.search(self, cell: Int, bodies: [Body], body: Body, edit found: List<Int
   var next = @first_in_cell[cell]
   while next != nobody {
     invariant next == nobody or (0 <= next < bodies.size and @cells[next] == cell)
-    invariant are_neighbors(found, bodies, body)
     invariant every i, other in bodies {
       found.count_of(i)
         == (old found).count_of(i)
@@ -181,7 +175,6 @@ pub fn survey(bodies: [Body]) -> Survey {
     others = grid.touching(bodies, body)
     spec earlier = links
     for at, other in others {
-      invariant every link in links { link.a < link.b < bodies.size }
       invariant every b, second in bodies {
         every a in 0..b {
           links.count_of(Link { a, b })

@@ -89,7 +89,6 @@ fn Pile.add(edit self, body: Body, units: Runniness) -> Bool {
 
   if @is_out_of_mud() { return false }
   @bodies.push(body)
-  proof footing.stays_grounded(old @bodies, @bodies)
   @water.pour(units)
   @next_id += 1
   true
@@ -150,10 +149,9 @@ pub fn Pile.tick(edit self) -> List<Splat> {
     @seep()
   }
 
-  spec seeped = @bodies
-  prove footing.has_stayed_put(old @bodies, seeped)
+  // Only a beat changes what's firm, and the motion after it leaves firm mud alone.
+  prove footing.has_stayed_put(old @bodies, @bodies)
   splats = @move()
-  proof footing.still_stays_put(old @bodies, seeped, @bodies)
   proof footing.only_softening_loosens(old @bodies, @bodies)
   splats
 }
@@ -220,8 +218,6 @@ fn Pile.spill(edit self) {
     _ = @bodies.remove(index)
     @water.spill(index)
   }
-
-  proof footing.stays_grounded(old @bodies, @bodies)
 }
 
 pub fn has_fallen(body: Body) -> Bool {

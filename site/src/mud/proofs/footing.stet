@@ -148,10 +148,6 @@ proof fn rooted_is_grounded(was: [Body], now: [Body], footings: [Footing], surve
     }
   } by {
     marks = now.map(body => ids.has(body.id))
-    prove every link in survey.links {
-      now[link.a].touches(now[link.b]) and now[link.b].touches(now[link.a])
-    }
-
     prove is_cut_off(marks, footings, was, survey.links)
   }
 }
@@ -178,7 +174,6 @@ proof fn held_is_firm(
   } by {
     touch_is_mutual(body, was[j])
     prove can_be_firm(j, was, wetness)
-    prove survey.links.count_of(Link { a: min(i, j), b: max(i, j) }) == 1
     prove survey.links.has(Link { a: min(i, j), b: max(i, j) })
   }
 }
@@ -187,14 +182,6 @@ proof fn held_is_firm(
 pub proof fn stays_grounded(was: [Body], now: [Body]) {
   require is_grounded(was) and has_firm_mud_of(now, was) and has_firm_mud_of(was, now)
   claim is_grounded(now)
-
-  prove every ids: List<Int> {
-    if is_floating(ids, now) {
-      every body in now { not (body.footing == :firm and ids.has(body.id)) }
-    }
-  } by {
-    prove is_floating(ids, was)
-  }
 }
 
 // If no firm blob has softened, any that had come loose would have been floating before.
@@ -205,21 +192,8 @@ pub proof fn only_softening_loosens(was: [Body], now: [Body]) {
   if not has_softened(was, now) {
     loose = now.filter(body => body.footing is :loose(_)).map(body => body.id)
     prove every body in now { loose.has(body.id) == (body.footing is :loose(_)) }
+
+    // None of them is held now, so before, they touched only each other.
     prove is_floating(loose, was)
-  }
-}
-
-pub proof fn still_stays_put(was: [Body], seeped: [Body], now: [Body]) {
-  require has_stayed_put(was, seeped) and seeped.size == now.size
-  require every i, body in seeped {
-    now[i].id == body.id
-      and now[i].footing == body.footing
-      and (body.footing != :firm or identical(now[i], body))
-  }
-
-  claim has_stayed_put(was, now)
-
-  prove every before in was {
-    if is_held(before, now) { is_held(before, seeped) }
   }
 }

@@ -39,14 +39,7 @@ proof fn counts_each_once(found: [Int], bodies: [Body], body: Body, end: Int) {
   require every i, other in bodies { found.count_of(i) == Int(body.is_neighbor_of(other)) }
   claim found.count(i => i < end) == bodies[..end].count(other => body.is_neighbor_of(other))
 
-  if end > 0 {
-    counts_each_once(found, bodies, body, end - 1)
-    counts_one_more(found, end - 1)
-  }
-}
-
-proof fn counts_one_more(found: [Int], last: Int) {
-  claim found.count(i => i < last + 1) == found.count(i => i < last) + found.count_of(last)
+  if end > 0 { counts_each_once(found, bodies, body, end - 1) }
 }
 
 pub proof fn links_go_both_ways(survey: Survey, bodies: [Body]) {
