@@ -26,23 +26,71 @@ There's mud for 2,000 blobs at a time. The castle is kept in your browser, and s
 
 ## The rules, and what's proved
 
-A blob holds from 0 to 1,000 whole units of water. These are proved, for every input:
+A blob holds from 0 to 1,000 whole units of water. The mud moves 60 times a second, in *ticks*, and
+its water on every sixth of them. Two blobs are *neighbors* if they're within 3 mm of each other.
+
+### Proved, for every input
+
+**Water**
 
 - Every unit that was poured is in the mud, drained or evaporated, and the four figures that are
-  worked out for the page add up. A saved castle is checked against this each time it's read.
-- A soft blob sets exactly when its own water is down to 400. A set blob softens exactly when it's
-  soaked to 480, and a blob can only get wetter if it has a neighbor.
-- In each exchange between two neighbors, water goes from the wetter to the drier, and never past
-  level. Some always moves if the drier is under 480 and they differ by two units or more.
-- Nothing drains unless some blob is on stone or falls off the ledge, nothing evaporates unless some
-  blob is in the air, and neither total ever goes down as water moves.
-- A blob is moved as soft mud exactly when its water says that it isn't set. Mud that's firm, which
-  is set and joined to the stone, isn't moved at all. Neither motion nor a tap changes any water.
+  worked out for the page add up.
+- A new blob is soft. It sets exactly when its own water is down to 400, and softens exactly when
+  it's soaked to 480.
+- A blob gets wetter in a tick only if it has a neighbor. When water moves, every two neighbors get
+  one exchange, unless one of them is still trickling. A trickling blob keeps all its water.
+- In an exchange, water goes from the wetter to the drier, and never past level. Some always moves
+  if the drier is under 480 and they differ by two units or more.
+- After the exchanges, a blob loses water exactly when it has some, has stopped trickling, and is on
+  stone or in the air. It's in the air if it has fewer than five neighbors, where the wall and the
+  ledge each count as two. What's drained comes from blobs that are on stone or have fallen out of
+  sight, and what's evaporated from blobs in the air. Neither total goes down as water moves.
+- Neither motion nor a tap changes any water.
 
-The rest is only tested. That includes finding which blobs are neighbors, on stone, in the air or
-firm, that all neighbors get their exchange, and how fast water moves. It also includes how mud
-trickles, slumps and topples, that a fast pile stays soft inside, and what the page draws, shows and
-saves. No test listens to the sound.
+**Firm mud**
+
+- A blob is moved as soft mud exactly when its water says that it isn't set.
+- Every *firm* blob is set, and is joined to the stone by a chain of firm neighbors. Each time that
+  water moves, a set blob that touches stone or firm mud becomes firm, unless its piece is tumbling.
+- A whole tick leaves a firm blob just as it was, unless it has softened, or no longer touches stone
+  or firm mud. If no firm blob softens, all of them stay. A tap or a new blob leaves every blob
+  where it is.
+
+**The hand, and saves**
+
+- A relaxed hand never drips. A held one never gets ahead of its pace, beyond the blob that each
+  press gives at once. A blob that's due waits only if the hand finds mud in its way, or has none.
+- No two blobs have the same id. A save that the page makes has the same water as its castle, and
+  passes the checks below on water, ids and places.
+
+### Where the proofs stop
+
+- They share the code's own sums for whether a blob touches another blob or the stone, is in the
+  hand's way, has fallen, or is astray in a save. Those sums are only tested, though it's proved
+  that no pair that they call neighbors is missed.
+- They say which blobs gain and lose water, and not how fast. For a blob that's both on stone and
+  in the air, they don't say how its loss is split.
+- They're about the files in site/src/mud. That the page calls those, and shows what they return,
+  is only tested.
+- They say nothing of a call that panics, and it isn't proved that none does.
+
+### Checked as the page runs
+
+- Each time that a save is read, its water has to add up and agree with which blobs are set, its ids
+  have to differ, and each blob has to be of a possible size and in a possible place.
+- A blob's radius is checked to be at most 6.4 mm, which finding its neighbors relies on.
+
+### Only tested
+
+- That soft mud wobbles in the picture until it sets, that set mud doesn't, and that a tap sets soft
+  mud trembling.
+- How fast water moves, how mud trickles, slumps and topples, and that a fast pile stays soft inside.
+- How many blobs the hand really gives, the swallows' nest, and "Tallest".
+- That a reload keeps each blob's place and shape, what Clear and Undo do, and how tabs share a
+  castle.
+- The tint, the controls, and the rest of what the page draws and shows.
+- Which sounds the page asks for, and that it asks for none when it's muted. The tests listen in
+  place of the browser, so nothing checks what speaker.stet makes of them.
 
 ## Where the brief was silent
 
@@ -54,8 +102,8 @@ saves. No test listens to the sound.
 - The hand falls behind its pace when there's mud just under its fingers, since a blob waits for
   room. It makes up a wait of one blob, and forgets the rest. Well above the mud, it keeps every
   pace. Close over a pile it keeps up to about 10 a second, and past that fresh mud can't trickle
-  away in time: held at 9 cm for ten seconds, 13 gives about 12.5, and 20 gives 14 to 16. Mud backs
-  up sooner against the wall, and the hand stops when a tower reaches the top of the picture.
+  away in time: held at 9 cm for ten seconds, 13 gives about 12, and 20 about 15. Mud backs up
+  sooner against the wall, and the hand stops when a tower reaches the top of the picture.
 - Clearing the ledge starts the count of water again from nothing. For ten seconds, Undo brings the
   castle back with its count. It takes the place of any mud that has been dribbled since, in any
   tab, and "Swap back" is then offered for that mud in the same way.
@@ -66,8 +114,9 @@ saves. No test listens to the sound.
 ## The code
 
 In site/src, mud/ has the rules, with no vars or views. Start with water.stet, and then pile.stet.
-picture/ paints the mud a pixel at a time, and draws the scenery. The files beside them are the
-page: play.stet has its state, and stage.stet its canvas and pointer.
+The lemmas for their claims are in mud/proofs/. picture/ paints the mud a pixel at a time, and draws
+the scenery. The files beside them are the page: play.stet has its state, and stage.stet its canvas
+and pointer.
 
 The page uses Stet's look, icons, dialog, toasts, tooltips and shortcuts. It leaves out extra/undo,
-since the mud goes on changing by itself and the one step to undo, Clear, only needs a toast.
+since the mud goes on changing by itself and the one step to undo, Clear, only needs toasts.

@@ -25,7 +25,7 @@ test "well above the mud, every pace is kept for ten seconds" {
   expect pile.water.poured == (1 + 10 * pace) * 660
 }
 
-// README.md gives these figures.
+// Piles differ by luck, so these limits are a little under the figures in README.md.
 test "close over a pile, a slow pace is kept and a fast one falls behind, but only so far" {
   (pace, fewest) = each((4, 40), (7, 70), (10, 95), (13, 115), (16, 120), (20, 135))
   units: Runniness = each(560, 660, 800)
