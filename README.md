@@ -84,7 +84,8 @@ its water on every sixth of them. Two blobs are *neighbors* if they're within 3 
 
 - That soft mud wobbles in the picture until it sets, that set mud doesn't, and that a tap sets soft
   mud trembling.
-- How fast water moves, how mud trickles, slumps and topples, and that a fast pile stays soft inside.
+- How fast water moves, how mud trickles, slumps and topples, and that a fast pile stays soft
+  inside.
 - How many blobs the hand really gives, the swallows' nest, and "Tallest".
 - That a reload keeps each blob's place and shape, what Clear and Undo do, and how tabs share a
   castle.
@@ -107,9 +108,9 @@ its water on every sixth of them. Two blobs are *neighbors* if they're within 3 
 - Clearing the ledge starts the count of water again from nothing. For ten seconds, Undo brings the
   castle back with its count. It takes the place of any mud that has been dribbled since, in any
   tab, and "Swap back" is then offered for that mud in the same way.
-- A save that can't be read gives way to the first visit's castle. That's one whose water doesn't add
-  up, that has one id twice, or that has a blob more than 2.5 cm inside the stone or 10 cm below the
-  picture. A toppling tower can drive a blob about half that far into the stone.
+- A save that can't be read gives way to the first visit's castle. That's one whose water doesn't
+  add up, that has one id twice, or that has a blob 10 cm below the picture or sunk more than 2.5 cm
+  into the stone. A toppling tower can drive a blob in about half that far.
 
 ## The code
 

@@ -47,6 +47,9 @@ pub fn Hand.ripeness(self) -> F64 { min(F64(@swelling) / F64(ticks_a_second), 1.
 // The first blob falls at once, so that even the shortest squeeze gives one.
 pub fn Hand.squeeze(edit self, edit pile: Pile, units: Runniness, pace: Pace) {
   claim if old @is_squeezing { identical(pile, old pile) and identical(self, old self) }
+  claim if not old @is_squeezing {
+    @swelling + (pile.bodies.size - old pile.bodies.size) * ticks_a_second == ticks_a_second
+  }
 
   if @is_squeezing { return }
   @is_squeezing = true
