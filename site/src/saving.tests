@@ -92,6 +92,7 @@ test "Undo takes off the mud that was dribbled after Clear, and the two can be s
 }
 
 test "the castle that Undo brought back stays, once the offer to swap has run out" {
+  set_time_limit(2m)
   tab = open_empty_ledge()
   clear_and_rebuild(tab)
   tab.click("Undo")

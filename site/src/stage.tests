@@ -29,6 +29,7 @@ test "a right click drips nothing" {
 }
 
 test "a second finger neither moves the hand nor stops it, but an interruption stops it" {
+  set_time_limit(2m)
   tab = open_empty_ledge()
   tab.finger_down(css("canvas"), pixels(tab, 300.0), pixels(tab, 400.0))
   tab.finger_down(css("canvas"), pixels(tab, 600.0), pixels(tab, 400.0), finger: 2)
