@@ -1,5 +1,5 @@
 // What a player does and sees, for the page tests. Places are in the scene's units.
-import test_tabs { BrowserTab, TestColor, css, open_blank_tab, wait }
+import test_tabs { BrowserTab, TestColor, css, open_blank_tab, open_tab, wait }
 import ./mud/stone { scene_width }
 
 // Fewer frames make the tests quicker, and the mud still gets every tick.
@@ -13,6 +13,14 @@ pub fn open_ledge(saved: Str) -> BrowserTab {
 }
 
 pub fn open_empty_ledge() -> BrowserTab { open_ledge(`{"blobs":[],"water":{}}`) }
+
+// Another window, in the same browser.
+pub fn open_beside() -> BrowserTab {
+  tab = open_tab("/")
+  tab.set_frame_rate(10)
+  wait(200ms)
+  tab
+}
 
 pub fn pixels(tab: BrowserTab, units: F64) -> F64 {
   units * tab.bounding_box(css("canvas")).width / scene_width

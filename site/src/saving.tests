@@ -1,5 +1,7 @@
 import test_tabs { BrowserTab, css, open_blank_tab, open_tab, wait }
-import ./player { blob_count, figure, hold, is_muddy, open_empty_ledge, open_ledge, point }
+import ./player {
+  blob_count, figure, hold, is_muddy, open_beside, open_empty_ledge, open_ledge, point,
+}
 
 with test_tabs
 
@@ -192,4 +194,24 @@ test "swallows at work in one window don't wipe out what's dribbled in another" 
   hold(second, 600.0, 440.0, 0s)
   wait(6s)
   expect is_muddy(first, 600.0, 485.0) and is_muddy(second, 600.0, 485.0)
+}
+
+test "mud that was dribbled a moment ago isn't lost by dribbling in another window" {
+  set_time_limit(4m)
+  (first, second) = (open_empty_ledge(), open_beside())
+  hold(first, 400.0, 440.0, 500ms)
+  wait(400ms)
+  hold(second, 600.0, 440.0, 0s)
+  wait(3s)
+  expect (blob_count(first), blob_count(second)) == (5, 5)
+}
+
+test "a window in which mud is only drying doesn't shoo another's swallows" {
+  set_time_limit(4m)
+  (first, second) = (open_empty_ledge(), open_beside())
+  hold(first, 400.0, 440.0, 500ms)
+  wait(2500ms)
+  second.click("Call the swallows")
+  wait(3s)
+  expect second.is_visible("Shoo the swallows") and blob_count(second) == 6
 }
