@@ -1,3 +1,4 @@
+import random
 import test_tabs { BrowserTab, css, open_blank_tab, open_tab, wait }
 import ./player {
   blob_count, figure, hold, is_muddy, open_beside, open_empty_ledge, open_ledge, point,
@@ -214,4 +215,43 @@ test "a window in which mud is only drying doesn't shoo another's swallows" {
   second.click("Call the swallows")
   wait(3s)
   expect second.is_visible("Shoo the swallows") and blob_count(second) == 6
+}
+
+type Deed = dribble | tap | call_swallows | clear | reload
+
+const deeds: List<Deed> = [:dribble, :dribble, :dribble, :tap, :call_swallows, :clear, :reload]
+
+// Each game is slow, so these are drawn from a few seeds, and aren't the test's parameters.
+test "whatever is done in two windows, both show all that has been built" {
+  set_time_limit(10m)
+  var rng = random.new(each(1, 2, 3))
+  tabs = [open_empty_ledge(), open_beside()]
+  places = List.filled_by(10, i => 250.0 + 55.0 * F64(i))
+  var is_built = List.filled(places.size, false)
+  for turn, x in places {
+    tab = tabs[rng.below(2)]
+    var has_called = false
+    match deeds[rng.below(deeds.size)] {
+      :dribble => {
+        hold(tab, x, 440.0, 0s)
+        is_built[turn] = true
+      }
+      :tap => tab.click("Tap the ledge")
+      :call_swallows => if tab.is_visible("Call the swallows") {
+        tab.click("Call the swallows")
+        has_called = true
+      }
+      :clear => if tab.is_enabled("Clear") {
+        tab.click("Clear")
+        is_built.fill(false)
+      }
+      :reload => tab.reload()
+    }
+
+    wait(100ms * (6 + rng.below(15)))
+    if has_called { expect tab.is_visible("Shoo the swallows") }
+    for seen in tabs {
+      expect places.map(it => is_muddy(seen, it, 485.0)) == is_built
+    }
+  }
 }
