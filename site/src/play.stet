@@ -19,10 +19,12 @@ pub var tapped_at = 0.0
 pub var runniness: Runniness = 660
 pub var pace: Pace = 7
 pub var is_tinted = false
-pub var squeezes = 0
-pub live has_dribbled = @squeezes > 0
+pub var has_dribbled = false
 pub var is_soggy = false
 pub var wants_calm = Window.matches_media("(prefers-reduced-motion: reduce)")
+
+// Counts what the player has done to the mud: each squeeze, letting go, tap, call or shoo.
+pub var deeds = 0
 
 // The hand stays clear of the mud and the stone, so this isn't always where it is.
 var pointed_at = Vector {}
@@ -39,10 +41,12 @@ pub fn set_runniness(units: Runniness) { @runniness = units }
 pub fn set_pace(blobs_a_second: Pace) { @pace = blobs_a_second }
 
 pub fn toggle_swallows() {
+  @deeds += 1
   if @birds.are_building { @birds.shoo() } else { @birds.call() }
 }
 
 pub fn tap(x: F64) {
+  @deeds += 1
   @pile.tap()
   @tapped_at = x
   sound.wake()
@@ -57,12 +61,16 @@ pub fn aim_at(point: Vector) {
 }
 
 pub fn squeeze() {
-  @squeezes += 1
+  if not @hand.is_squeezing { @deeds += 1 }
+  @has_dribbled = true
   sound.wake()
   @hand.squeeze(edit @pile, @runniness, @pace)
 }
 
-pub fn relax() { @hand.relax() }
+pub fn relax() {
+  if @hand.is_squeezing { @deeds += 1 }
+  @hand.relax()
+}
 
 // `heading` is the way that the arrow keys are moving the hand.
 pub fn tick(heading: Vector) {

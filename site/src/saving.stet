@@ -15,12 +15,10 @@ fn first_castle() -> Keepsake {
 
 live slot = storage.slot("castle", first_castle(), on.outside_change: follow_other_tab())
 
-// Only the tab in which mud was last poured saves, so that an old tab can't undo a newer one's
-// work.
+// Only the tab that the player last used saves, so that an old tab can't undo a newer one's work.
 var is_keeper = false
 var poured_at_save = 0
 var in_mud_at_save = 0
-var squeezes_at_save = 0
 
 task keep_castle {
   load()
@@ -29,6 +27,13 @@ task keep_castle {
     await sleep(2s)
     save_changes()
   }
+}
+
+// This doesn't wait, since the player's next move may be in another window.
+task save_each_deed {
+  restart on play.deeds
+
+  if play.deeds > 0 { save() }
 }
 
 task save_on_leaving {
@@ -44,16 +49,15 @@ fn load() {
   @poured_at_save = play.pile.water.poured
 }
 
-// The other tab's castle wins, unless the player is at work in this one.
+// The other tab's castle wins, unless the player is dribbling in this one.
 fn follow_other_tab() {
-  if play.squeezes == @squeezes_at_save and not play.hand.is_squeezing { load() }
+  if not play.hand.is_squeezing { load() }
 }
 
 fn save_changes() {
   water = play.pile.water
   has_dried = water.in_mud() != @in_mud_at_save
   if water.poured != @poured_at_save or (@is_keeper and has_dried) { save() }
-  @squeezes_at_save = play.squeezes
 }
 
 fn save() {

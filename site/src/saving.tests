@@ -114,9 +114,7 @@ test "Undo doesn't wipe out what another tab has built since Clear" {
   hold(first, 400.0, 440.0, 500ms)
   wait(2s)
   first.click("Clear")
-  second = open_tab("/")
-  second.set_frame_rate(10)
-  wait(200ms)
+  second = open_beside()
   hold(second, 600.0, 400.0, 1100ms)
   wait(3s)
   first.click("Undo")
