@@ -253,3 +253,26 @@ test "whatever is done in two windows, both show all that has been built" {
     }
   }
 }
+
+// A browser freezes a tab that's out of sight, and doesn't tell it what others have saved.
+fn miss_a_save(tab: BrowserTab, saved: Str) {
+  tab.hide()
+  tab.store(:local, "castle", saved, is_heard: false)
+  wait(100ms)
+  tab.show()
+}
+
+const blob_at_600 = """
+  \{"blobs":[\{"id":0,"x":600,"y":485,"radius":6,"tilt":0,"flatness":1}],
+  "water":\{"blobs":[\{"units":0,"is_set":true}],"poured":480,"drained":480}}
+  """
+
+test "a tab that was frozen while its mud dried doesn't save over a newer castle" {
+  tab = open_empty_ledge()
+  hold(tab, 400.0, 440.0, 0s)
+  wait(500ms)
+  miss_a_save(tab, blob_at_600)
+  wait(3s)
+  tab.reload()
+  expect ledge_of(tab) == (1, 480, false, true)
+}
