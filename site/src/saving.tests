@@ -276,3 +276,26 @@ test "a tab that was frozen while its mud dried doesn't save over a newer castle
   tab.reload()
   expect ledge_of(tab) == (1, 480, false, true)
 }
+
+test "whatever a tab does after it has missed a save, it does to the newer castle" {
+  tab = open_empty_ledge()
+  hold(tab, 400.0, 440.0, 0s)
+  wait(each(500ms, 12s))
+  miss_a_save(tab, blob_at_600)
+  each(
+    hold(tab, 250.0, 440.0, 0s),
+    tab.click("Tap the ledge"),
+    tab.click("Call the swallows"),
+    {
+      tab.click("Clear")
+      tab.click("Undo")
+    },
+    wait(2500ms),
+  )
+
+  for _ in 0..2 {
+    wait(200ms)
+    expect is_muddy(tab, 600.0, 485.0) and not is_muddy(tab, 400.0, 485.0)
+    tab.reload()
+  }
+}
