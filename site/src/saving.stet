@@ -36,9 +36,9 @@ task save_each_deed {
   if play.deeds > 0 { save() }
 }
 
-task save_on_leaving {
+task save_on_leaving_or_returning {
   loop {
-    await Window.wait_for(["pagehide", "visibilitychange"])
+    await Window.wait_for(["pagehide", "pageshow", "visibilitychange"])
     save_changes()
   }
 }
@@ -55,6 +55,9 @@ fn follow_other_tab() {
 }
 
 fn save_changes() {
+  // A tab that the browser has frozen isn't told of the other tabs' saves.
+  @slot.read_again()
+
   water = play.pile.water
   has_dried = water.in_mud() != @in_mud_at_save
   if water.poured != @poured_at_save or (@is_keeper and has_dried) { save() }
