@@ -299,3 +299,26 @@ test "whatever a tab does after it has missed a save, it does to the newer castl
     tab.reload()
   }
 }
+
+test "a castle that couldn't be saved is saved once there's room" {
+  set_time_limit(2m)
+  tab = open_empty_ledge()
+  tab.set_storage_full(true)
+  hold(tab, 400.0, 440.0, 0s)
+  wait(12s)
+  expect tab.is_visible("Your changes couldn't be saved on this device.") and blob_count(tab) == 1
+  tab.set_storage_full(false)
+  tab.reload()
+  expect ledge_of(tab) == (1, 660, true, false)
+}
+
+test "mud that has set since the page was opened is still set after a reload" {
+  tab = open_empty_ledge()
+  hold(tab, 400.0, 440.0, 0s)
+  tab.reload()
+  wait(3s)
+  expect figure(tab, "Set") == 1
+  tab.reload()
+  wait(200ms)
+  expect figure(tab, "Set") == 1
+}
