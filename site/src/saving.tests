@@ -322,3 +322,37 @@ test "mud that has set since the page was opened is still set after a reload" {
   wait(200ms)
   expect figure(tab, "Set") == 1
 }
+
+type Mishap = no_room_for_mud | no_room_to_clear | reloaded_wet | left_wet_by_another_window
+
+test "whatever has happened, a castle that has dried is just the same after a reload" {
+  set_time_limit(5m)
+  tab = open_ledge(blob_at_600)
+  match Mishap.all[each(0..4)] {
+    :no_room_for_mud => {
+      tab.set_storage_full(true)
+      hold(tab, 400.0, 440.0, 0s)
+    }
+    :no_room_to_clear => {
+      tab.set_storage_full(true)
+      tab.click("Clear")
+    }
+    :reloaded_wet => {
+      hold(tab, 400.0, 440.0, 0s)
+      tab.reload()
+    }
+    :left_wet_by_another_window => {
+      other = open_beside()
+      hold(other, 400.0, 440.0, 0s)
+      other.close()
+    }
+  }
+
+  wait(12s)
+  expect figure(tab, "In the mud") == 0
+  tab.set_storage_full(false)
+  figures = tab.texts(css("aside dd"))
+  tab.reload()
+  wait(200ms)
+  expect tab.texts(css("aside dd")) == figures
+}
