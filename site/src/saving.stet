@@ -6,6 +6,8 @@ import ./mud/keepsake { Keepsake }
 import ./mud/pile { Pile }
 import ./play
 
+const time_between_saves = 2s
+
 // This was built on the page, and copied from its storage. It greets a first visit.
 const first_castle_text: Str = embed "first_castle.json"
 
@@ -15,16 +17,15 @@ fn first_castle() -> Keepsake {
 
 live slot = storage.slot("castle", first_castle(), on.outside_change: follow_other_tab())
 
-// Only the tab that the player last used saves, so that an old tab can't undo a newer one's work.
-var is_keeper = false
-var poured_at_save = 0
-var in_mud_at_save = 0
+// These change whenever mud is poured, and for as long as any is drying.
+live water_now = (play.pile.water.poured, play.pile.water.in_mud())
+var water_at_save = (0, 0)
 
 task keep_castle {
   load()
   if @slot.found is none and not play.wants_calm { play.toggle_swallows() }
   loop {
-    await sleep(2s)
+    await sleep(time_between_saves)
     save_changes()
   }
 }
@@ -45,28 +46,33 @@ task save_on_leaving_or_returning {
 
 fn load() {
   play.start_from(@slot.value.pile())
-  @is_keeper = false
-  @poured_at_save = play.pile.water.poured
+  @water_at_save = @water_now
 }
 
 // The other tab's castle wins, unless the player is dribbling in this one.
 fn follow_other_tab() {
-  if not play.hand.is_squeezing { load() }
+  if play.hand.is_squeezing { return }
+  load()
+  give_way()
+}
+
+// While this runs, saving is left to the other tab, so that this one can't undo its work.
+action give_way() {
+  restart if running
+
+  await sleep(time_between_saves * 2 + 1s)
 }
 
 fn save_changes() {
   // A tab that the browser has frozen isn't told of the other tabs' saves.
   @slot.read_again()
 
-  water = play.pile.water
-  has_dried = water.in_mud() != @in_mud_at_save
-  if water.poured != @poured_at_save or (@is_keeper and has_dried) { save() }
+  if not give_way.running and (@water_now != @water_at_save or @slot.has_failed) { save() }
 }
 
 fn save() {
-  @is_keeper = true
-  @poured_at_save = play.pile.water.poured
-  @in_mud_at_save = play.pile.water.in_mud()
+  give_way.stop()
+  @water_at_save = @water_now
   @slot.set(Keepsake.of(play.pile))
 }
 
