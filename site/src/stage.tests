@@ -1,5 +1,8 @@
+import json
 import test_tabs { BrowserTab, becomes_true, css, open_blank_tab, wait }
-import ./player { blob_count, color, figure, hold, is_muddy, open_empty_ledge, pixels, point }
+import ./player {
+  blob_count, color, figure, hold, is_muddy, open_empty_ledge, open_ledge, pixels, point,
+}
 
 with test_tabs
 
@@ -71,6 +74,28 @@ test "each arrow key moves the hand its own way" {
 
   // The tint darkens all but the hand, whose palm is up and to the right of where it's aimed.
   expect color(tab, x + 24.0, y - 72.0).r > 200 and color(tab, 424.0, 178.0).r < 120
+}
+
+// A save of one dry blob.
+fn blob_at(x: Int, y: Int) -> Text {
+  json.fill(
+    `{"blobs":[{"id":0,"x":?,"y":?,"radius":5,"tilt":0,"flatness":1}],"water":{"blobs":[{"units":0,"is_set":true}]}}`,
+    x,
+    y,
+  )
+}
+
+// Holds an arrow key, and says whether the tint reads a blob on the way.
+fn reads_a_blob(tab: BrowserTab, key: Str) -> Bool {
+  tab.focus(css("canvas"))
+  tab.key_down(key)
+  becomes_true(3s, () => tab.texts(css("output")) == ["This blob: 0 units, set"])
+}
+
+test "the arrow keys can read a blob that's lying on the ledge" {
+  tab = open_ledge(blob_at(370, 485))
+  tab.click("Tint the wet")
+  expect reads_a_blob(tab, "down")
 }
 
 test "mud waits while its tab is hidden" {
