@@ -98,6 +98,26 @@ test "the arrow keys can read a blob that's lying on the ledge" {
   expect reads_a_blob(tab, "down")
 }
 
+test "the arrow keys can read a blob beyond the hand's reach on any side, and a ring shows which" {
+  (x, y, from_x, from_y, key) = each(
+    (400, 485, 400.0, 400.0, "down"),
+    (815, 540, 815.0, 400.0, "down"),
+    (115, 10, 115.0, 100.0, "up"),
+    (700, 485, 600.0, 485.0, "right"),
+    (115, 485, 200.0, 485.0, "left"),
+  )
+
+  tab = open_ledge(blob_at(x, y))
+  tab.click("Tint the wet")
+  point(tab, from_x, from_y)
+  expect reads_a_blob(tab, key)
+  tab.key_up(key)
+
+  // The ring is white, and the tint darkens all that's behind the mud.
+  across = List.filled_by(60, step => color(tab, F64(x - 15) + F64(step) / 2.0, F64(y)))
+  expect across.any(it => min(it.r, it.b) > 225)
+}
+
 test "mud waits while its tab is hidden" {
   tab = open_empty_ledge()
   hold(tab, 400.0, 440.0, 0s)
