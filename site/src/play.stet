@@ -2,7 +2,7 @@
 import ./mud/hand { Hand, Pace }
 import ./mud/motion { ticks_a_second }
 import ./mud/pile { Pile, ticks_a_beat }
-import ./mud/stone { ledge_end, wall_face }
+import ./mud/stone { ledge_end, scene_height, scene_width, wall_face }
 import ./mud/swallows { Swallows }
 import ./mud/tally { tally_of }
 import ./mud/water { Runniness }
@@ -27,7 +27,7 @@ pub var wants_calm = Window.matches_media("(prefers-reduced-motion: reduce)")
 pub var deeds = 0
 
 // The hand stays clear of the mud and the stone, so this isn't always where it is.
-var pointed_at = Vector {}
+pub var pointed_at = @hand.aim
 pub live pointed_blob = @pile.moisture_at(@pointed_at)
 
 pub fn start_from(take pile: Pile) {
@@ -72,9 +72,15 @@ pub fn relax() {
   @hand.relax()
 }
 
+// With the tint on, the arrow keys can point past the hand's reach, to read the blobs there.
+fn move_aim(step: Vector) {
+  point = (if @is_tinted { @pointed_at } else { @hand.aim }) + step
+  aim_at(Vector { x: point.x.clamp(0.0, scene_width), y: point.y.clamp(0.0, scene_height) })
+}
+
 // `heading` is the way that the arrow keys are moving the hand.
 pub fn tick(heading: Vector) {
-  if heading != Vector {} { aim_at(@hand.aim + heading * (150.0 / F64(ticks_a_second))) }
+  if heading != Vector {} { move_aim(heading * (150.0 / F64(ticks_a_second))) }
   if @pile.tick().max_by(splat => splat.speed) is some(loudest) {
     sound.plop(@pile.bodies[loudest.index].radius, loudest.speed)
   }

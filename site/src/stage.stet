@@ -104,6 +104,7 @@ fn draw(edit scene: Scene, canvas: HTMLCanvasElement, seconds: F64) {
   if @wants_picture { download_picture(canvas) }
   @wants_picture = false
   scene.draw_hand(play.hand, not play.pile.is_out_of_mud())
+  if play.is_tinted { scene.draw_ring(play.pointed_at) }
 }
 
 pub fn take_picture() { @wants_picture = true }

@@ -113,9 +113,11 @@ test "the arrow keys can read a blob beyond the hand's reach on any side, and a 
   expect reads_a_blob(tab, key)
   tab.key_up(key)
 
-  // The ring is white, and the tint darkens all that's behind the mud.
-  across = List.filled_by(60, step => color(tab, F64(x - 15) + F64(step) / 2.0, F64(y)))
-  expect across.any(it => min(it.r, it.b) > 225)
+  // The ring is white. It has stopped somewhere near the blob, on its way there.
+  blob = Vector { x: F64(x), y: F64(y) }
+  back = (Vector { x: from_x, y: from_y } - blob).direction()
+  near = List.filled_by(40, step => blob + back * (F64(step) / 2.0))
+  expect near.map(at => color(tab, at.x, at.y)).any(it => min(it.r, it.b) > 225)
 }
 
 test "mud waits while its tab is hidden" {

@@ -6,7 +6,7 @@ import ./fingers
 import ./lumps
 import ./masonry { ledge_front }
 import ./painter { Painter }
-import ./pen { Pen, draw_layer, fill_glow, fill_shape, new_layer, pen_of }
+import ./pen { Pen, draw_layer, fill_glow, fill_shape, new_layer, pen_of, stroke_shape }
 import ./relief { tile_size }
 import ./seaside
 import ../mud/hand { Hand }
@@ -14,6 +14,7 @@ import ../mud/pile { Pile }
 import ../mud/swallows { Trip }
 import ../mud/stone { ledge_bottom, ledge_end, ledge_top, scene_height, scene_width }
 import ../mud/water { saturated }
+import ../vector { Vector }
 
 // What's in the picture besides the mud and the hand.
 pub data Extras { seconds: F64, tapped_at: F64, is_tinted: Bool, trips: [Trip], has_chicks: Bool }
@@ -53,6 +54,13 @@ pub fn Scene.draw(edit self, pile: Pile, extras: Extras) {
 }
 
 pub fn Scene.draw_hand(self, hand: Hand, has_mud: Bool) { fingers.draw(@pen, hand, has_mud) }
+
+// Shows where the tint is reading, which the hand doesn't when it has risen clear of the mud.
+pub fn Scene.draw_ring(self, around: Vector) {
+  ring = "M{around.x - 9.0} {around.y}a9 9 0 0 0 18 0a9 9 0 0 0-18 0"
+  stroke_shape(@pen, "#081c3c", 4.0, ring)
+  stroke_shape(@pen, "#ffffff", 2.0, ring)
+}
 
 // Each blob on the ledge has a shadow, and a damp patch where the stone is draining it.
 fn draw_stains(pen: Pen, pile: Pile) {
