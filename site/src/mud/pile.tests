@@ -110,6 +110,13 @@ test "a blob keeps all its water until it has stopped trickling" {
   expect ticks > 30 and pile.water.blobs[60].units < 700
 }
 
+test "the stiffest mud is still soft when it lands after a long fall, and splats" {
+  var pile = Pile(), splats = 0
+  pile.drip(Vector { x: 300.0, y: 100.0 }, Vector {}, 480)
+  for _ in 0..120 { splats += pile.tick().size }
+  expect splats == 1 and pile.bodies[0].shape.flatness > 0.9
+}
+
 test "mud that sets in the air goes on falling" {
   var pile = Pile()
   pile.drip(Vector { x: 300.0, y: 0.0 }, Vector {}, 480)
