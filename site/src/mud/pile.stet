@@ -55,6 +55,9 @@ pub fn Pile.drip(edit self, at: Vector, velocity: Vector, units: Runniness) -> i
   claim if result { @water.poured == old @water.poured + units } else { identical(self, old self) }
   claim if result { @has_one_more_than(old self, at, units) }
 
+  // It starts out trickling, and so the air can't dry it as it falls.
+  claim if result { @bodies[old @bodies.size].is_trickling() }
+
   radius = smallest_radius + (largest_radius - smallest_radius) * noise.at(@next_id, 0)
   body = Body { id: @next_id, at, radius, velocity }
   @add(Body { ..body, trickle_left: trickle.time_for(body, units) }, units)

@@ -117,6 +117,15 @@ test "the stiffest mud is still soft when it lands after a long fall, and splats
   expect splats == 1 and pile.bodies[0].shape.flatness > 0.9
 }
 
+test "any mud has all its water when it lands, however far it falls" (units: Runniness, y: u8) {
+  var pile = Pile()
+  pile.drip(Vector { x: 300.0, y: 1.7 * F64(y) }, Vector {}, units)
+  while pile.bodies[0].at.y < ledge_top - 10.0 {
+    expect pile.water.blobs[0].units == units
+    _ = pile.tick()
+  }
+}
+
 test "mud that sets in the air goes on falling" {
   var pile = Pile()
   pile.drip(Vector { x: 300.0, y: 0.0 }, Vector {}, 480)
