@@ -128,7 +128,7 @@ test "any mud has all its water when it lands, however far it falls" (units: Run
 
 test "mud that sets in the air goes on falling" {
   var pile = Pile()
-  pile.drip(Vector { x: 300.0, y: 0.0 }, Vector {}, 480)
+  expect pile.press_pellet(Vector { x: 300.0, y: 0.0 })
   rest(edit pile, 1)
   expect pile.bodies[0].footing is :loose(_)
   rest(edit pile, 2)

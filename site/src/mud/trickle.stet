@@ -9,11 +9,15 @@ import ./water { Moisture, Runniness, saturated, softens_at }
 
 const sideways_speed = 75.0
 
-// The seconds for which a fresh blob can trickle. The stiffest mud stays just where it lands.
+// The stiffest mud has only this long to trickle, so it keeps its water as it falls, and then stays
+// just where it lands.
+const an_instant = 0.000001
+
+// The seconds for which a fresh blob can trickle.
 pub fn time_for(body: Body, units: Runniness) -> F64 {
   // Mud that's let go against the wall slides clear of the fingers before it sticks.
   if body.touches_stone(Stone.wall) { return 0.24 + 0.15 * runniness_of(units) }
-  min(runniness_of(units) * 12.0, 3.0) * (0.5 + noise.at(body.id, 1))
+  max(min(runniness_of(units) * 12.0, 3.0) * (0.5 + noise.at(body.id, 1)), an_instant)
 }
 
 // From 0 for the stiffest mud to 1 for the runniest.
@@ -44,6 +48,7 @@ fn choose(body: Body, units: Int, bodies: [Body], grid: Grid) -> Course {
   if body.touches_stone(Stone.ledge) { return :rest }
   is_on_wall = body.touches_stone(Stone.wall)
   props = props_of(body, bodies, grid) else return if is_on_wall { :sink } else { :fall }
+  if body.trickle_left <= an_instant { return :rest }
 
   // It rests where there's something under it on both sides. Runnier mud needs a wider and nearer
   // shoulder, so it builds a gentler slope.
