@@ -1,11 +1,13 @@
-import test_tabs { wait }
-import ./player { hold, open_empty_ledge }
+import test_tabs { BrowserTab, css, wait }
+import ./player { hold, open_empty_ledge, pixels }
 
 // As in a browser, nothing that's played is heard until the speaker has been woken.
-shared type Ear { is_awake: Bool = false, heard: List<Chirp> = [] }
+shared type Ear { can_wake: Bool = true, is_awake: Bool = false, heard: List<Chirp> = [] }
 
 Ear is Speaker {
-  fn wake(edit self) { @is_awake = true }
+  fn wake(edit self) {
+    if @can_wake { @is_awake = true }
+  }
 
   fn play(edit self, chirp: Chirp) {
     if @is_awake { @heard.push(chirp) }
@@ -75,5 +77,20 @@ test "unmuting wakes the speaker for the mud that's already falling" {
   expect not Speaker.is_awake
   tab.click("Mute")
   wait(2s)
+  expect Speaker.heard.size == 1
+}
+
+// A browser doesn't allow a page's first sound when a finger comes down, but only once it lifts.
+fn first_touch(tab: BrowserTab, x: F64, y: F64) {
+  Speaker.can_wake = false
+  tab.finger_down(css("canvas"), pixels(tab, x), pixels(tab, y))
+  Speaker.can_wake = true
+  tab.finger_up()
+}
+
+test "the first blob that a finger drops plops" {
+  tab = open_empty_ledge()
+  first_touch(tab, 400.0, 300.0)
+  wait(1s)
   expect Speaker.heard.size == 1
 }
