@@ -94,3 +94,9 @@ test "the first blob that a finger drops plops" {
   wait(1s)
   expect Speaker.heard.size == 1
 }
+
+test "wherever the first touch is, the speaker is awake for whatever comes after it" {
+  tab = open_empty_ledge()
+  first_touch(tab, each(50.0, 400.0, 860.0), each(300.0, 520.0))
+  expect Speaker.is_awake
+}
