@@ -6,6 +6,7 @@ import ./mud/stone { Stone, scene_width }
 import ./picture/painter
 import ./picture/scene { Extras, Scene }
 import ./play
+import ./sound
 import ./vector { Vector }
 
 // The hand squeezes for as long as this pointer, or the space bar, is down.
@@ -47,6 +48,8 @@ fn follow(event: PointerEvent) {
 }
 
 fn release(event: PointerEvent) {
+  // A browser doesn't allow sound until a finger has lifted.
+  sound.wake()
   if @pressed_pointer == event.id { @pressed_pointer = none }
   update_squeeze()
 }
