@@ -183,6 +183,32 @@ test "a save with one id twice, or a blob far inside the wall, gives way to the 
   expect blob_count(open_ledge(saved)) == count
 }
 
+test "a save that has no room to count more water doesn't stop the page" {
+  total = Int.max_value() - 800
+  tab = open_ledge(json.fill(`{"blobs":[],"water":{"poured":?,"drained":?}}`, total, total))
+  before = blob_count(tab)
+  hold(tab, 300.0, 400.0, 500ms)
+  wait(200ms)
+  expect blob_count(tab) >= before + 4
+}
+
+test "a save with a hundred blobs on one spot gives way to the first castle" {
+  blobs = List.filled_by(100, id => {
+    json.fill(`{"id":?,"x":400,"y":485,"radius":5,"tilt":0,"flatness":1}`, id)
+  })
+
+  water = List.filled(100, `{"units":0,"is_set":true}`).join(",")
+  tab = open_ledge(`{"blobs":[` + blobs.join(",") + `],"water":{"blobs":[` + water + "]}}")
+  expect blob_count(tab) == 299
+}
+
+test "a save's mud can be cleared, even if it says that no water was poured" {
+  tab = open_ledge(blob_at_600.replace("480", "0"))
+  expect blob_count(tab) == 1
+  tab.click("Clear")
+  expect blob_count(tab) == 0
+}
+
 test "swallows at work in one window don't wipe out what's dribbled in another" {
   set_time_limit(4m)
   first = open_empty_ledge()
