@@ -1,5 +1,4 @@
 // Keeps the castle in the browser, and clears it away.
-import json
 import storage
 import widgets/toasts
 import ./mud/keepsake { Keepsake }
@@ -12,10 +11,15 @@ const time_between_saves = 2s
 const first_castle_text: Str = embed "first_castle.json"
 
 fn first_castle() -> Keepsake {
-  json.try_decode<Keepsake>(first_castle_text) else panic("the first castle can't be read")
+  keepsake.from_text(first_castle_text) else panic("the first castle can't be read")
 }
 
-live slot = storage.slot("castle", first_castle(), on.outside_change: follow_other_tab())
+live slot = storage.slot(
+  "castle",
+  first_castle(),
+  from_text: keepsake.from_text,
+  on.outside_change: follow_other_tab(),
+)
 
 // These change whenever mud is poured, and for as long as any is drying.
 live water_now = (play.pile.water.poured, play.pile.water.in_mud())

@@ -43,6 +43,8 @@ pub type Keepsake { blobs: List<KeptBlob>, water: Water }
 
 pub Keepsake is Json
 
+pub fn from_text(text: Str) -> Keepsake? { json.try_decode<Keepsake>(text) }
+
 // This has to keep the claims above, so whatever the page saves can be read again.
 pub fn Keepsake.of(pile: Pile) -> Keepsake {
   claim identical(result.water, pile.water)

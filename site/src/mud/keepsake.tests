@@ -1,4 +1,6 @@
 import ./building { dribble, rest }
+import ./neighbors
+import ./water { Units, sets_at }
 
 test "a castle reads back with the same water, and its set mud still firm" {
   var pile = Pile()
@@ -51,8 +53,8 @@ test "a save that breaks a rule can't be read" {
     (`{"units":100,"is_set":true}`, `{"units":100,"is_set":true},{"units":0,"is_set":true}`),
   )
 
-  expect json.try_decode<Keepsake>(one_blob) is not none
-  expect json.try_decode<Keepsake>(one_blob.replace(good, bad)) is none
+  expect from_text(one_blob) is not none
+  expect from_text(one_blob.replace(good, bad)) is none
 }
 
 test "a save is read if its blob is anywhere that play could leave one" {
@@ -66,7 +68,7 @@ test "a save is read if its blob is anywhere that play could leave one" {
     `"x":300,"y":-40`,
   )
 
-  expect json.try_decode<Keepsake>(one_blob.replace(`"x":300,"y":485`, place)) is not none
+  expect from_text(one_blob.replace(`"x":300,"y":485`, place)) is not none
 }
 
 // A save of dry blobs with these ids, in a row on the ledge.
@@ -81,7 +83,7 @@ fn row_of(ids: [Int]) -> Text {
 
 test "a save is read just if no two of its blobs have the same id" {
   (a, b, c) = (each(0..3), each(0..3), each(0..3))
-  is_read = json.try_decode<Keepsake>(row_of([a, b, c])) is not none
+  is_read = from_text(row_of([a, b, c])) is not none
   expect is_read == (a != b and b != c and a != c)
 }
 
@@ -96,4 +98,40 @@ test "a castle's save can be read, wherever a blob has got to" (x: i16, y: i16, 
   at = Vector { x: F64(x), y: F64(y) }
   pile.drip(if is_near { Vector { x: 400.0, y: 520.0 } + at / 100.0 } else { at }, Vector {}, 600)
   expect json.decode<Keepsake>(json.encode(Keepsake.of(pile))).water == pile.water
+}
+
+// Blobs in rows of sixteen, which are this far apart both ways.
+fn heap(count: Int, spacing: F64, units: Units, drained: Int) -> Text {
+  blobs = List.filled_by(count, id => {
+    (x, y) = (300.0 + spacing * F64(id % 16), 485.0 - spacing * F64(id / 16))
+    json.fill(`{"id":?,"x":?,"y":?,"radius":5,"tilt":0,"flatness":1}`, id, x, y)
+  })
+
+  water = List.filled(count, json.fill(`{"units":?,"is_set":?}`, units, units <= sets_at))
+  totals = `"poured":` + "{i128(drained) + count * units}," + `"drained":` + "{drained}"
+  `{"blobs":[` + blobs.join(",") + `],"water":{"blobs":[` + water.join(",") + "]," + totals + "}}"
+}
+
+test "any save that's read can be played on, with little work for each blob" (
+  count: u8,
+  spacing: u8,
+  units: Units,
+  drained: Size,
+  is_near_top: Bool,
+) {
+  (apart, total) = (
+    F64(spacing) / 16.0,
+    if is_near_top { Int.max_value() - Int(count) * units - drained } else { drained },
+  )
+
+  save = from_text(heap(count, apart, units, total)) else {
+    // Mud isn't this tight even under a tower, and nobody pours this much in a lifetime.
+    expect apart < 6.0 or total > 100_000_000_000_000
+    return
+  }
+
+  var pile = save.pile()
+  expect neighbors.survey(pile.bodies).links.size <= 12 * Int(count)
+  dribble(edit pile, 320.0, 3, 1000, 6)
+  expect pile.water.poured == save.water.poured + 3000
 }
