@@ -92,7 +92,7 @@ pub view Toolbar() {
     <button
       class="ghost"
       aria-label="Clear"
-      disabled={play.tally.poured == 0}
+      disabled={play.tally.poured == 0 and play.tally.soft + play.tally.set == 0}
       on.click={saving.clear_ledge()}
     >
       <Icon name={icons.trash_2}/><span class="wide-only">"Clear"</span>

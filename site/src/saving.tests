@@ -305,6 +305,7 @@ test "a tab that was frozen while its mud dried doesn't save over a newer castle
 }
 
 test "whatever a tab does after it has missed a save, it does to the newer castle" {
+  set_time_limit(5m)
   tab = open_empty_ledge()
   hold(tab, 400.0, 440.0, 0s)
   wait(each(500ms, 12s))

@@ -1,4 +1,6 @@
+import json
 import ./building { rest, tallness }
+import ./keepsake { Keepsake }
 import ./stone { Stone }
 
 fn hold(edit hand: Hand, edit pile: Pile, ticks: Int, pace: Pace, units: Runniness = 660) {
@@ -98,13 +100,16 @@ test "mud that's dribbled against the wall clings to it in one unbroken run" {
 
 data Stroke { x: u8, y: u8, units: Runniness, pace: Pace, taps: Bool }
 
-test "whatever is built dries out, and ends up standing clear of the stone" (strokes: [Stroke; 4]) {
+test "whatever is built can be saved, dries out, and stands clear of the stone" (
+  strokes: [Stroke; 4],
+) {
   set_time_limit(3m)
   var hand = Hand(Vector {}), pile = Pile()
   for stroke in strokes {
     hand.aim_at(Vector { x: 100.0 + 3.0 * F64(stroke.x), y: 490.0 - F64(stroke.y) })
     hold(edit hand, edit pile, 2 * ticks_a_second, stroke.pace, units: stroke.units)
     if stroke.taps { pile.tap() }
+    expect keepsake.from_text(json.encode(Keepsake.of(pile))) is not none
   }
 
   // A buried blob keeps a few units for good, since a difference of one can't be shared.

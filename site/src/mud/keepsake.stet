@@ -1,7 +1,8 @@
 // A castle as it's kept between visits. A save can't be read if its water doesn't add up, if two of
-// its blobs have the same id, or if one is where no mud could be.
+// its blobs have the same id, or if one is where no mud could be, or crushed in among others.
 import json { Json }
 import ./body { Body, largest_radius, smallest_radius }
+import ./neighbors { Grid }
 import ./pile { Pile, most_blobs }
 import ./shape { Shape }
 import ./stone { ledge_bottom, ledge_end, ledge_top, scene_height, wall_face }
@@ -11,6 +12,10 @@ import ../vector { Vector }
 // Nobody can play long enough to reach these limits, which keep a damaged save from overflowing.
 const id_limit = 100_000_000
 const largest_figure = 10_000.0
+const most_poured = 1_000_000_000_000_000
+
+// This is three times as many as a blob has had in the roughest games.
+const most_neighbors = 24
 
 type Id = Int where 0 <= it < id_limit
 type Figure = F64 where -largest_figure <= it <= largest_figure
@@ -43,7 +48,18 @@ pub type Keepsake { blobs: List<KeptBlob>, water: Water }
 
 pub Keepsake is Json
 
-pub fn from_text(text: Str) -> Keepsake? { json.try_decode<Keepsake>(text) }
+// Reads a save, unless playing on from it would overflow or hang. These two limits aren't claims of
+// the type, since it isn't proved that a castle keeps to them.
+pub fn from_text(text: Str) -> Keepsake? {
+  save = try json.try_decode<Keepsake>(text)
+  if save.water.poured > most_poured or is_crushed(save.blobs.map(body_of)) { return none }
+  save
+}
+
+fn is_crushed(bodies: [Body]) -> Bool {
+  grid = Grid(bodies)
+  bodies.any(body => grid.touching(bodies, body).size > most_neighbors)
+}
 
 // This has to keep the claims above, so whatever the page saves can be read again.
 pub fn Keepsake.of(pile: Pile) -> Keepsake {
