@@ -62,6 +62,17 @@ pub spec fn is_kept(before: Body, after: Body, bodies: [Body]) -> Bool {
   }
 }
 
+// No blob is left loose where the stone or firm mud held it, unless its piece was tumbling.
+pub spec fn has_firmed(was: [Body], now: [Body]) -> Bool {
+  every before in was {
+    every after in now {
+      if after.id == before.id and after.footing is :loose(_) {
+        not is_held(before, now) or is_tumbling(before, was)
+      }
+    }
+  }
+}
+
 // Whether some blob that was firm is now soft.
 pub spec fn has_softened(was: [Body], now: [Body]) -> Bool {
   any before in was {

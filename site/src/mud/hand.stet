@@ -37,7 +37,11 @@ fn within_reach(aim: Vector) -> Vector {
   Vector { x: aim.x.clamp(leftmost, rightmost), y: aim.y.clamp(highest, ledge_top - clearance) }
 }
 
-pub fn Hand.aim_at(edit self, aim: Vector) { @aim = within_reach(aim) }
+pub fn Hand.aim_at(edit self, aim: Vector) {
+  claim identical(self, Hand { ..old self, aim: @aim })
+
+  @aim = within_reach(aim)
+}
 
 pub fn Hand.fingertips(self) -> Vector { Vector { ..@aim, y: max(@aim.y - @lift, highest) } }
 
@@ -46,6 +50,7 @@ pub fn Hand.ripeness(self) -> F64 { min(F64(@swelling) / F64(ticks_a_second), 1.
 
 // The first blob falls at once, so that even the shortest squeeze gives one.
 pub fn Hand.squeeze(edit self, edit pile: Pile, units: Runniness, pace: Pace) {
+  claim @is_squeezing
   claim if old @is_squeezing { identical(pile, old pile) and identical(self, old self) }
   claim if not old @is_squeezing {
     @swelling + (pile.bodies.size - old pile.bodies.size) * ticks_a_second == ticks_a_second
@@ -59,6 +64,8 @@ pub fn Hand.squeeze(edit self, edit pile: Pile, units: Runniness, pace: Pace) {
 }
 
 pub fn Hand.relax(edit self) {
+  claim not @is_squeezing
+
   @is_squeezing = false
   @swelling = 0
 }
@@ -67,7 +74,8 @@ pub fn Hand.tick(edit self, edit pile: Pile, units: Runniness, pace: Pace) {
   spec count = old pile.bodies.size
   spec owed = min(old @swelling + pace, most_swelling)
 
-  // A relaxed hand never drips.
+  // Only the player squeezes or relaxes, and a relaxed hand never drips.
+  claim @is_squeezing == old @is_squeezing
   claim if not old @is_squeezing { identical(pile, old pile) }
 
   // Each blob is paid for out of the pace, so the hand is never ahead of it.

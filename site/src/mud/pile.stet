@@ -145,16 +145,23 @@ pub fn Pile.tick(edit self) -> List<Splat> {
   claim footing.has_stayed_put(old @bodies, @bodies)
   claim footing.has_softened(old @bodies, @bodies) or footing.has_firm_mud_of(@bodies, old @bodies)
 
+  // On a beat, set mud that's held becomes firm, unless it's tumbling past.
+  claim if @ticks % ticks_a_beat == 0 { footing.has_firmed(old @bodies, @bodies) }
+
   @ticks += 1
   @tremor_left = max(@tremor_left - 1, 0)
   if @ticks % ticks_a_beat == 0 {
     @spill()
+    spec unspilled = @bodies
     @seep()
+    proof footing.spilling_stirs_nothing(old @bodies, unspilled, @bodies)
   }
 
   // Only a beat changes what's firm, and the motion after it leaves firm mud alone.
   prove footing.has_stayed_put(old @bodies, @bodies)
+  spec unmoved = @bodies
   splats = @move()
+  proof footing.stays_firmed(old @bodies, unmoved, @bodies)
   proof footing.only_softening_loosens(old @bodies, @bodies)
   splats
 }
@@ -235,7 +242,7 @@ fn Pile.seep(edit self) {
     }
   }
 
-  claim footing.has_stayed_put(old @bodies, @bodies)
+  claim footing.has_stayed_put(old @bodies, @bodies) and footing.has_firmed(old @bodies, @bodies)
 
   // A fresh blob keeps its water until it has stopped trickling.
   claim every i, before in old @bodies {

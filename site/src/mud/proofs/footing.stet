@@ -197,3 +197,35 @@ pub proof fn only_softening_loosens(was: [Body], now: [Body]) {
     prove is_floating(loose, was)
   }
 }
+
+// A piece that's tumbling once the fallen blobs have gone was tumbling before.
+pub proof fn spilling_stirs_nothing(was: [Body], rest: [Body], now: [Body]) {
+  require has_firmed(rest, now) and was.all_distinct(body => body.id)
+  require every body in rest {
+    any before in was { identical(body, before) }
+  }
+
+  require every after in now {
+    any body in rest { body.id == after.id }
+  }
+
+  claim has_firmed(was, now)
+
+  prove every body in rest {
+    if is_tumbling(body, rest) { is_tumbling(body, was) }
+  }
+}
+
+// Motion changes neither what's loose nor the firm mud that could hold it.
+pub proof fn stays_firmed(was: [Body], unmoved: [Body], now: [Body]) {
+  require has_firm_mud_of(unmoved, now) and now.size == unmoved.size
+  require every i, body in now {
+    body.id == unmoved[i].id and body.footing == unmoved[i].footing
+  }
+
+  claim if has_firmed(was, unmoved) { has_firmed(was, now) }
+
+  prove every before in was {
+    if is_held(before, now) { is_held(before, unmoved) }
+  }
+}
