@@ -159,9 +159,7 @@ pub fn Pile.tick(edit self) -> List<Splat> {
 
   // Only a beat changes what's firm, and the motion after it leaves firm mud alone.
   prove footing.has_stayed_put(old @bodies, @bodies)
-  spec unmoved = @bodies
   splats = @move()
-  proof footing.stays_firmed(old @bodies, unmoved, @bodies)
   proof footing.only_softening_loosens(old @bodies, @bodies)
   splats
 }

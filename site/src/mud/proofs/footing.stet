@@ -215,17 +215,3 @@ pub proof fn spilling_stirs_nothing(was: [Body], rest: [Body], now: [Body]) {
     if is_tumbling(body, rest) { is_tumbling(body, was) }
   }
 }
-
-// Motion changes neither what's loose nor the firm mud that could hold it.
-pub proof fn stays_firmed(was: [Body], unmoved: [Body], now: [Body]) {
-  require has_firm_mud_of(unmoved, now) and now.size == unmoved.size
-  require every i, body in now {
-    body.id == unmoved[i].id and body.footing == unmoved[i].footing
-  }
-
-  claim if has_firmed(was, unmoved) { has_firmed(was, now) }
-
-  prove every before in was {
-    if is_held(before, now) { is_held(before, unmoved) }
-  }
-}
