@@ -9,6 +9,18 @@ it has only been tried in Chromium.
     stet prove
     stet release        # writes the site to site/dist
 
+## Open questions
+
+- **Should a save keep the mud's motion?** It keeps places, shapes and water. So after a reload, or
+  in another window, falling mud starts from rest and doesn't trickle, and a toppling piece sticks to
+  whatever firm mud it was brushing. Keeping speeds too would take a larger save.
+- **Should a castle outlast a browser that's killed?** That can lose the last minute of saves.
+  Storage that survives it would mean moving every player's save.
+- **Should the player be told of a save that can't be read?** The first visit's castle just appears.
+  The old text is kept under "castle.unread", but nothing offers it back.
+- **Should Pace stop at 10?** Close over a pile, the hand falls behind above that, as described below.
+- **Should a finger be able to read a blob without dribbling?** A touch always does both.
+
 ## Playing
 
 - **Press and hold** above the ledge, or against the wall, to dribble. With a keyboard, tab to the
@@ -18,7 +30,8 @@ it has only been tried in Chromium.
 - **Pace** is how fast the blobs fall, if nothing is in their way. Too fast, and the pile stays soft
   under its crust.
 - **Tap the ledge,** by pressing on it or with T, to shake whatever is soft.
-- **Tint the wet** (W) shows soft mud in blue, and reads the blob that you point at.
+- **Tint the wet** (W) shows soft mud in blue, and reads the blob that you point at, with the
+  pointer or the arrow keys. A ring shows where.
 - **The swallows** (S) build a nest on the wall, from the same mud and by the same rules.
 
 There's mud for 2,000 blobs at a time. The castle is kept in your browser, and shared by its tabs.
@@ -35,8 +48,8 @@ its water on every sixth of them. Two blobs are *neighbors* if they're within 3 
 
 - Every unit that was poured is in the mud, drained or evaporated, and the four figures that are
   worked out for the page add up.
-- A new blob is soft. It sets exactly when its own water is down to 400, and softens exactly when
-  it's soaked to 480.
+- A new blob is soft, and one from the hand starts out trickling. A blob sets exactly when its own
+  water is down to 400, and softens exactly when it's soaked to 480.
 - A blob gets wetter in a tick only if it has a neighbor. When water moves, every two neighbors get
   one exchange, unless one of them is still trickling. A trickling blob keeps all its water.
 - In an exchange, water goes from the wetter to the drier, and never past level. Some always moves
@@ -58,10 +71,11 @@ its water on every sixth of them. Two blobs are *neighbors* if they're within 3 
 
 **The hand, and saves**
 
-- A relaxed hand never drips. A held one never gets ahead of its pace, beyond the blob that each
-  press gives at once. A blob that's due waits only if the hand finds mud in its way, or has none.
+- A hand that's let go is relaxed, and a relaxed hand never drips. A held one never gets ahead of
+  its pace, beyond the blob that each press gives at once. A blob that's due waits only if the hand
+  finds mud in its way, or has none.
 - No two blobs have the same id. A save that the page makes has the same water as its castle, and
-  passes the checks below on water, ids and places.
+  passes the first of the checks below, on water, ids and places.
 
 ### Where the proofs stop
 
@@ -78,6 +92,8 @@ its water on every sixth of them. Two blobs are *neighbors* if they're within 3 
 
 - Each time that a save is read, its water has to add up and agree with which blobs are set, its ids
   have to differ, and each blob has to be of a possible size and in a possible place.
+- A save is also refused if over 10^15 units were poured, or if a blob has over 24 neighbors. That
+  the page's own saves pass these is only tested. No blob has been seen to have more than 8.
 - A blob's radius is checked to be at most 6.4 mm, which finding its neighbors relies on.
 
 ### Only tested
@@ -85,13 +101,13 @@ its water on every sixth of them. Two blobs are *neighbors* if they're within 3 
 - That soft mud wobbles in the picture until it sets, that set mud doesn't, and that a tap sets soft
   mud trembling.
 - How fast water moves, how mud trickles, slumps and topples, and that a fast pile stays soft
-  inside.
+  inside. That includes a blob's trickling until it lands, which is what keeps it wet as it falls.
 - How many blobs the hand really gives, the swallows' nest, and "Tallest".
-- That a reload keeps each blob's place and shape, what Clear and Undo do, and how tabs share a
-  castle.
+- That a reload keeps each blob's place and shape, what Clear and Undo do, how tabs share a
+  castle, and that saving goes on after a full device or a frozen tab.
 - The tint, the controls, and the rest of what the page draws and shows.
 - Which sounds the page asks for, and that it asks for none when it's muted. The tests listen in
-  place of the browser, so nothing checks what speaker.stet makes of them.
+  place of the browser, so no test checks what speaker.stet makes of them.
 
 ## Where the brief was silent
 
@@ -105,12 +121,17 @@ its water on every sixth of them. Two blobs are *neighbors* if they're within 3 
   pace. Close over a pile it keeps up to about 10 a second, and past that fresh mud can't trickle
   away in time: held at 9 cm for ten seconds, 13 gives about 12, and 20 about 15. Mud backs up
   sooner against the wall, and the hand stops when a tower reaches the top of the picture.
+- The castle is saved at each press, release, tap, call or Clear, and every two seconds while its
+  water is changing. Other tabs then take that castle, and their swallows leave. A tab in which the
+  player is dribbling keeps its own, so of two that are held at once, the last to be let go wins.
+- A browser allows no sound until a first touch has ended, so that touch is silent.
+- The sea and the chicks keep still if less motion was asked for when the page opened.
 - Clearing the ledge starts the count of water again from nothing. For ten seconds, Undo brings the
   castle back with its count. It takes the place of any mud that has been dribbled since, in any
   tab, and "Swap back" is then offered for that mud in the same way.
-- A save that can't be read gives way to the first visit's castle. That's one whose water doesn't
-  add up, that has one id twice, or that has a blob 10 cm below the picture or sunk more than 2.5 cm
-  into the stone. A toppling tower can drive a blob in about half that far.
+- A save that can't be read gives way to the first visit's castle. That's one that fails the checks
+  above, where a possible place is no more than 10 cm below the picture, or 2.5 cm into the stone.
+  A toppling tower can drive a blob in about half that far.
 
 ## The code
 
