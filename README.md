@@ -9,22 +9,19 @@ it has only been tried in Chromium.
     stet prove
     stet release        # writes the site to site/dist
 
-## Open questions
-
-- **Should a save keep the mud's motion?** It keeps places, shapes and water. So after a reload, or
-  in another window, falling mud starts from rest and doesn't trickle, and a toppling piece sticks to
-  whatever firm mud it was brushing. Keeping speeds too would take a larger save.
-- **Should a castle outlast a browser that's killed?** That can lose the last minute of saves.
-  Storage that survives it would mean moving every player's save.
-- **Should the player be told of a save that can't be read?** The first visit's castle just appears.
-  The old text is kept under "castle.unread", but nothing offers it back.
-- **Should Pace stop at 10?** Close over a pile, the hand falls behind above that, as described below.
-- **Should a finger be able to read a blob without dribbling?** A touch always does both.
-
 ## Playing
 
-- **Press and hold** above the ledge, or against the wall, to dribble. With a keyboard, tab to the
-  picture, move with the arrow keys and hold Space.
+Choose a tool, and press and hold in the picture. With a keyboard, tab to the picture, move with the
+arrow keys and hold Space. That's a *stroke*, and it keeps the tool that it began with.
+
+- **Dribble** (D) drips mud from the hand, above the ledge or against the wall.
+- **Carve** (C) removes every blob whose center is within 12 mm of where you point, along the whole
+  of a drag. Each returns to "Blobs left", and its water counts as drained. Mud that's cut off falls.
+- **Moisten** (M) gives a dose of water at the press, and then ten a second. A dose is 80 units for
+  each blob whose center is within 20 mm, or what brings it to 1,000. A trickling blob takes none.
+- **Take back** (Z) restores the castle and its water to just before the last stroke that changed
+  anything, and sends the swallows away. It goes back up to 20 strokes. Clear, its Undo and "Swap
+  back", a reload, and taking another tab's castle each forget them.
 - **Runniness** is how much water each blob starts with. Stiff mud makes thin towers, creamy mud
   tapers, and slurry soaks what it touches, which can topple a tower.
 - **Pace** is how fast the blobs fall, if nothing is in their way. Too fast, and the pile stays soft
@@ -32,10 +29,22 @@ it has only been tried in Chromium.
 - **Tap the ledge,** by pressing on it or with T, to shake whatever is soft.
 - **Tint the wet** (W) shows soft mud in blue, and reads the blob that you point at, with the
   pointer or the arrow keys. A ring shows where.
-- **The swallows** (S) build a nest on the wall, from the same mud and by the same rules.
+- **The swallows** (S) build a nest on the wall, or repair it, from the same mud and by the same
+  rules.
 
 There's mud for 2,000 blobs at a time. The castle is kept in your browser, and shared by its tabs.
 "Tallest" counts mud that's set all the way down to the ledge. Press ? for the other keys.
+
+## Limits
+
+- **A save doesn't keep the mud's motion,** only its places, shapes and water. So after a reload, or
+  in another window, falling mud starts from rest and doesn't trickle, and a toppling piece sticks to
+  whatever firm mud it was brushing.
+- **A browser that's killed** can lose the last minute of saves.
+- **The player isn't told of a save that can't be read.** The first visit's castle just appears. The
+  old text is kept under "castle.unread", but nothing offers it back.
+- **Pace goes up to 20,** though close over a pile the hand falls behind above 10, as described below.
+- **A finger can't read a blob without using the tool.** A touch always does both.
 
 ## The rules, and what's proved
 
@@ -115,15 +124,21 @@ its water on every sixth of them. Two blobs are *neighbors* if they're within 3 
 - Mud that falls off the ledge is gone, and its water counts as drained.
 - A fresh blob keeps its water until it has stopped trickling, and a buried one keeps its last few
   units for good.
-- Set mud never cracks. It only comes loose when the mud that holds it is soft.
+- Set mud never cracks. It only comes loose when the mud that holds it is soft, or is carved away.
+- Carve goes on while it's held still, so it takes whatever falls into its ring.
+- A stroke has changed something if its own tool gave a blob, took one or gave water. What the
+  swallows or the air did meanwhile doesn't count, though Take back undoes that too.
+- The pointer and Space make one stroke, which lasts until both are let go.
 - The hand falls behind its pace when there's mud just under its fingers, since a blob waits for
   room. It makes up a wait of one blob, and forgets the rest. Well above the mud, it keeps every
   pace. Close over a pile it keeps up to about 10 a second, and past that fresh mud can't trickle
   away in time: held at 9 cm for ten seconds, 13 gives about 12, and 20 about 15. Mud backs up
-  sooner against the wall, and the hand stops when a tower reaches the top of the picture.
-- The castle is saved at each press, release, tap, call or Clear, and every two seconds while its
-  water is changing. Other tabs then take that castle, and their swallows leave. A tab in which the
-  player is dribbling keeps its own, so of two that are held at once, the last to be let go wins.
+  sooner against the wall. When a tower reaches the top of the picture the hand stops, and the hint
+  says why.
+- The castle is saved at each press, release, tap, call, Take back or Clear, and every two seconds
+  while its water is changing, or mud is being carved or coming to rest. Other tabs then take that
+  castle, and their swallows leave. A tab that's in a stroke keeps its own, so of two that are held
+  at once, the last to be let go wins.
 - A browser allows no sound until a first touch has ended, so that touch is silent.
 - The sea and the chicks keep still if less motion was asked for when the page opened.
 - Clearing the ledge starts the count of water again from nothing. For ten seconds, Undo brings the
