@@ -1,10 +1,12 @@
 // Ways for tests to build with mud, and to measure what they've built.
+import json
+import ./keepsake
 import ./motion { ticks_a_second }
 import ../noise
 import ./pile { Pile }
 import ./stone { ledge_top }
 import ../vector { Vector }
-import ./water { Runniness }
+import ./water { Runniness, softens_at }
 
 pub fn rest(edit pile: Pile, seconds: Int) {
   for _ in 0..seconds * ticks_a_second { _ = pile.tick() }
@@ -27,4 +29,36 @@ pub fn tallness(pile: Pile) -> F64 {
 pub fn breadth(pile: Pile) -> F64 {
   places = pile.bodies.map(body => body.at.x)
   (places.max() else 0.0) - (places.min() else 0.0)
+}
+
+// A blob of radius 5 mm, whose center is `height` above the ledge.
+pub data Placed { x: F64, height: F64, units: Int = 0 }
+
+pub fn Placed.at(self) -> Vector { Vector { x: @x, y: ledge_top - @height } }
+
+// Ten dry blobs, one above another.
+pub fn column(x: F64) -> List<Placed> {
+  List.filled_by(10, i => Placed { x, height: 5.0 + 10.0 * F64(i) })
+}
+
+// Columns at 430 and 490, with a row of five blobs between their tops.
+pub fn arch() -> List<Placed> {
+  lintel = List.filled_by(5, i => Placed { x: 440.0 + 10.0 * F64(i), height: 95.0 })
+  column(430.0) + column(490.0) + lintel
+}
+
+// Each blob's id is its place in the list, and it's set unless it's wet enough to have softened.
+pub fn save_of(blobs: [Placed]) -> Text {
+  places = List.filled_by(blobs.size, id => {
+    Vector { x, y } = blobs[id].at()
+    json.fill(`{"id":?,"x":?,"y":?,"radius":5,"tilt":0,"flatness":1}`, id, x, y)
+  })
+
+  water = blobs.map(it => json.fill(`{"units":?,"is_set":?}`, it.units, it.units < softens_at))
+  poured = blobs.sum(blob => blob.units)
+  `{"blobs":[` + places.join(",") + `],"water":{"blobs":[` + water.join(",") + `],"poured":` + "{poured}}}"
+}
+
+pub fn pile_of(blobs: [Placed]) -> Pile {
+  (keepsake.from_text(save_of(blobs)) else panic("the save can't be read")).pile()
 }

@@ -5,6 +5,7 @@ import ./grips { Grip }
 import ./motion { Splat }
 import ./neighbors { Survey }
 import ../noise
+import ./path { passes_within }
 import ./shape { Shape }
 import ./stone { scene_height }
 import ./trickle
@@ -13,6 +14,7 @@ import ./water { Moisture, Runniness, Water, softens_at }
 
 pub const most_blobs = 2000
 pub const pellet_radius = 5.4
+pub const carve_reach = 12.0
 
 // Water moves more slowly than mud does, ten times a second.
 pub const ticks_a_beat = 6
@@ -96,6 +98,22 @@ fn Pile.add(edit self, body: Body, units: Runniness) -> Bool {
   @next_id += 1
   true
 }
+
+// Removes the blobs along a path, and returns them. Whatever only they held up comes loose.
+pub fn Pile.carve(edit self, path: [Vector]) -> ignorable List<Body> {
+  carved = @bodies.filter(body => is_carved(body, path))
+  if carved.is_empty() { return carved }
+  for index in reverse 0..@bodies.size {
+    if not is_carved(@bodies[index], path) { continue }
+    _ = @bodies.remove(index)
+    @water.spill(index)
+  }
+
+  footing.update(edit @bodies, @water.blobs, neighbors.survey(@bodies))
+  carved
+}
+
+fn is_carved(body: Body, path: [Vector]) -> Bool { passes_within(path, carve_reach, body.at) }
 
 pub fn Pile.is_out_of_mud(self) -> Bool { @bodies.size >= most_blobs }
 

@@ -71,7 +71,7 @@ pub fn Water.pour(edit self, units: Runniness) {
   @poured += units
 }
 
-// Removes a blob that has fallen off the ledge. Its water counts as drained.
+// Removes a blob that has fallen off the ledge, or been carved away. Its water counts as drained.
 pub fn Water.spill(edit self, index: Size) {
   require index < @blobs.size
   claim @blobs == (old @blobs).without(index)
