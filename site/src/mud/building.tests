@@ -31,10 +31,10 @@ pub fn breadth(pile: Pile) -> F64 {
   (places.max() else 0.0) - (places.min() else 0.0)
 }
 
+pub fn above_ledge(x: F64, height: F64) -> Vector { Vector { x, y: ledge_top - height } }
+
 // A blob of radius 5 mm, whose center is `height` above the ledge.
 pub data Placed { x: F64, height: F64, units: Int = 0 }
-
-pub fn Placed.at(self) -> Vector { Vector { x: @x, y: ledge_top - @height } }
 
 // Ten dry blobs, one above another.
 pub fn column(x: F64) -> List<Placed> {
@@ -50,7 +50,7 @@ pub fn arch() -> List<Placed> {
 // Each blob's id is its place in the list, and it's set unless it's wet enough to have softened.
 pub fn save_of(blobs: [Placed]) -> Text {
   places = List.filled_by(blobs.size, id => {
-    Vector { x, y } = blobs[id].at()
+    Vector { x, y } = above_ledge(blobs[id].x, blobs[id].height)
     json.fill(`{"id":?,"x":?,"y":?,"radius":5,"tilt":0,"flatness":1}`, id, x, y)
   })
 

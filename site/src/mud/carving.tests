@@ -1,12 +1,11 @@
 import ./body { Body }
-import ./building { Placed, arch, column, pile_of, rest }
+import ./building { Placed, above_ledge, arch, column, pile_of, rest }
 import ./pile { Pile }
-import ./stone { ledge_top, wall_face }
+import ./stone { wall_face }
 import ./swallows { Swallows }
 import ./tally { tally_of }
 import ../vector { Vector }
 
-fn above_ledge(x: F64, height: F64) -> Vector { Vector { x, y: ledge_top - height } }
 fn ids_of(bodies: [Body]) -> List<Int> { bodies.map(body => body.id) }
 
 // Whether every two blobs are as far apart as they were.

@@ -15,6 +15,7 @@ import ./water { Moisture, Runniness, Water, softens_at }
 pub const most_blobs = 2000
 pub const pellet_radius = 5.4
 pub const carve_reach = 12.0
+pub const moisten_reach = 20.0
 
 // Water moves more slowly than mud does, ten times a second.
 pub const ticks_a_beat = 6
@@ -114,6 +115,21 @@ pub fn Pile.carve(edit self, path: [Vector]) -> ignorable List<Body> {
 }
 
 fn is_carved(body: Body, path: [Vector]) -> Bool { passes_within(path, carve_reach, body.at) }
+
+// Gives a dose of water to the blobs round a point. Whatever only they held up comes loose if they
+// soften.
+pub fn Pile.moisten(edit self, point: Vector) {
+  if not @bodies.any(body => is_moistened(body, point)) { return }
+  for index, body in @bodies {
+    if is_moistened(body, point) { @water.moisten(index) }
+  }
+
+  footing.update(edit @bodies, @water.blobs, neighbors.survey(@bodies))
+}
+
+fn is_moistened(body: Body, point: Vector) -> Bool {
+  (body.at - point).length() <= moisten_reach and not body.is_trickling()
+}
 
 pub fn Pile.is_out_of_mud(self) -> Bool { @bodies.size >= most_blobs }
 

@@ -12,6 +12,9 @@ pub const softens_at = 480
 // Mud that's wetter than this can't hold on to its water, and soaks whatever it touches.
 const sheds_above = 700
 
+// What a blob takes from one dose of plain water, if it has the room.
+pub const dose = 80
+
 pub type Units = Int where 0 <= it <= saturated
 
 // Mud leaves the hand wet enough to be soft.
@@ -69,6 +72,15 @@ pub fn Water.pour(edit self, units: Runniness) {
 
   @blobs.push(Moisture { units, is_set: false })
   @poured += units
+}
+
+// Gives one blob a dose of plain water. Only what it takes counts as poured.
+pub fn Water.moisten(edit self, index: Size) {
+  require index < @blobs.size
+
+  taken = min(dose, saturated - @blobs[index].units)
+  @blobs[index] = @blobs[index].holding(@blobs[index].units + taken)
+  @poured += taken
 }
 
 // Removes a blob that has fallen off the ledge, or been carved away. Its water counts as drained.
