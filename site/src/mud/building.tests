@@ -56,7 +56,12 @@ pub fn save_of(blobs: [Placed]) -> Text {
 
   water = blobs.map(it => json.fill(`{"units":?,"is_set":?}`, it.units, it.units < softens_at))
   poured = blobs.sum(blob => blob.units)
-  `{"blobs":[` + places.join(",") + `],"water":{"blobs":[` + water.join(",") + `],"poured":` + "{poured}}}"
+  `{"blobs":[`
+    + places.join(",")
+    + `],"water":{"blobs":[`
+    + water.join(",")
+    + `],"poured":`
+    + "{poured}}}"
 }
 
 pub fn pile_of(blobs: [Placed]) -> Pile {

@@ -1,7 +1,10 @@
+import json
 import ./body { Body }
 import ./building { Placed, above_ledge, arch, column, pile_of, rest }
+import ./keepsake { Keepsake }
+import ./neighbors
 import ./pile { Pile }
-import ./stone { wall_face }
+import ./stone { ledge_top, wall_face }
 import ./swallows { Swallows }
 import ./tally { tally_of }
 import ../vector { Vector }
@@ -69,6 +72,52 @@ test "a falling piece that's carved through goes on as two" {
   pile.carve([pile.bodies[4].at])
   expect pile.bodies.map(body => body.footing)
     == List.filled(3, body.Footing.loose(0)) + List.filled(4, body.Footing.loose(3))
+}
+
+// Dry blobs packed in rows of fifty, from 200 to 700 along the ledge.
+fn slab(count: Int) -> Pile {
+  pile_of(List.filled_by(count, i => {
+    Placed { x: 200.0 + F64(i % 50 * 10 + i / 50 % 2 * 5), height: 5.0 + 8.66 * F64(i / 50) }
+  }))
+}
+
+fn cut_level(edit pile: Pile, height: F64, from: F64, to: F64) {
+  pile.carve([above_ledge(from, height), above_ledge(to, height)])
+}
+
+test "a heavy piece that's dropped on a stump again and again never crushes it, or spoils the save" {
+  set_time_limit(2m)
+  var pile = slab(2000)
+  for _ in 0..4 {
+    for height in [5.0, 23.0] {
+      cut_level(edit pile, height, 100.0, 425.0)
+      cut_level(edit pile, height, 475.0, 900.0)
+    }
+
+    cut_level(edit pile, 40.0, 100.0, 900.0)
+    rest(edit pile, 2)
+    grid = neighbors.Grid(pile.bodies)
+    expect pile.bodies.all(body => grid.touching(pile.bodies, body).size <= 12)
+    expect keepsake.from_text(json.encode(Keepsake.of(pile))) is not none
+  }
+}
+
+test "a heavy piece that lands on its corner doesn't sink into the ledge" {
+  set_time_limit(2m)
+  var pile = slab(2000)
+  for step in 0..8 {
+    pile.carve([
+      above_ledge(190.0, 100.0 - 20.0 * F64(step)),
+      above_ledge(710.0, 260.0 - 20.0 * F64(step)),
+    ])
+  }
+
+  for step in 0..6 { cut_level(edit pile, 5.0 + 20.0 * F64(step), 300.0, 900.0) }
+  cut_level(edit pile, 5.0, 100.0, 900.0)
+  for _ in 0..180 {
+    _ = pile.tick()
+    expect pile.bodies.all(body => body.at.y < ledge_top + 5.0 or body.at.x > 800.0)
+  }
 }
 
 test "a carved blob's water is drained, whether it was set, soft or trickling" {

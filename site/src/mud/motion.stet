@@ -38,7 +38,7 @@ pub fn advance(edit bodies: [Body], edit grips: [Grip], sway: F64) -> List<Splat
       if bodies[i].footing == :soft { bodies[i].at += bodies[i].velocity * step_seconds }
     }
 
-    for members in pieces { carry(edit bodies, members) }
+    if pieces.size > 0 { carry(edit bodies, pieces, grips) }
   }
 
   spread(edit bodies, grips)
@@ -76,10 +76,12 @@ fn accelerate(edit body: Body, force: Vector) {
   if body.is_trickling() { body.velocity.x *= 1.0 - 14.0 * step_seconds }
 }
 
-fn carry(edit bodies: [Body], members: [Int]) {
-  drift = piece.Drift.of(bodies, members)
-  for index in members {
-    if bodies[index].footing is :loose(_) { drift.carry(edit bodies[index], step_seconds) }
+fn carry(edit bodies: [Body], pieces: Map<Int, List<Int>>, grips: [Grip]) {
+  var drifts = Map<Int, piece.Drift>()
+  for leader, members in pieces { drifts[leader] = piece.Drift.of(bodies, members) }
+  for grip in grips { piece.stop_sinking(edit drifts, grip, bodies) }
+  for edit body in bodies {
+    if body.footing is :loose(leader) { drifts[leader].carry(edit body, step_seconds) }
   }
 }
 
