@@ -72,7 +72,11 @@ h1 { margin: 0; font-size: clamp(1.2rem, 4.5vw, 1.9rem); font-style: italic; fon
 .actions { display: grid; grid-template-columns: 1fr 1fr; gap: 0.5rem }
 .actions .swallows { grid-column: 1 / -1 }
 .actions button { min-height: 2.6rem; padding-inline: 0.4rem; background: var(--panel) }
-.actions button[aria-pressed=true] { background: var(--primary); color: var(--primary-foreground) }
+
+.tools { display: grid; grid-auto-flow: column; grid-auto-columns: 1fr; gap: 0.35rem }
+.tools button { flex-direction: column; gap: 0.15rem; height: auto; padding: 0.45rem 0; background: var(--panel); font-size: 0.85rem }
+
+:is(.actions, .tools) button[aria-pressed=true] { background: var(--primary); color: var(--primary-foreground) }
 
 .legend {
   position: absolute;

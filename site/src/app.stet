@@ -2,7 +2,7 @@ import site
 import widgets/toasts
 import widgets/tooltips
 import ./commands { Help }
-import ./controls { Actions, Sliders, Toolbar }
+import ./controls { Actions, Sliders, Toolbar, Tools }
 import ./figures { Castle, Hint, Ledger, Legend }
 import ./play
 import ./speaker { Speaker, WebAudio }
@@ -24,6 +24,7 @@ view Page() {
       if play.is_tinted { <Legend blob={play.pointed_blob}/> }
     </div>
     <aside>
+      <Tools/>
       <Sliders/>
       <Actions/>
       <Castle tally={play.tally}/>

@@ -2,12 +2,16 @@
 import widgets/dialog
 import widgets/shortcuts { Command }
 import ./mud/hand { Pace }
+import ./mud/strokes { Tool }
 import ./mud/water { Runniness, saturated, sets_at, softens_at }
 import ./play
 
-type Shortcut = tap | tint | swallows | stiffer | runnier | slower | faster | help
+type Shortcut = choose(Tool) | tap | tint | swallows | stiffer | runnier | slower | faster | help
 
 const commands: List<Command<Shortcut>> = [
+  Command { id: :choose(:dribble), label: "Dribble", keys: "d" },
+  Command { id: :choose(:carve), label: "Carve", keys: "c" },
+  Command { id: :choose(:moisten), label: "Moisten", keys: "m" },
   Command { id: :tap, label: "Tap the ledge", keys: "t" },
   Command { id: :tint, label: "Tint the wet", keys: "w" },
   Command { id: :stiffer, label: "Stiffer mud", keys: "1" },
@@ -29,6 +33,7 @@ pub fn open_help() { @is_help_open = true }
 pub fn press(event: KeyEvent) {
   shortcut = @listener.press(event, commands) else return
   match shortcut {
+    :choose(tool) => play.choose(tool)
     :tap => play.tap_in_middle()
     :tint => if not event.repeat { play.toggle_tint() }
     :swallows => if not event.repeat { play.toggle_swallows() }

@@ -1,6 +1,7 @@
 // The choices that the player makes about the mud.
 import icons { Icon }
 import ./commands
+import ./mud/strokes { Tool }
 import ./mud/water { saturated, softens_at }
 import ./play
 import ./saving
@@ -19,6 +20,24 @@ table mix_of(units: Int) -> Mix {
   580..=739 => :creamy
   740..=879 => :runny
   else      => :slurry
+}
+
+pub view Tools() {
+  <div class="tools" role="group" aria-label="Tools">
+    <ToolButton tool={:dribble} data-tip="Drip mud from your fingers" data-tip-keys="D">
+      <Icon name={icons.hand}/>"Dribble"
+    </ToolButton>
+    <ToolButton tool={:carve} data-tip="Cut mud away" data-tip-keys="C">
+      <Icon name={icons.slice}/>"Carve"
+    </ToolButton>
+    <ToolButton tool={:moisten} data-tip="Soften mud with water" data-tip-keys="M">
+      <Icon name={icons.pipette}/>"Moisten"
+    </ToolButton>
+  </div>
+}
+
+view ToolButton(tool: Tool, children: view(), ...button) {
+  <button aria-pressed={play.chosen_tool == tool} on.click={play.choose(tool)} ...>children()</button>
 }
 
 pub view Sliders() {

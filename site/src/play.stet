@@ -3,15 +3,20 @@ import ./mud/hand { Hand, Pace }
 import ./mud/motion { ticks_a_second }
 import ./mud/pile { Pile, ticks_a_beat }
 import ./mud/stone { ledge_end, scene_height, scene_width, wall_face }
+import ./mud/strokes { Strokes, Tool }
 import ./mud/swallows { Swallows }
 import ./mud/tally { tally_of }
 import ./mud/water { Runniness }
 import ./sound
 import ./vector { Vector }
 
+const ticks_a_dose = ticks_a_second / 10
+
 pub var pile = Pile()
 pub var tally = tally_of(@pile)
 pub var hand = Hand(Vector { x: 370.0, y: 350.0 })
+pub var chosen_tool = Tool.dribble
+pub var strokes = Strokes()
 pub var birds = Swallows()
 pub var has_nest = false
 pub var can_nest = true
@@ -23,19 +28,25 @@ pub var has_dribbled = false
 pub var is_soggy = false
 pub var wants_calm = Window.matches_media("(prefers-reduced-motion: reduce)")
 
-// Counts what the player has done to the mud: each squeeze, letting go, tap, call or shoo.
+// Counts what the player has done to the mud: each press, letting go, tap, call or shoo.
 pub var deeds = 0
 
 // The hand stays clear of the mud and the stone, so this isn't always where it is.
 pub var pointed_at = @hand.aim
 pub live pointed_blob = @pile.moisture_at(@pointed_at)
 
+// A stroke keeps the tool that it began with, though another may be chosen meanwhile.
+pub live tool_in_use: Tool? = @strokes.held?.tool
+pub live tool_in_hand = @tool_in_use else @chosen_tool
+
 pub fn start_from(take pile: Pile) {
   @pile = pile
+  @strokes.start_from(@pile)
   @birds.shoo()
   take_stock()
 }
 
+pub fn choose(tool: Tool) { @chosen_tool = tool }
 pub fn toggle_tint() { @is_tinted = not @is_tinted }
 pub fn set_runniness(units: Runniness) { @runniness = units }
 pub fn set_pace(blobs_a_second: Pace) { @pace = blobs_a_second }
@@ -60,32 +71,74 @@ pub fn aim_at(point: Vector) {
   @hand.aim_at(point)
 }
 
-pub fn squeeze() {
-  if not @hand.is_squeezing { @deeds += 1 }
-  @has_dribbled = true
+// Carve works along the whole of the way, and the other tools only where it ends.
+pub fn move_along(path: [Vector]) {
+  aim_at(path.last() else return)
+  if @tool_in_use == some(:carve) { carve(path) }
+}
+
+pub fn begin_stroke() {
   sound.wake()
-  @hand.squeeze(edit @pile, @runniness, @pace)
+  if not @strokes.begin(@chosen_tool, @pile) { return }
+  @deeds += 1
+  match @chosen_tool {
+    :dribble => {
+      @has_dribbled = true
+      pour(() => @hand.squeeze(edit @pile, @runniness, @pace))
+    }
+    :carve => carve([@pointed_at])
+    :moisten => moisten()
+  }
 }
 
-pub fn relax() {
-  if @hand.is_squeezing { @deeds += 1 }
+pub fn end_stroke() {
+  if @strokes.held is not none { @deeds += 1 }
   @hand.relax()
+  @strokes.end()
 }
 
-// With the tint on, the arrow keys can point past the hand's reach, to read the blobs there.
+fn carve(path: [Vector]) {
+  if @pile.carve(path).is_empty() { return }
+  @strokes.note_change()
+  take_stock()
+}
+
+fn moisten() {
+  if pour(() => @pile.moisten(@pointed_at)) { take_stock() }
+}
+
+// Uses a tool that may add water, and says whether it did.
+fn pour(use_tool: fn()) -> ignorable Bool {
+  poured = @pile.water.poured
+  use_tool()
+  if @pile.water.poured == poured { return false }
+  @strokes.note_change()
+  true
+}
+
+// The arrow keys can point past the hand's reach, for the other tools and for the tint to read.
 fn move_aim(step: Vector) {
-  point = (if @is_tinted { @pointed_at } else { @hand.aim }) + step
-  aim_at(Vector { x: point.x.clamp(0.0, scene_width), y: point.y.clamp(0.0, scene_height) })
+  from = if @tool_in_hand == :dribble and not @is_tinted { @hand.aim } else { @pointed_at }
+  to = from + step
+  move_along([from, Vector { x: to.x.clamp(0.0, scene_width), y: to.y.clamp(0.0, scene_height) }])
 }
 
-// `heading` is the way that the arrow keys are moving the hand.
+fn go_on_with_stroke() {
+  @strokes.tick()
+  stroke = @strokes.held else return
+  if stroke.tool == :carve { carve([@pointed_at]) }
+  if stroke.tool == :moisten and stroke.ticks % ticks_a_dose == 0 { moisten() }
+}
+
+// `heading` is the way that the arrow keys are moving the tool.
 pub fn tick(heading: Vector) {
   if heading != Vector {} { move_aim(heading * (150.0 / F64(ticks_a_second))) }
   if @pile.tick().max_by(splat => splat.speed) is some(loudest) {
     sound.plop(@pile.bodies[loudest.index].radius, loudest.speed)
   }
 
-  @hand.tick(edit @pile, @runniness, @pace)
+  pour(() => @hand.tick(edit @pile, @runniness, @pace))
+  go_on_with_stroke()
   @birds.tick(edit @pile)
 
   // Figures that changed at every frame would be a blur.

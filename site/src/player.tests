@@ -1,6 +1,6 @@
 // What a player does and sees, for the page tests. Places are in the scene's units.
 import test_tabs { BrowserTab, TestColor, css, open_blank_tab, open_tab, wait }
-import ./mud/stone { scene_width }
+import ./mud/stone { ledge_top, scene_width }
 
 // Fewer frames make the tests quicker, and the mud still gets every tick.
 pub fn open_ledge(saved: Str) -> BrowserTab {
@@ -54,3 +54,8 @@ pub fn figure(tab: BrowserTab, label: Str) -> Int {
 }
 
 pub fn blob_count(tab: BrowserTab) -> Int { figure(tab, "Soft") + figure(tab, "Set") }
+
+// Presses and lets go at once, at a height above the ledge.
+pub fn click_at(tab: BrowserTab, x: F64, height: F64) { hold(tab, x, ledge_top - height, 0s) }
+
+pub fn castle_of(tab: BrowserTab) -> List<Text> { tab.texts(css(".castle dd")) }

@@ -53,9 +53,9 @@ fn load() {
   @water_at_save = @water_now
 }
 
-// The other tab's castle wins, unless the player is dribbling in this one.
+// The other tab's castle wins, unless the player is making a stroke in this one.
 fn follow_other_tab() {
-  if play.hand.is_squeezing { return }
+  if play.tool_in_use is not none { return }
   load()
   give_way()
 }

@@ -9,8 +9,11 @@ import ./play
 import ./sound
 import ./vector { Vector }
 
-// The hand squeezes for as long as this pointer, or the space bar, is down.
+// A stroke lasts for as long as this pointer, or the space bar, is down.
 var pressed_pointer: Int? = none
+
+// A drag goes on from here, and not from wherever the arrow keys have since moved the tool.
+var pointer_at: Vector? = none
 var held_keys = Set<Text>()
 var is_over_ledge = false
 var wants_picture = false
@@ -29,7 +32,7 @@ fn point_of(event: PointerEvent) -> Vector {
 
 fn is_on_ledge(point: Vector) -> Bool { Stone.ledge.clearance(point).distance < 4.0 }
 
-// A press on the ledge itself is a tap, which a second finger can give while the first dribbles.
+// A press on the ledge itself is a tap, which a second finger can give during a stroke.
 fn press(event: PointerEvent) {
   if event.button != 0 { return }
   point = point_of(event)
@@ -37,44 +40,64 @@ fn press(event: PointerEvent) {
     play.tap(point.x)
   } else if @pressed_pointer is none {
     @pressed_pointer = event.id
+    @pointer_at = point
     play.aim_at(point)
-    update_squeeze()
+    update_stroke()
   }
 }
 
 fn follow(event: PointerEvent) {
   @is_over_ledge = @pressed_pointer is none and is_on_ledge(point_of(event))
-  if (@pressed_pointer else event.id) == event.id { play.aim_at(point_of(event)) }
+  if (@pressed_pointer else event.id) != event.id { return }
+  point = point_of(event)
+  passed = if play.tool_in_use == some(:carve) { points_passed(event) } else { [] }
+  play.move_along([@pointer_at else passed.first() else point] + passed + [point])
+  @pointer_at = point
+}
+
+// A browser reports one move in a frame, which would cut the corners of a fast drag. Not every
+// browser can say where the pointer went in between.
+fn points_passed(event: PointerEvent) -> List<Vector> {
+  reported = browser.event_of(event.handle)?.as<browser.PointerEvent>() else return []
+  moves = reported.get_coalesced_events() catch _ { return [] }
+  moves.map(move => {
+    back = Vector { x: move.client_x - event.client_x, y: move.client_y - event.client_y }
+    point_of(event) + back * (scene_width / event.width)
+  })
 }
 
 fn release(event: PointerEvent) {
   // A browser doesn't allow sound until a finger has lifted.
   sound.wake()
   if @pressed_pointer == event.id { @pressed_pointer = none }
-  update_squeeze()
+  update_stroke()
 }
 
 fn hold_key(event: KeyEvent) {
   if not hand_keys.has(event.key) or event.ctrl or event.meta or event.alt { return }
   event.prevent_default()
   @held_keys.add(event.key)
-  update_squeeze()
+  update_stroke()
 }
 
 fn release_key(event: KeyEvent) {
   @held_keys.swap_remove(event.key)
-  update_squeeze()
+  update_stroke()
 }
 
 // Nothing that's let go after the focus has left is reported, so this lets go of it all.
 fn release_all() {
   @pressed_pointer = none
   @held_keys = Set<Text>()
-  update_squeeze()
+  update_stroke()
 }
 
-fn update_squeeze() {
-  if @pressed_pointer is not none or @held_keys.has(" ") { play.squeeze() } else { play.relax() }
+fn update_stroke() {
+  if @pressed_pointer is not none or @held_keys.has(" ") {
+    play.begin_stroke()
+  } else {
+    play.end_stroke()
+  }
 }
 
 fn animate(canvas: HTMLCanvasElement) {
@@ -130,9 +153,10 @@ pub view Stage() {
     class.over-ledge={@is_over_ledge}
     tabindex="0"
     role="application"
-    aria-label="The ledge. The arrow keys move your hand, and the space bar dribbles."
+    aria-label="The ledge. The arrow keys move your tool, and the space bar uses it."
     on.pointerdown={press(event)}
     on.pointermove={follow(event)}
+    on.pointerleave={if @pressed_pointer is none { @pointer_at = none }}
     on.pointerup={release(event)}
     on.pointercancel={release(event)}
     on.keydown={hold_key(event)}
