@@ -6,12 +6,13 @@ import ./mud/strokes { Tool }
 import ./mud/water { Runniness, saturated, sets_at, softens_at }
 import ./play
 
-type Shortcut = choose(Tool) | tap | tint | swallows | stiffer | runnier | slower | faster | help
+type Shortcut = choose(Tool) | take_back | tap | tint | swallows | stiffer | runnier | slower | faster | help
 
 const commands: List<Command<Shortcut>> = [
   Command { id: :choose(:dribble), label: "Dribble", keys: "d" },
   Command { id: :choose(:carve), label: "Carve", keys: "c" },
   Command { id: :choose(:moisten), label: "Moisten", keys: "m" },
+  Command { id: :take_back, label: "Take back", keys: "z" },
   Command { id: :tap, label: "Tap the ledge", keys: "t" },
   Command { id: :tint, label: "Tint the wet", keys: "w" },
   Command { id: :stiffer, label: "Stiffer mud", keys: "1" },
@@ -34,6 +35,7 @@ pub fn press(event: KeyEvent) {
   shortcut = @listener.press(event, commands) else return
   match shortcut {
     :choose(tool) => play.choose(tool)
+    :take_back => if not event.repeat { play.take_back() }
     :tap => play.tap_in_middle()
     :tint => if not event.repeat { play.toggle_tint() }
     :swallows => if not event.repeat { play.toggle_swallows() }

@@ -33,6 +33,14 @@ pub view Tools() {
     <ToolButton tool={:moisten} data-tip="Soften mud with water" data-tip-keys="M">
       <Icon name={icons.pipette}/>"Moisten"
     </ToolButton>
+    <button
+      data-tip="Undo the last stroke"
+      data-tip-keys="Z"
+      disabled={not play.can_take_back}
+      on.click={play.take_back()}
+    >
+      <Icon name={icons.undo_2}/>"Take back"
+    </button>
   </div>
 }
 

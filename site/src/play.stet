@@ -28,7 +28,8 @@ pub var has_dribbled = false
 pub var is_soggy = false
 pub var wants_calm = Window.matches_media("(prefers-reduced-motion: reduce)")
 
-// Counts what the player has done to the mud: each press, letting go, tap, call or shoo.
+// Counts what the player has done to the mud: each press, letting go, tap, call, shoo or
+// taking back.
 pub var deeds = 0
 
 // The hand stays clear of the mud and the stone, so this isn't always where it is.
@@ -38,6 +39,7 @@ pub live pointed_blob = @pile.moisture_at(@pointed_at)
 // A stroke keeps the tool that it began with, though another may be chosen meanwhile.
 pub live tool_in_use: Tool? = @strokes.held?.tool
 pub live tool_in_hand = @tool_in_use else @chosen_tool
+pub live can_take_back = @strokes.can_take_back()
 
 pub fn start_from(take pile: Pile) {
   @pile = pile
@@ -95,6 +97,13 @@ pub fn end_stroke() {
   if @strokes.held is not none { @deeds += 1 }
   @hand.relax()
   @strokes.end()
+}
+
+pub fn take_back() {
+  if not @strokes.take_back(edit @pile) { return }
+  @deeds += 1
+  @birds.shoo()
+  take_stock()
 }
 
 fn carve(path: [Vector]) {

@@ -1,5 +1,6 @@
 // What a player does and sees, for the page tests. Places are in the scene's units.
 import test_tabs { BrowserTab, TestColor, css, open_blank_tab, open_tab, wait }
+import ./mud/building { Placed, save_of }
 import ./mud/stone { ledge_top, scene_width }
 
 // Fewer frames make the tests quicker, and the mud still gets every tick.
@@ -13,6 +14,12 @@ pub fn open_ledge(saved: Str) -> BrowserTab {
 }
 
 pub fn open_empty_ledge() -> BrowserTab { open_ledge(`{"blobs":[],"water":{}}`) }
+
+pub fn open_with(tool: Str, blobs: [Placed]) -> BrowserTab {
+  tab = open_ledge(save_of(blobs))
+  tab.click(tool)
+  tab
+}
 
 // Another window, in the same browser.
 pub fn open_beside() -> BrowserTab {

@@ -1,17 +1,11 @@
 import test_tabs { BrowserTab, becomes_true, css, wait }
-import ./mud/building { Placed, arch, column, save_of }
+import ./mud/building { Placed, arch, column }
 import ./player {
-  blob_count, castle_of, click_at, color, figure, hold, is_muddy, open_empty_ledge, open_ledge,
+  blob_count, castle_of, click_at, color, figure, hold, is_muddy, open_empty_ledge, open_with,
   pixels, point,
 }
 
 with test_tabs
-
-fn open_with(tool: Str, blobs: [Placed]) -> BrowserTab {
-  tab = open_ledge(save_of(blobs))
-  tab.click(tool)
-  tab
-}
 
 fn chosen(tab: BrowserTab) -> List<Text> { tab.texts(css(".tools [aria-pressed=true]")) }
 
