@@ -21,9 +21,16 @@ live slot = storage.slot(
   on.outside_change: follow_other_tab(),
 )
 
-// These change whenever mud is poured, and for as long as any is drying.
-live water_now = (play.pile.water.poured, play.pile.water.in_mud())
-var water_at_save = (0, 0)
+// These change whenever mud is poured or carved, comes loose or lands, and for as long as any is
+// drying.
+live counts_now = (
+  play.pile.water.poured,
+  play.pile.water.in_mud(),
+  play.pile.bodies.size,
+  play.pile.bodies.count(body => body.footing == :firm),
+)
+
+var counts_at_save = (0, 0, 0, 0)
 
 task keep_castle {
   load()
@@ -50,7 +57,7 @@ task save_on_leaving_or_returning {
 
 fn load() {
   play.start_from(@slot.value.pile())
-  @water_at_save = @water_now
+  @counts_at_save = @counts_now
 }
 
 // The other tab's castle wins, unless the player is making a stroke in this one.
@@ -71,12 +78,12 @@ fn save_changes() {
   // A tab that the browser has frozen isn't told of the other tabs' saves.
   @slot.read_again()
 
-  if not give_way.running and (@water_now != @water_at_save or @slot.has_failed) { save() }
+  if not give_way.running and (@counts_now != @counts_at_save or @slot.has_failed) { save() }
 }
 
 fn save() {
   give_way.stop()
-  @water_at_save = @water_now
+  @counts_at_save = @counts_now
   @slot.set(Keepsake.of(play.pile))
 }
 

@@ -1,8 +1,10 @@
 import json
 import random
 import test_tabs { BrowserTab, css, open_blank_tab, open_tab, wait }
+import ./mud/building { column }
 import ./player {
-  blob_count, figure, hold, is_muddy, open_beside, open_empty_ledge, open_ledge, point,
+  blob_count, castle_of, click_at, figure, hold, is_muddy, open_beside, open_empty_ledge,
+  open_ledge, open_with, point,
 }
 
 with test_tabs
@@ -383,4 +385,59 @@ test "whatever has happened, a castle that has dried is just the same after a re
   tab.reload()
   wait(200ms)
   expect tab.texts(css("aside dd")) == figures
+}
+
+test "dry mud that's carved in a stroke that's still held is saved, though no water has changed" {
+  set_time_limit(2m)
+  first = open_with("Carve", column(460.0))
+  second = open_beside()
+  point(first, 360.0, 385.0)
+  first.pointer_down()
+  point(first, 560.0, 385.0)
+  wait(2100ms)
+  expect blob_count(second) == 9
+  point(first, 360.0, 410.0)
+  left = blob_count(first)
+  first.reload()
+  expect left < 9 and blob_count(first) == left
+}
+
+test "a dry piece that has fallen doesn't fall again after a reload" {
+  tab = open_with("Carve", column(460.0))
+  click_at(tab, 460.0, 45.0)
+  wait(1s)
+  landed = castle_of(tab)
+  tab.reload()
+  expect castle_of(tab) == landed and landed[0] != "3.0 cm"
+}
+
+test "a window that only watches leaves the other's strokes to be taken back, and sees that too" {
+  set_time_limit(4m)
+  first = open_with(each("Carve", "Moisten"), column(460.0))
+  second = open_beside()
+  hold(first, 460.0, 445.0, 100ms)
+  wait(12s)
+  expect second.texts(css("aside dd")) == first.texts(css("aside dd"))
+  expect second.is_disabled("Take back")
+  first.click("Take back")
+  wait(200ms)
+  expect castle_of(second) == ["10.0 cm", "0", "10", "1,990"]
+    and figure(second, "Units poured") == 0
+}
+
+test "of two windows that are in strokes at once, the last to be let go wins" {
+  set_time_limit(4m)
+  first = open_with("Carve", column(460.0))
+  second = open_beside()
+  point(first, 460.0, 385.0)
+  first.pointer_down()
+  click_at(second, 600.0, 50.0)
+  wait(500ms)
+
+  // The second window took the castle that the first saved as it was pressed.
+  expect (blob_count(first), blob_count(second)) == (9, 10)
+  first.pointer_up()
+  wait(200ms)
+  expect (blob_count(first), blob_count(second)) == (9, 9)
+  expect first.is_enabled("Take back") and second.is_disabled("Take back")
 }
