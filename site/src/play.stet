@@ -7,6 +7,7 @@ import ./mud/strokes { Strokes, Tool }
 import ./mud/swallows { Swallows }
 import ./mud/tally { tally_of }
 import ./mud/water { Runniness }
+import ./picture/implements { Crumbs, ticks_of_crumbs }
 import ./sound
 import ./vector { Vector }
 
@@ -17,6 +18,7 @@ pub var tally = tally_of(@pile)
 pub var hand = Hand(Vector { x: 370.0, y: 350.0 })
 pub var chosen_tool = Tool.dribble
 pub var strokes = Strokes()
+pub var crumbs = List<Crumbs>()
 pub var birds = Swallows()
 pub var has_nest = false
 pub var can_nest = true
@@ -107,7 +109,9 @@ pub fn take_back() {
 }
 
 fn carve(path: [Vector]) {
-  if @pile.carve(path).is_empty() { return }
+  carved = @pile.carve(path)
+  if carved.is_empty() { return }
+  for body in carved { @crumbs.push(Crumbs { id: body.id, at: body.at }) }
   @strokes.note_change()
   take_stock()
 }
@@ -149,6 +153,8 @@ pub fn tick(heading: Vector) {
   pour(() => @hand.tick(edit @pile, @runniness, @pace))
   go_on_with_stroke()
   @birds.tick(edit @pile)
+  for edit falling in @crumbs { falling.ticks += 1 }
+  @crumbs.retain(falling => falling.ticks < ticks_of_crumbs)
 
   // Figures that changed at every frame would be a blur.
   if @pile.ticks % ticks_a_beat == 0 { take_stock() }

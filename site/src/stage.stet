@@ -126,11 +126,20 @@ fn draw(edit scene: Scene, canvas: HTMLCanvasElement, seconds: F64) {
     has_chicks: play.has_nest,
   })
 
-  // A picture is taken before the hand is drawn, to leave it out.
+  // A picture is taken before the tool is drawn, to leave it out.
   if @wants_picture { download_picture(canvas) }
   @wants_picture = false
-  scene.draw_hand(play.hand, not play.pile.is_out_of_mud())
-  if play.is_tinted { scene.draw_ring(play.pointed_at) }
+  scene.draw_crumbs(play.crumbs)
+  match play.tool_in_hand {
+    :dribble => {
+      scene.draw_hand(play.hand, not play.pile.is_out_of_mud())
+
+      // This shows where the tint is reading, which the hand doesn't once it has risen over the mud.
+      if play.is_tinted { scene.draw_ring(play.pointed_at, 9.0) }
+    }
+    :carve => scene.draw_knife(play.pointed_at, play.tool_in_use is not none)
+    :moisten => scene.draw_dropper(play.pointed_at, play.strokes.held?.ticks)
+  }
 }
 
 pub fn take_picture() { @wants_picture = true }

@@ -1,5 +1,5 @@
-import test_tabs { BrowserTab, becomes_true, css, wait }
-import ./mud/building { Placed, arch, column }
+import test_tabs { BrowserTab, becomes_true, css, open_blank_tab, wait }
+import ./mud/building { Placed, arch, column, save_of }
 import ./player {
   blob_count, castle_of, click_at, color, figure, hold, is_muddy, open_empty_ledge, open_with,
   pixels, point,
@@ -186,4 +186,46 @@ test "with Space held, a jump from the arrow keys' place to the pointer's carves
   expect blob_count(tab) == 10
   point(tab, 560.0, 440.0)
   expect blob_count(tab) == 8
+}
+
+fn is_white(tab: BrowserTab, x: F64, y: F64) -> Bool {
+  seen = color(tab, x, y)
+  min(seen.r, seen.b) > 225
+}
+
+test "a ring shows each tool's reach, and the hand isn't drawn" {
+  (tool, reach, other) = each(("Carve", 12.0, 20.0), ("Moisten", 20.0, 12.0))
+  tab = open_empty_ledge()
+  tab.click("Tint the wet")
+  point(tab, 400.0, 250.0)
+  wait(200ms)
+  expect color(tab, 388.0, 202.0).r > 180
+  tab.press(tool[..1].lower_ascii())
+  wait(200ms)
+  expect color(tab, 388.0, 202.0).r < 120
+  expect is_white(tab, 400.0 - reach, 250.0) and is_white(tab, 400.0, 250.0 + reach)
+  expect not is_white(tab, 400.0 - other, 250.0)
+}
+
+fn picture_from(tab: BrowserTab) -> List<u8> {
+  count = tab.downloads().size
+  tab.fire_event("Save a picture", "click")
+  expect becomes_true(10s, () => tab.downloads().size > count)
+  tab.downloads()[count].body
+}
+
+test "a saved picture has no tool, ring, crumbs or drops" {
+  tab = open_blank_tab()
+  tab.set_reduced_motion(true)
+  tab.store(:local, "castle", save_of([Placed { x: 400.0, height: 5.0 }]))
+  tab.visit("/")
+  tab.click("Carve")
+  click_at(tab, 400.0, 10.0)
+  with_crumbs = picture_from(tab)
+  wait(1s)
+  tab.click("Moisten")
+  point(tab, 600.0, 300.0)
+  tab.pointer_down()
+  wait(300ms)
+  expect picture_from(tab) == with_crumbs
 }

@@ -3,6 +3,7 @@ import browser
 import math { tau }
 import ./birds
 import ./fingers
+import ./implements { Crumbs }
 import ./lumps
 import ./masonry { ledge_front }
 import ./painter { Painter }
@@ -10,13 +11,13 @@ import ./pen { Pen, draw_layer, fill_glow, fill_shape, new_layer, pen_of, stroke
 import ./relief { tile_size }
 import ./seaside
 import ../mud/hand { Hand }
-import ../mud/pile { Pile }
+import ../mud/pile { Pile, carve_reach, moisten_reach }
 import ../mud/swallows { Trip }
 import ../mud/stone { ledge_bottom, ledge_end, ledge_top, scene_height, scene_width }
 import ../mud/water { saturated }
 import ../vector { Vector }
 
-// What's in the picture besides the mud and the hand.
+// What's in the picture besides the mud and the tool.
 pub data Extras { seconds: F64, tapped_at: F64, is_tinted: Bool, trips: [Trip], has_chicks: Bool }
 
 pub type Scene { pen: Pen, view_layer: Pen, stone_layer: Pen, mud_layer: Pen, painter: Painter }
@@ -55,9 +56,25 @@ pub fn Scene.draw(edit self, pile: Pile, extras: Extras) {
 
 pub fn Scene.draw_hand(self, hand: Hand, has_mud: Bool) { fingers.draw(@pen, hand, has_mud) }
 
-// Shows where the tint is reading, which the hand doesn't when it has risen clear of the mud.
-pub fn Scene.draw_ring(self, around: Vector) {
-  ring = "M{around.x - 9.0} {around.y}a9 9 0 0 0 18 0a9 9 0 0 0-18 0"
+pub fn Scene.draw_knife(self, point: Vector, is_in_use: Bool) {
+  @draw_ring(point, carve_reach)
+  implements.draw_knife(@pen, point, is_in_use)
+}
+
+// `ticks_held` is none unless it's in use.
+pub fn Scene.draw_dropper(self, point: Vector, ticks_held: Int?) {
+  @draw_ring(point, moisten_reach)
+  implements.draw_dropper(@pen, point, ticks_held is not none)
+  if ticks_held is some(ticks) { implements.draw_drops(@pen, point, ticks) }
+}
+
+pub fn Scene.draw_crumbs(self, falling: [Crumbs]) {
+  for crumbs in falling { implements.draw_crumbs(@pen, crumbs) }
+}
+
+pub fn Scene.draw_ring(self, around: Vector, radius: F64) {
+  half_turn = "a{radius} {radius} 0 0 0"
+  ring = "M{around.x - radius} {around.y}{half_turn} {2.0 * radius} 0{half_turn} {-2.0 * radius} 0"
   stroke_shape(@pen, "#081c3c", 4.0, ring)
   stroke_shape(@pen, "#ffffff", 2.0, ring)
 }
