@@ -20,7 +20,13 @@ view Page() {
     </header>
     <div class="stage">
       <Stage/>
-      <Hint tally={play.tally} has_dribbled={play.has_dribbled} is_soggy={play.is_soggy}/>
+      <Hint
+        tool={play.chosen_tool}
+        tally={play.tally}
+        is_out_of_room={play.is_out_of_room}
+        has_dribbled={play.has_dribbled}
+        is_soggy={play.is_soggy}
+      />
       if play.is_tinted { <Legend blob={play.pointed_blob}/> }
     </div>
     <aside>

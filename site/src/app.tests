@@ -1,6 +1,9 @@
 import json
 import test_tabs { becomes_true, css, wait }
-import ./player { blob_count, color, figure, hold, is_muddy, open_empty_ledge, open_ledge, point }
+import ./mud/building { Placed }
+import ./player {
+  blob_count, color, figure, hold, is_muddy, open_empty_ledge, open_ledge, open_with, point,
+}
 
 with test_tabs
 
@@ -105,6 +108,28 @@ test "the hint follows the building" {
   tab.pointer_up()
   expect becomes_true(20s, () => tab.has_text(css(".hint"), "Go slowly"))
   expect 0 < figure(tab, "Soft") < 20
+}
+
+test "the hint suits the tool" {
+  tab = open_empty_ledge()
+  for (tool, words) in [
+    ("Carve", "to carve"), ("Moisten", "to moisten"), ("Dribble", "to dribble"),
+  ] {
+    tab.click(tool)
+    expect tab.has_text(css(".hint"), words)
+  }
+}
+
+test "the hint says why the hand has stopped at the top of the picture, until it's moved away" {
+  tab = open_with("Dribble", List.filled_by(45, i => Placed {
+    x: 400.0,
+    height: 5.0 + 10.0 * F64(i),
+  }))
+
+  hold(tab, 400.0, 300.0, 1s)
+  expect blob_count(tab) == 45 and tab.has_text(css(".hint"), "reached the top")
+  hold(tab, 600.0, 10.0, 1s)
+  expect blob_count(tab) > 45 and tab.has_text(css(".hint"), "Go slowly")
 }
 
 // A save of dry blobs, in rows of sixty on the ledge.

@@ -2,11 +2,21 @@
 import widgets/dialog
 import widgets/shortcuts { Command }
 import ./mud/hand { Pace }
-import ./mud/strokes { Tool }
-import ./mud/water { Runniness, saturated, sets_at, softens_at }
+import ./mud/strokes { Tool, most_taken_back }
+import ./mud/water { Runniness, dose, saturated, sets_at, softens_at }
 import ./play
 
-type Shortcut = choose(Tool) | take_back | tap | tint | swallows | stiffer | runnier | slower | faster | help
+type Shortcut =
+  | choose(Tool)
+  | take_back
+  | tap
+  | tint
+  | swallows
+  | stiffer
+  | runnier
+  | slower
+  | faster
+  | help
 
 const commands: List<Command<Shortcut>> = [
   Command { id: :choose(:dribble), label: "Dribble", keys: "d" },
@@ -56,18 +66,35 @@ pub view Help() {
     </header>
     <p>
       "Each blob holds up to {saturated.with_commas()} units of water. It sets when it's down to "
-      "{sets_at}, and softens again if its neighbors soak it to {softens_at}. Dry mud drinks "
+      "{sets_at}, and softens again if it's soaked to {softens_at}. Dry mud drinks "
       "quickly, stone drains what touches it, and the air dries the outside."
     </p>
+    <h3>"Tools"</h3>
+    <ul>
+      <li><b>"Dribble"</b>" drips mud from your fingers for as long as you hold it."</li>
+      <li>
+        <b>"Carve"</b>" removes the blobs in its ring, and gives them back to build with. "
+        "Mud that's still joined to the stone stands, and mud that's cut off falls."
+      </li>
+      <li>
+        <b>"Moisten"</b>" gives each blob in its ring {dose} units of water, ten times a second. "
+        "Hold it to soften set mud."
+      </li>
+      <li>
+        <b>"Take back"</b>" puts the castle back as it was before your last stroke, "
+        "for up to {most_taken_back} strokes."
+      </li>
+    </ul>
     <h3>"Things to try"</h3>
     <ul>
       <li>"Take turns between three spires, so that each has time to drink."</li>
       <li>"Build at the fastest pace, and turn on the tint to see the soft core."</li>
       <li>"Pour slurry down the foot of a thin tower until it topples."</li>
       <li>"Stick stiff mud to the wall, and build outward as the swallows do."</li>
+      <li>"Carve a doorway through a broad spire, and leave an arch."</li>
     </ul>
     <h3>"Keys"</h3>
-    <p>"While the picture has the focus, the arrow keys move your hand and Space dribbles."</p>
+    <p>"While the picture has the focus, the arrow keys move your tool and Space uses it."</p>
     <shortcuts.Sheet commands={commands}/>
   </dialog.Dialog>
 }

@@ -1,4 +1,5 @@
 // The readings: how the castle stands, and where its water has gone.
+import ./mud/strokes { Tool }
 import ./mud/tally { Tally }
 import ./mud/water { Moisture, sets_at, softens_at }
 
@@ -43,15 +44,25 @@ pub view Legend(blob: Moisture?) {
   </div>
 }
 
-table hint_for(has_mud: Bool, has_dribbled: Bool, is_soggy: Bool) -> Str {
-  false | _     | _    => "That's all the mud there is. Clear the ledge to start again."
-  _     | false | _    => "Press and hold above the ledge to dribble."
-  _     | _     | true => "That's staying soft inside. Tap the ledge, and see it tremble."
-  _     | _     | _    => "Go slowly, and let the pile drink each blob's water."
+table dribbling_hint(
+  has_mud: Bool,
+  is_out_of_room: Bool,
+  has_dribbled: Bool,
+  is_soggy: Bool,
+) -> Str {
+  false | _    | _     | _    => "That's all the mud there is. Carve some away, or clear the ledge."
+  _     | true | _     | _    => "This tower has reached the top, so the hand has no room to drip."
+  _     | _    | false | _    => "Press and hold above the ledge to dribble."
+  _     | _    | _     | true => "That's staying soft inside. Tap the ledge, and see it tremble."
+  _     | _    | _     | _    => "Go slowly, and let the pile drink each blob's water."
 }
 
-pub view Hint(tally: Tally, has_dribbled: Bool, is_soggy: Bool) {
-  <p class="hint" class.first={not has_dribbled} role="status">
-    {hint_for(tally.blobs_left > 0, has_dribbled, is_soggy)}
+pub view Hint(tool: Tool, tally: Tally, is_out_of_room: Bool, has_dribbled: Bool, is_soggy: Bool) {
+  <p class="hint" class.first={tool == :dribble and not has_dribbled} role="status">
+    match tool {
+      :dribble => "{dribbling_hint(tally.blobs_left > 0, is_out_of_room, has_dribbled, is_soggy)}"
+      :carve => "Press or drag to carve mud away. Whatever you cut off falls."
+      :moisten => "Press and hold on mud to moisten it until it's soft."
+    }
   </p>
 }

@@ -28,6 +28,7 @@ pub var pace: Pace = 7
 pub var is_tinted = false
 pub var has_dribbled = false
 pub var is_soggy = false
+pub var is_out_of_room = false
 pub var wants_calm = Window.matches_media("(prefers-reduced-motion: reduce)")
 
 // Counts what the player has done to the mud: each press, letting go, tap, call, shoo or
@@ -165,6 +166,7 @@ fn take_stock() {
 
   // It takes more soft blobs to start this than to keep it, so that the hint doesn't flicker.
   @is_soggy = @tally.soft >= (if @is_soggy { 20 } else { 60 })
+  @is_out_of_room = @hand.is_out_of_room(@pile)
   @has_nest = swallows.is_nest_finished(@pile)
   @can_nest = swallows.next_place(@pile) is not none
 }

@@ -45,6 +45,12 @@ pub fn Hand.aim_at(edit self, aim: Vector) {
 
 pub fn Hand.fingertips(self) -> Vector { Vector { ..@aim, y: max(@aim.y - @lift, highest) } }
 
+// Whether it can rise no higher, and a tower has come up to its fingers.
+pub fn Hand.is_out_of_room(self, pile: Pile) -> Bool {
+  tips = @fingertips()
+  tips.y == highest and is_crowded(tips, pile.bodies.filter(is_still))
+}
+
 // How near the next blob is to falling, from 0 to 1.
 pub fn Hand.ripeness(self) -> F64 { min(F64(@swelling) / F64(ticks_a_second), 1.0) }
 
@@ -119,13 +125,14 @@ fn is_crowded(at: Vector, bodies: [Body]) -> Bool {
   bodies.any(body => (body.at - at).length() < body.radius + largest_radius)
 }
 
+fn is_still(body: Body) -> Bool { not body.is_trickling() and body.velocity.length() < 40.0 }
+
 // How far above `aim` the first gap is that the fingers fit in.
 fn lift_needed(aim: Vector, bodies: [Body]) -> F64 {
   var heights = List<F64>()
   for body in bodies {
     is_in_line = (body.at.x - aim.x).abs() < 2.0 * largest_radius
-    is_still = not body.is_trickling() and body.velocity.length() < 40.0
-    if is_in_line and is_still { heights.push(aim.y - body.at.y) }
+    if is_in_line and is_still(body) { heights.push(aim.y - body.at.y) }
   }
 
   var lift = 0.0

@@ -81,6 +81,26 @@ test "a hand that's held still rises with its spire, and stops at the eaves" {
   expect pile.bodies.size == count and pile.bodies.all(body => body.at.y > 30.0)
 }
 
+test "a hand is out of room once its tower has stopped it, and not while it has far to go" {
+  var hand = Hand(Vector { x: each(0.0, 400.0), y: each(0.0, 450.0) }), pile = Pile()
+  var ticks_waited = 0
+  hand.squeeze(edit pile, 480, 6)
+  for _ in 0..120 * ticks_a_second {
+    poured = pile.water.poured
+    _ = pile.tick()
+    hand.tick(edit pile, 480, 6)
+    ticks_waited = if pile.water.poured == poured { ticks_waited + 1 } else { 0 }
+    if ticks_waited == 2 * ticks_a_second { break }
+    if hand.is_out_of_room(pile) {
+      expect pile.bodies.any(it => it.footing == :firm and it.at.y < 150.0)
+    }
+  }
+
+  expect ticks_waited == 2 * ticks_a_second and hand.is_out_of_room(pile)
+  hand.aim_at(Vector { x: 700.0, y: 0.0 })
+  expect not hand.is_out_of_room(pile)
+}
+
 test "a blob never starts inside the stone, wherever the hand is aimed" (x: i16, y: i16) {
   var hand = Hand(Vector { x: F64(x), y: F64(y) }), pile = Pile()
   hand.squeeze(edit pile, 660, 5)

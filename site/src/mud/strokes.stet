@@ -4,7 +4,7 @@ import ./pile { Pile }
 
 pub type Tool = dribble | carve | moisten
 
-const most_taken_back = 20
+pub const most_taken_back = 20
 
 pub data Stroke { tool: Tool, before: Pile, ticks: Int = 0, has_changed: Bool = false }
 
