@@ -45,7 +45,9 @@ pub view Tools() {
 }
 
 view ToolButton(tool: Tool, children: view(), ...button) {
-  <button aria-pressed={play.chosen_tool == tool} on.click={play.choose(tool)} ...>children()</button>
+  <button aria-pressed={play.chosen_tool == tool} on.click={play.choose(tool)} ...>
+    children()
+  </button>
 }
 
 pub view Sliders() {

@@ -134,7 +134,8 @@ fn draw(edit scene: Scene, canvas: HTMLCanvasElement, seconds: F64) {
     :dribble => {
       scene.draw_hand(play.hand, not play.pile.is_out_of_mud())
 
-      // This shows where the tint is reading, which the hand doesn't once it has risen over the mud.
+      // This shows where the tint is reading, which the hand doesn't once it has risen over the
+      // mud.
       if play.is_tinted { scene.draw_ring(play.pointed_at, 9.0) }
     }
     :carve => scene.draw_knife(play.pointed_at, play.tool_in_use is not none)

@@ -120,6 +120,22 @@ test "the arrow keys can read a blob beyond the hand's reach on any side, and a 
   expect near.map(at => color(tab, at.x, at.y)).any(it => min(it.r, it.b) > 225)
 }
 
+test "the ruler's figures and marks stand out from the wall at least as well with the tint on" {
+  tab = open_empty_ledge()
+  for (left, right) in [(60, 90), (96, 108)] {
+    var spreads = List<Int>()
+    for _ in 0..2 {
+      greens = List.filled_by(right - left, i => color(tab, F64(left + i), 390.0).g)
+      wall = color(tab, 92.0, 375.0).g
+      spreads.push(greens.map(green => (green - wall).abs()).max() else 0)
+      tab.click("Tint the wet")
+      wait(200ms)
+    }
+
+    expect spreads[1] >= spreads[0] > 20
+  }
+}
+
 test "mud waits while its tab is hidden" {
   tab = open_empty_ledge()
   hold(tab, 400.0, 440.0, 0s)

@@ -56,7 +56,11 @@ fn draw_part(pen: Pen, color: Str, edge: Str, outline: Str) {
 pub fn draw_crumbs(pen: Pen, crumbs: Crumbs) {
   age = F64(crumbs.ticks) / F64(ticks_of_crumbs)
   for i in 0..3 {
-    toss = Vector { x: 22.0 * noise.signed(crumbs.id, 50 + i), y: -24.0 * noise.at(crumbs.id, 60 + i) }
+    toss = Vector {
+      x: 22.0 * noise.signed(crumbs.id, 50 + i),
+      y: -24.0 * noise.at(crumbs.id, 60 + i),
+    }
+
     at = crumbs.at + toss * age + Vector { y: 50.0 * age * age }
     size = (1.6 + 0.6 * F64(i)) * (1.0 - age * age)
     fill_oval(pen, if i == 1 { "#c9a273" } else { "#70563e" }, at.x, at.y, size * 1.2, size)

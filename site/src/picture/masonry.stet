@@ -10,7 +10,7 @@ pub const ledge_front = ledge_top + 11.0
 
 pub fn draw(pen: Pen) {
   draw_wall(pen)
-  draw_scale(pen)
+  draw_scale(pen, "#7d6a55", "#7d6a5590")
   draw_bracket(pen)
   draw_ledge(pen)
   draw_eaves(pen)
@@ -38,15 +38,15 @@ fn draw_wall(pen: Pen) {
 }
 
 // Heights above the ledge are penciled on the wall, in centimeters.
-fn draw_scale(pen: Pen) {
+pub fn draw_scale(pen: Pen, figures_color: Str, marks_color: Str) {
   pen.font = "italic 12px Georgia, serif"
   pen.text_align = :right
   pen.text_baseline = :middle
-  pen.fill_style = "#7d6a55"
+  pen.fill_style = figures_color
   for centimeters in 1..=40 {
     y = ledge_top - 10.0 * F64(centimeters)
     length = if centimeters % 10 == 0 { 16.0 } else if centimeters % 5 == 0 { 10.0 } else { 5.0 }
-    stroke_shape(pen, "#7d6a5590", 0.8, "M{wall_face} {y}h{-length}")
+    stroke_shape(pen, marks_color, 0.8, "M{wall_face} {y}h{-length}")
     if centimeters % 10 == 0 { pen.fill_text("{centimeters} cm", wall_face - 20.0, y) }
   }
 }

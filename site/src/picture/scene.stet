@@ -44,9 +44,11 @@ pub fn Scene.draw(edit self, pile: Pile, extras: Extras) {
   draw_knock(@pen, extras.tapped_at, pile.tremor())
   @pen.restore()
 
-  // The tint would be lost against the sea and the sky, so they're dimmed behind it.
+  // The tint would be lost against the sea and the sky, so they're dimmed behind it. That hides
+  // the penciled scale, which is chalked over.
   if extras.is_tinted {
     fill_shape(@pen, "#081c3cb0", "M0 0H{scene_width}V{scene_height}H0Z")
+    masonry.draw_scale(@pen, "#ffffff", "#ffffff")
   }
 
   for trip in extras.trips { birds.draw_swallow(@pen, trip) }
