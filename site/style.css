@@ -152,9 +152,10 @@ dd { margin: 0; font-variant-numeric: tabular-nums }
 .help header { display: flex; justify-content: space-between; align-items: center }
 .help h3 { font-size: 1.05rem }
 
-@media (max-width: 56rem) {
+/* Upright, the tools come under the picture and its hint, which leave room for them. */
+@media (max-width: 56rem) and (orientation: portrait), (max-width: 56rem) and (min-height: 32.01rem) {
   main {
-    grid-template-columns: minmax(0, max(20rem, (100dvh - 4rem) * 1.5));
+    grid-template-columns: minmax(0, max(20rem, (100dvh - 12.5rem) * 1.5));
     align-content: start;
     padding: 0.5rem;
   }
@@ -174,4 +175,24 @@ dd { margin: 0; font-variant-numeric: tabular-nums }
   /* The legend takes the hint's place, since there's no room for it on the picture. */
   .legend { inset: auto 0 0; gap: 0.1rem; padding: 0.3rem 0.75rem; border-radius: 14px; background: #2a2736 }
   .legend small { display: none }
+}
+
+/* Sideways, the picture has the whole height, and stays put while the controls scroll beside it. */
+@media (orientation: landscape) and (max-height: 32rem) {
+  main {
+    grid-template: auto 1fr / min((100dvh - 1rem) * 1.5, 100% - 16.5rem) minmax(0, 22rem);
+    gap: 0.5rem;
+    padding: 0.5rem;
+  }
+
+  .stage { grid-area: 1 / 1 / span 2; position: sticky; top: 0.5rem }
+  main > header, aside { grid-column: 2 }
+  h1 { font-size: 0.95rem; line-height: 1.1 }
+  .toolbar .wide-only, .legend small { display: none }
+  .toolbar button { padding-inline: 0.5rem }
+  .sliders, .castle, .ledger { padding-inline: 0.6rem }
+  .sliders b, .actions button { font-size: 0.85rem }
+  .tools button, .sliders label > span > span { font-size: 0.8rem }
+  .hint, .hint.first { bottom: 1%; padding: 0.1rem 0.75rem; font-size: clamp(0.7rem, 1.6vw, 0.85rem); line-height: 1.1 }
+  .legend { top: 0.4rem; right: 0.4rem; padding: 0.3rem 0.5rem; font-size: 0.75rem }
 }

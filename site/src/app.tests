@@ -1,5 +1,5 @@
 import json
-import test_tabs { becomes_true, css, wait }
+import test_tabs { becomes_true, css, open_blank_tab, wait }
 import ./mud/building { Placed }
 import ./player {
   blob_count, color, figure, hold, is_muddy, open_empty_ledge, open_ledge, open_with, point,
@@ -171,6 +171,28 @@ test "the page fits a phone, and a laptop without scrolling" {
   expect not tab.overflows_horizontally(css("html"))
   tab.resize(1280, 720)
   expect tab.bounding_box(css("main")).height <= 720.0
+}
+
+test "the whole picture and the four buttons fit on one screen of a phone, either way up" {
+  set_time_limit(2m)
+  tab = open_blank_tab()
+  tab.add_touch_screen()
+  tab.visit("/")
+  for (long, short) in [(480, 320), (568, 260), (667, 331), (740, 360), (844, 390), (932, 430)] {
+    for (width, height) in [(max(short, 320), long), (long, short)] {
+      tab.resize(width, height)
+      picture = tab.bounding_box(css("canvas"))
+      buttons = tab.bounding_boxes(css(".tools button"))
+      for box in buttons + [picture] {
+        expect box.x >= 0.0 and box.x + box.width <= F64(width)
+        expect box.y >= 0.0 and box.y + box.height <= F64(height)
+      }
+
+      expect buttons.size == 4
+        and buttons.all(it => min(it.width, it.height) >= 44.0 and not it.overlaps(picture))
+      expect picture.width > 0.4 * F64(width) and not tab.overflows_horizontally(css("html"))
+    }
+  }
 }
 
 test "muting is remembered, and the mud works just the same" {
