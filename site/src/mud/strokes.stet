@@ -9,6 +9,7 @@ pub const most_taken_back = 20
 pub data Stroke { tool: Tool, before: Pile, ticks: Int = 0, has_changed: Bool = false }
 
 pub type Strokes { pub readonly held: Stroke? = none, earlier: History<Pile> }
+  claim @earlier.max_steps == most_taken_back
 
 pub fn Strokes.new() -> Strokes {
   Strokes { earlier: History<Pile>.new(max_steps: most_taken_back) }
@@ -16,6 +17,13 @@ pub fn Strokes.new() -> Strokes {
 
 // Returns false if there's a stroke already, which then goes on with its own tool.
 pub fn Strokes.begin(edit self, tool: Tool, pile: Pile) -> Bool {
+  claim result == (old @held is none)
+  claim if result {
+    identical(@held, some(Stroke { tool, before: pile }))
+  } else {
+    identical(self, old self)
+  }
+
   if @held is not none { return false }
   @held = Stroke { tool, before: pile }
   true
@@ -32,6 +40,11 @@ pub fn Strokes.note_change(edit self) {
 }
 
 pub fn Strokes.end(edit self) {
+  claim @held is none
+
+  // A stroke that changed nothing isn't kept, and so can't push out one that did.
+  claim if (old @held)?.has_changed != some(true) { identical(@earlier, old @earlier) }
+
   stroke = @held.take() else return
   if stroke.has_changed { @earlier.record(stroke.before) }
 }
@@ -39,11 +52,32 @@ pub fn Strokes.end(edit self) {
 pub fn Strokes.can_take_back(self) -> Bool { @held is none and @earlier.can_undo() }
 
 pub fn Strokes.take_back(edit self, edit pile: Pile) -> Bool {
+  claim result == (old self).can_take_back()
+  claim if old @held is not none { not result }
+  claim if not result { identical(pile, old pile) and identical(self, old self) }
+
   @can_take_back() and @earlier.undo(edit pile)
 }
 
 // Another castle has been put on the ledge. A stroke that's still held begins again from that one.
 pub fn Strokes.start_from(edit self, pile: Pile) {
+  claim not @earlier.can_undo()
+
   @earlier.clear()
   if edit @held is some(stroke) { (stroke.before, stroke.has_changed) = (pile, false) }
+}
+
+// Whatever has become of the castle, taking back a stroke gives the one from just before it.
+pub proof fn takes_back_exactly(strokes: Strokes, tool: Tool, before: Pile, after: Pile) {
+  require strokes.held is none
+  claim identical(taken_back(strokes, tool, before, after), before)
+}
+
+spec fn taken_back(earlier: Strokes, tool: Tool, before: Pile, after: Pile) -> Pile {
+  var strokes = earlier, pile = after
+  _ = strokes.begin(tool, before)
+  strokes.note_change()
+  strokes.end()
+  _ = strokes.take_back(edit pile)
+  pile
 }

@@ -41,6 +41,12 @@ fn Moisture.holding(self, units: Units) -> Moisture {
   Moisture { units, is_set: if @is_set { units < softens_at } else { units <= sets_at } }
 }
 
+// It has gained a dose or is full, and it has softened just if that has soaked it.
+pub spec fn Moisture.is_dosed(self, before: Moisture) -> Bool {
+  @units == min(before.units + dose, saturated)
+    and @is_set == (before.is_set and @units < softens_at)
+}
+
 pub type Water {
   pub readonly blobs: List<Moisture> = [],
   pub readonly poured: Int = 0,
@@ -77,6 +83,9 @@ pub fn Water.pour(edit self, units: Runniness) {
 // Gives one blob a dose of plain water. Only what it takes counts as poured.
 pub fn Water.moisten(edit self, index: Size) {
   require index < @blobs.size
+  claim @blobs.size == old @blobs.size and @blobs[index].is_dosed((old @blobs)[index])
+  claim every i, before in old @blobs { i == index or @blobs[i] == before }
+  claim @drained == old @drained and @evaporated == old @evaporated
 
   taken = min(dose, saturated - @blobs[index].units)
   @blobs[index] = @blobs[index].holding(@blobs[index].units + taken)
