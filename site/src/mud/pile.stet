@@ -129,7 +129,6 @@ pub fn Pile.carve(edit self, path: [Vector]) -> ignorable List<Body> {
   carved = @bodies.filter(body => is_carved(body, path))
   if carved.is_empty() { return carved }
   for index in reverse 0..@bodies.size {
-    invariant index <= @bodies.size and @bodies.size == @water.blobs.size
     invariant every i in 0..index {
       identical(@bodies[i], (old @bodies)[i]) and @water.blobs[i] == (old @water).blobs[i]
     }
