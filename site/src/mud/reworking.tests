@@ -1,0 +1,100 @@
+// Rough games with all three tools. These have their own sums for what's in reach and what's joined
+// to the stone, since the claims share theirs with the code.
+import json
+import ./body { Body }
+import ./building { above_ledge, dribble, rest }
+import ./keepsake { Keepsake }
+import ./pile { Pile }
+import ../vector { Vector }
+
+fn distance(a: Vector, b: Vector) -> F64 { (a.x - b.x).hypot(a.y - b.y) }
+
+// This is a triangle's height, from its three sides, unless the point is beyond an end.
+fn distance_to_line(point: Vector, from: Vector, to: Vector) -> F64 {
+  (a, b, base) = (distance(point, from), distance(point, to), distance(from, to))
+  if a * a >= b * b + base * base or b * b >= a * a + base * base { return min(a, b) }
+  along = (a * a - b * b + base * base) / (2.0 * base)
+  max(a * a - along * along, 0.0).sqrt()
+}
+
+// The ledge's top is at 490, its underside at 545 and its end at 810, and the wall is at 110.
+fn is_on_stone(body: Body) -> Bool {
+  nearest = Vector { x: min(body.at.x, 810.0), y: body.at.y.clamp(490.0, 545.0) }
+  min(distance(body.at, nearest), body.at.x - 110.0) < body.radius + 3.0
+}
+
+fn is_all_joined_to_stone(bodies: [Body]) -> Bool {
+  var waiting = bodies.filter(is_on_stone), apart = bodies.filter(body => not is_on_stone(body))
+  while waiting.pop() is some(body) {
+    waiting.append(apart.filter(it => distance(it.at, body.at) < it.radius + body.radius + 3.0))
+    apart.retain(it => distance(it.at, body.at) >= it.radius + body.radius + 3.0)
+  }
+
+  apart.is_empty()
+}
+
+// Each blob's id, place and water.
+fn blobs_of(pile: Pile) -> List<(Int, Vector, Int)> {
+  List.filled_by(pile.bodies.size, i => {
+    (pile.bodies[i].id, pile.bodies[i].at, Int(pile.water.blobs[i].units))
+  })
+}
+
+fn check_carve(edit pile: Pile, from: Vector, to: Vector) {
+  (before, drained) = (blobs_of(pile), pile.water.drained)
+  left = before.filter(blob => distance_to_line(blob.1, from, to) > 12.0)
+  pile.carve([from, to])
+  expect blobs_of(pile) == left
+  expect pile.water.drained - drained == before.sum(blob => blob.2) - left.sum(blob => blob.2)
+}
+
+fn check_dose(edit pile: Pile, point: Vector) {
+  var expected = blobs_of(pile), poured = pile.water.poured
+  for i, body in pile.bodies {
+    if distance(body.at, point) > 20.0 or body.is_trickling() { continue }
+    poured += min(80, 1000 - expected[i].2)
+    expected[i].2 = min(expected[i].2 + 80, 1000)
+  }
+
+  pile.moisten(point)
+  expect blobs_of(pile) == expected and pile.water.poured == poured
+}
+
+type Move = dribble | cut(dx: i8, dy: i8) | moisten
+data Turn { move: Move, blob: u8, ticks: u8 }
+
+test "however a castle is reworked, just what's in reach changes, and nothing is left in the air" (
+  turns: [Turn; 6],
+  is_by_wall: Bool,
+) {
+  set_time_limit(3m)
+  var pile = Pile()
+  dribble(edit pile, if is_by_wall { 135.0 } else { 790.0 }, 60, 540, 8)
+  for turn in turns {
+    at = if pile.bodies.is_empty() {
+      above_ledge(400.0, 5.0)
+    } else {
+      pile.bodies[Int(turn.blob) % pile.bodies.size].at
+    }
+
+    match turn.move {
+      :dribble => dribble(edit pile, max(at.x, 125.0), 8, 700, 4)
+      :cut(dx, dy) =>
+        check_carve(edit pile, at + Vector { x: F64(dx), y: F64(dy) }, at - Vector { x: F64(dx) })
+      :moisten => for _ in 0..10 {
+        check_dose(edit pile, at)
+        for _ in 0..6 { _ = pile.tick() }
+      }
+    }
+
+    expect is_all_joined_to_stone(pile.bodies.filter(body => body.footing == :firm))
+    for _ in 0..turn.ticks { _ = pile.tick() }
+    expect keepsake.from_text(json.encode(Keepsake.of(pile))) is not none
+  }
+
+  for _ in 0..60 {
+    if pile.bodies.any(body => body.footing != :firm) { rest(edit pile, 1) }
+  }
+
+  expect pile.bodies.all(body => body.footing == :firm) and is_all_joined_to_stone(pile.bodies)
+}
