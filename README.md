@@ -59,14 +59,16 @@ its water on every sixth of them. Two blobs are *neighbors* if they're within 3 
   worked out for the page add up.
 - A new blob is soft, and one from the hand starts out trickling. A blob sets exactly when its own
   water is down to 400, and softens exactly when it's soaked to 480.
-- A blob gets wetter in a tick only if it has a neighbor. When water moves, every two neighbors get
-  one exchange, unless one of them is still trickling. A trickling blob keeps all its water.
+- Apart from Moisten, a blob gets wetter only if it has a neighbor. When water moves, every two
+  neighbors get one exchange, unless one of them is still trickling. A trickling blob keeps all its
+  water.
 - In an exchange, water goes from the wetter to the drier, and never past level. Some always moves
   if the drier is under 480 and they differ by two units or more.
 - After the exchanges, a blob loses water exactly when it has some, has stopped trickling, and is on
   stone or in the air. It's in the air if it has fewer than five neighbors, where the wall and the
-  ledge each count as two. What's drained comes from blobs that are on stone or have fallen out of
-  sight, and what's evaporated from blobs in the air. Neither total goes down as water moves.
+  ledge each count as two. What's drained comes from blobs that are on stone, have fallen out of
+  sight or were carved, and what's evaporated from blobs in the air. Neither total goes down as
+  water moves.
 - Neither motion nor a tap changes any water.
 
 **Firm mud**
@@ -77,6 +79,17 @@ its water on every sixth of them. Two blobs are *neighbors* if they're within 3 
 - A whole tick leaves a firm blob just as it was, unless it has softened, or no longer touches stone
   or firm mud. If no firm blob softens, all of them stay. A tap or a new blob leaves every blob
   where it is.
+
+**Carve, Moisten and Take back**
+
+- Carve removes exactly the blobs in reach of its path, and their water is drained. The others keep
+  their places and their water.
+- A dose gives 80 units, or what fills it, to exactly the blobs in reach that aren't trickling, and
+  just that is counted as poured. It moves no blob, and softens one only by bringing it to 480.
+- After either, firm mud is still joined to the stone. A firm blob that's left is just as it was,
+  unless it has softened, or no longer touches stone or firm mud.
+- Taking back the stroke that has just ended gives exactly the castle from before it, whatever has
+  become of the mud. Nothing is taken back during a stroke, and a stroke keeps its tool.
 
 **The hand, and saves**
 
@@ -89,8 +102,8 @@ its water on every sixth of them. Two blobs are *neighbors* if they're within 3 
 ### Where the proofs stop
 
 - They share the code's own sums for whether a blob touches another blob or the stone, is in the
-  hand's way, has fallen, or is astray in a save. Those sums are only tested, though it's proved
-  that no pair that they call neighbors is missed.
+  hand's way or a tool's reach, has fallen, or is astray in a save. Those sums are only tested,
+  though it's proved that no pair that they call neighbors is missed.
 - They say which blobs gain and lose water, and not how fast. For a blob that's both on stone and
   in the air, they don't say how its loss is split.
 - They're about the files in site/src/mud. That the page calls those, and shows what they return,
@@ -102,7 +115,7 @@ its water on every sixth of them. Two blobs are *neighbors* if they're within 3 
 - Each time that a save is read, its water has to add up and agree with which blobs are set, its ids
   have to differ, and each blob has to be of a possible size and in a possible place.
 - A save is also refused if over 10^15 units were poured, or if a blob has over 24 neighbors. That
-  the page's own saves pass these is only tested. No blob has been seen to have more than 8.
+  the page's own saves pass these is only tested. No blob has been seen to have more than 10.
 - A blob's radius is checked to be at most 6.4 mm, which finding its neighbors relies on.
 
 ### Only tested
@@ -111,10 +124,16 @@ its water on every sixth of them. Two blobs are *neighbors* if they're within 3 
   mud trembling.
 - How fast water moves, how mud trickles, slumps and topples, and that a fast pile stays soft
   inside. That includes a blob's trickling until it lands, which is what keeps it wet as it falls.
+- That mud which is cut off falls, keeps its shape and comes to rest, without sinking into what it
+  lands on.
+- That doses come ten a second, which strokes count as having changed something, that 20 are taken
+  back in order, and what forgets them.
+- That a drag carves its whole path. Within one frame that takes the points that the browser says
+  it passed, which was checked by hand in Chromium, and has no test.
 - How many blobs the hand really gives, the swallows' nest, and "Tallest".
 - That a reload keeps each blob's place and shape, what Clear and Undo do, how tabs share a
   castle, and that saving goes on after a full device or a frozen tab.
-- The tint, the controls, and the rest of what the page draws and shows.
+- The tint, the controls, that they fit a phone, and the rest of what the page draws and shows.
 - Which sounds the page asks for, and that it asks for none when it's muted. The tests listen in
   place of the browser, so no test checks what speaker.stet makes of them.
 
@@ -125,7 +144,10 @@ its water on every sixth of them. Two blobs are *neighbors* if they're within 3 
 - A fresh blob keeps its water until it has stopped trickling, and a buried one keeps its last few
   units for good.
 - Set mud never cracks. It only comes loose when the mud that holds it is soft, or is carved away.
-- Carve goes on while it's held still, so it takes whatever falls into its ring.
+- A loose piece stops dead once it has pressed 4 mm into stone or set mud. Otherwise a heavy one
+  would sink through what it lands on.
+- Carve goes on while it's held still, so it takes whatever falls into its ring. Mud from just above
+  gets there in about an eighth of a second.
 - A stroke has changed something if its own tool gave a blob, took one or gave water. What the
   swallows or the air did meanwhile doesn't count, though Take back undoes that too.
 - The pointer and Space make one stroke, which lasts until both are let go.
@@ -146,7 +168,7 @@ its water on every sixth of them. Two blobs are *neighbors* if they're within 3 
   tab, and "Swap back" is then offered for that mud in the same way.
 - A save that can't be read gives way to the first visit's castle. That's one that fails the checks
   above, where a possible place is no more than 10 cm below the picture, or 2.5 cm into the stone.
-  A toppling tower can drive a blob in about half that far.
+  A falling piece has been seen to drive a blob in a third as far.
 
 ## The code
 
@@ -155,5 +177,5 @@ The lemmas for their claims are in mud/proofs/. picture/ paints the mud a pixel 
 the scenery. The files beside them are the page: play.stet has its state, and stage.stet its canvas
 and pointer.
 
-The page uses Stet's look, icons, dialog, toasts, tooltips and shortcuts. It leaves out extra/undo,
-since the mud goes on changing by itself and the one step to undo, Clear, only needs toasts.
+The page uses Stet's look, icons, dialog, toasts, tooltips and shortcuts, and extra/undo for Take
+back.

@@ -14,14 +14,14 @@ const id_limit = 100_000_000
 const largest_figure = 10_000.0
 const most_poured = 1_000_000_000_000_000
 
-// This is three times as many as a blob has had in the roughest games.
+// This is over twice as many as a blob has had in the roughest games.
 const most_neighbors = 24
 
 type Id = Int where 0 <= it < id_limit
 type Figure = F64 where -largest_figure <= it <= largest_figure
 
-// A toppling tower can drive a blob half this far into the stone, and a blob that's falling out of
-// sight gets half this far below the scene before it's forgotten.
+// A falling piece can drive a blob a third this far into the stone, and a blob that's falling out
+// of sight gets half this far below the scene before it's forgotten.
 const deepest = 25.0
 const lowest = scene_height + 100.0
 
