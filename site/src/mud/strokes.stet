@@ -29,13 +29,24 @@ pub fn Strokes.begin(edit self, tool: Tool, pile: Pile) -> Bool {
   true
 }
 
+// It's the same stroke, with the same tool and the same castles to go back to.
+spec fn Strokes.goes_on_from(self, was: Strokes) -> Bool {
+  @held?.tool == was.held?.tool
+    and identical(@held?.before, was.held?.before)
+    and identical(@earlier, was.earlier)
+}
+
 pub fn Strokes.tick(edit self) {
+  claim @goes_on_from(old self) and @held?.has_changed == (old @held)?.has_changed
+
   if edit @held is some(stroke) { stroke.ticks += 1 }
 }
 
 // The mud also changes by itself, so comparing two castles wouldn't show whether a tool did
 // anything.
 pub fn Strokes.note_change(edit self) {
+  claim @goes_on_from(old self)
+
   if edit @held is some(stroke) { stroke.has_changed = true }
 }
 
@@ -61,7 +72,7 @@ pub fn Strokes.take_back(edit self, edit pile: Pile) -> Bool {
 
 // Another castle has been put on the ledge. A stroke that's still held begins again from that one.
 pub fn Strokes.start_from(edit self, pile: Pile) {
-  claim not @earlier.can_undo()
+  claim not @earlier.can_undo() and @held?.tool == (old @held)?.tool
 
   @earlier.clear()
   if edit @held is some(stroke) { (stroke.before, stroke.has_changed) = (pile, false) }
