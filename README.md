@@ -9,6 +9,20 @@ it has only been tried in Chromium.
     stet prove
     stet release        # writes the site to site/dist
 
+## Open questions
+
+The ledge has a wall at one end and open air at the other, and the ticket for Flip doesn't say what
+becomes of the mud there. In both cases an older rule is kept.
+
+- **Should the swallows' nest stay on the wall?** For now it's mirrored like all other mud. Whatever
+  only the wall held up is then in the air, and falls, since firm mud has to be joined to the stone.
+  So two flips restore such mud only if no tick comes between them, which is quicker than a player
+  can press. Take back always restores it.
+- **What should become of mud that's far past the ledge's end?** Its mirror image is inside the
+  stone, and a save can't have a blob more than 2.5 cm in. For now such a flip is refused, with a
+  notice that says why, and nothing changes. That covers mud that's over 2.5 cm past the end, or on
+  the end's face and over 2.5 cm down it, even if it's only falling past.
+
 ## Playing
 
 Choose a tool, and press and hold in the picture. With a keyboard, tab to the picture, move with the
@@ -19,6 +33,9 @@ arrow keys and hold Space. That's a *stroke*, and it keeps the tool that it bega
   of a drag. Each returns to "Blobs left", and its water counts as drained. Mud that's cut off falls.
 - **Moisten** (M) gives a dose of water at the press, and then ten a second. A dose is 80 units for
   each blob whose center is within 20 mm, or what brings it to 1,000. A trickling blob takes none.
+- **Flip** (F) mirrors all the mud at once about the middle of the ledge, with its lean and its
+  motion. Each blob keeps its height, size and water. The scenery, the sun and the tool stay put, and
+  the swallows carry on. A flip counts as a stroke, and is disabled during one, or if there's no mud.
 - **Take back** (Z) restores the castle and its water to just before the last stroke that changed
   anything, and sends the swallows away. It goes back up to 20 strokes. Clear, its Undo and "Swap
   back", a reload, and taking another tab's castle each forget them.
@@ -157,10 +174,12 @@ its water on every sixth of them. Two blobs are *neighbors* if they're within 3 
   away in time: held at 9 cm for ten seconds, 13 gives about 12, and 20 about 15. Mud backs up
   sooner against the wall. When a tower reaches the top of the picture the hand stops, and the hint
   says why.
-- The castle is saved at each press, release, tap, call, Take back or Clear, and every two seconds
-  while its water is changing, or mud is being carved or coming to rest. Other tabs then take that
-  castle, and their swallows leave. A tab that's in a stroke keeps its own, so of two that are held
-  at once, the last to be let go wins.
+- A flip counts as a stroke even if the castle looks the same both ways. Mud that it puts a little
+  way into the wall stays there if it's firm, and is otherwise pushed out.
+- The castle is saved at each press, release, tap, call, Flip, Take back or Clear, and every two
+  seconds while its water is changing, or mud is being carved or coming to rest. Other tabs then take
+  that castle, and their swallows leave. A tab that's in a stroke keeps its own, so of two that are
+  held at once, the last to be let go wins.
 - A browser allows no sound until a first touch has ended, so that touch is silent.
 - The sea and the chicks keep still if less motion was asked for when the page opened.
 - Clearing the ledge starts the count of water again from nothing. For ten seconds, Undo brings the
