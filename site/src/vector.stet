@@ -6,6 +6,7 @@ pub fn Vector.dot(self, other: Vector) -> F64 { @x * other.x + @y * other.y }
 pub fn Vector.cross(self, other: Vector) -> F64 { @x * other.y - @y * other.x }
 pub fn Vector.length(self) -> F64 { (@x * @x + @y * @y).sqrt() }
 pub fn Vector.quarter_turned(self) -> Vector { Vector { x: -@y, y: @x } }
+pub fn Vector.mirrored(self) -> Vector { Vector { x: -@x, y: @y } }
 
 pub fn Vector.turned(self, angle: F64) -> Vector {
   self * angle.cos() + @quarter_turned() * angle.sin()

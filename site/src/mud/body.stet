@@ -1,6 +1,6 @@
 // The solid side of a blob. Its water is kept apart, in water.stet.
 import ./shape { Shape }
-import ./stone { Stone }
+import ./stone { Stone, ledge_end, wall_face }
 import ../vector { Vector }
 
 pub const smallest_radius = 4.2
@@ -46,4 +46,14 @@ pub spec fn Body.is_on_stone(self) -> Bool { @touches_stone(:wall) or @touches_s
 
 pub fn Body.touches_stone(self, stone: Stone) -> Bool {
   stone.clearance(@at).distance < @radius + reach
+}
+
+// Its image in a mirror that stands across the middle of the ledge.
+pub fn Body.mirrored(self) -> Body {
+  Body {
+    ..self,
+    at: Vector { ..@at, x: wall_face + ledge_end - @at.x },
+    velocity: @velocity.mirrored(),
+    shape: Shape { ..@shape, tilt: -@shape.tilt },
+  }
 }

@@ -187,6 +187,15 @@ fn is_moistened(body: Body, point: Vector) -> Bool {
   (body.at - point).length() <= moisten_reach and not body.is_trickling()
 }
 
+// Mirrors all the mud about the middle of the ledge. Whatever only the wall held up comes loose.
+pub fn Pile.flip(edit self) {
+  claim identical(@water, old @water)
+
+  @bodies = @bodies.map(body => body.mirrored())
+  for edit grip in @grips { grip.strain = grip.strain.mirrored() }
+  footing.update(edit @bodies, @water.blobs, neighbors.survey(@bodies))
+}
+
 pub fn Pile.is_out_of_mud(self) -> Bool { @bodies.size >= most_blobs }
 
 // The water in the blob that's at a point, if there is one.

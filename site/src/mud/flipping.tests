@@ -1,0 +1,110 @@
+// The wall is at 110 and the ledge's end at 810, so a flip takes a blob from x to 920 - x.
+import ./body { Body }
+import ./building { Placed, above_ledge, column, dribble, pile_of, rest }
+import ./pile { Pile, ticks_a_beat }
+import ./tally { tally_of }
+import ../vector { Vector }
+
+fn is_mirror_image(now: Body, was: Body, tolerance: F64) -> Bool {
+  (now.id, now.radius) == (was.id, was.radius)
+    and (now.footing == :soft) == (was.footing == :soft)
+    and now.is_trickling() == was.is_trickling()
+    and [
+      now.at.x + was.at.x - 920.0,
+      now.at.y - was.at.y,
+      now.velocity.x + was.velocity.x,
+      now.velocity.y - was.velocity.y,
+      now.shape.tilt + was.shape.tilt,
+      now.shape.flatness - was.shape.flatness,
+    ].all(error => error.abs() <= tolerance)
+}
+
+test "two columns change sides and stand still, and a second flip brings them back" {
+  var pile = pile_of(column(210.0) + column(560.0)[..4])
+  before = copy pile.bodies
+  pile.flip()
+  rest(edit pile, 2)
+  expect pile.bodies == pile_of(column(710.0) + column(360.0)[..4]).bodies
+  pile.flip()
+  expect pile.bodies == before
+}
+
+test "a soft blob is flipped with its 900 units, and has set within five seconds" {
+  var pile = pile_of([Placed { x: 310.0, height: 5.0, units: 900 }])
+  before = tally_of(pile)
+  pile.flip()
+  expect pile.bodies[0].at == above_ledge(610.0, 5.0) and pile.bodies[0].footing == :soft
+  expect pile.water.blobs[0].units == 900 and tally_of(pile) == before
+  rest(edit pile, 5)
+  expect pile.bodies[0].footing == :firm
+}
+
+test "a falling blob lands on the other side, with all its water" {
+  var pile = Pile()
+  pile.drip(above_ledge(310.0, 400.0), Vector {}, 660)
+  for _ in 0..each(0, 1, 30, 60) { _ = pile.tick() }
+  pile.flip()
+  while pile.tick().is_empty() { expect pile.water.blobs[0].units == 660 }
+  expect pile.bodies[0].at.x == 610.0 and pile.water.blobs[0].units == 660
+}
+
+// A spire that's still trickling and slumping, and whose top has been cut off.
+fn restless_spire() -> Pile {
+  var pile = Pile()
+  dribble(edit pile, 300.0, 60, 540, 10)
+  dribble(edit pile, 300.0, 20, 700, 4)
+  pile.carve([above_ledge(200.0, 20.0), above_ledge(400.0, 60.0)])
+  for _ in 0..10 { _ = pile.tick() }
+  pile
+}
+
+test "mud that's trickling, slumping or falling goes on as the mirror image of what it would do" {
+  var pile = restless_spire()
+  expect pile.bodies.any(body => body.is_trickling() and body.velocity.x != 0.0)
+  expect pile.bodies.any(body => body.footing is :loose(_))
+
+  // A blob's neighbors are taken from left to right. That order shows in an exchange of water and
+  // in a hard landing, so each comparison runs between two beats, and they end before the piece
+  // lands.
+  for _ in 0..4 {
+    expect pile.ticks % ticks_a_beat == 0
+    var flipped = copy pile
+    flipped.flip()
+    for _ in 0..ticks_a_beat {
+      expect flipped.water == pile.water
+      for i, body in pile.bodies { expect is_mirror_image(flipped.bodies[i], body, 1e-6) }
+      _ = pile.tick()
+      _ = flipped.tick()
+    }
+  }
+}
+
+// Three dry blobs that stick out from the wall, 200 mm above the ledge.
+fn bracket() -> List<Placed> {
+  List.filled_by(3, i => Placed { x: 115.0 + 10.0 * F64(i), height: 200.0 })
+}
+
+test "mud that only the wall held up falls, and mud that also stood on the ledge stands" {
+  var pile = pile_of(column(115.0) + bracket())
+  expect pile.bodies.all(body => body.footing == :firm)
+  pile.flip()
+  expect pile.bodies[10..].all(body => body.footing is :loose(_))
+  rest(edit pile, 5)
+  expect pile.bodies[..10] == pile_of(column(805.0)).bodies
+  expect pile.bodies.size == 13 and pile.bodies[10..].all(body => body.at.y > 380.0)
+}
+
+test "two flips leave a dry castle as it was, with what hangs on the wall" {
+  var pile = pile_of(bracket())
+  dribble(edit pile, each(130.0, 333.3, 700.0), 40, 600, 10)
+  rest(edit pile, 30)
+  before = copy pile.bodies
+  pile.flip()
+  pile.flip()
+  rest(edit pile, 1)
+  for i, was in before {
+    // The sum for a mirrored place is rounded in its last digit.
+    expect (pile.bodies[i].at - was.at).length() < 1e-12 and was.footing == :firm
+    expect pile.bodies[i] == Body { ..was, at: pile.bodies[i].at }
+  }
+}
