@@ -1,6 +1,8 @@
 // The wall is at 110 and the ledge's end at 810, so a flip takes a blob from x to 920 - x.
+import json
 import ./body { Body }
 import ./building { Placed, above_ledge, column, dribble, pile_of, rest }
+import ./keepsake { Keepsake }
 import ./pile { Pile, ticks_a_beat }
 import ./tally { tally_of }
 import ../vector { Vector }
@@ -22,17 +24,17 @@ fn is_mirror_image(now: Body, was: Body, tolerance: F64) -> Bool {
 test "two columns change sides and stand still, and a second flip brings them back" {
   var pile = pile_of(column(210.0) + column(560.0)[..4])
   before = copy pile.bodies
-  pile.flip()
+  expect pile.flip()
   rest(edit pile, 2)
   expect pile.bodies == pile_of(column(710.0) + column(360.0)[..4]).bodies
-  pile.flip()
+  expect pile.flip()
   expect pile.bodies == before
 }
 
 test "a soft blob is flipped with its 900 units, and has set within five seconds" {
   var pile = pile_of([Placed { x: 310.0, height: 5.0, units: 900 }])
   before = tally_of(pile)
-  pile.flip()
+  expect pile.flip()
   expect pile.bodies[0].at == above_ledge(610.0, 5.0) and pile.bodies[0].footing == :soft
   expect pile.water.blobs[0].units == 900 and tally_of(pile) == before
   rest(edit pile, 5)
@@ -43,7 +45,7 @@ test "a falling blob lands on the other side, with all its water" {
   var pile = Pile()
   pile.drip(above_ledge(310.0, 400.0), Vector {}, 660)
   for _ in 0..each(0, 1, 30, 60) { _ = pile.tick() }
-  pile.flip()
+  expect pile.flip()
   while pile.tick().is_empty() { expect pile.water.blobs[0].units == 660 }
   expect pile.bodies[0].at.x == 610.0 and pile.water.blobs[0].units == 660
 }
@@ -69,7 +71,7 @@ test "mud that's trickling, slumping or falling goes on as the mirror image of w
   for _ in 0..4 {
     expect pile.ticks % ticks_a_beat == 0
     var flipped = copy pile
-    flipped.flip()
+    expect flipped.flip()
     for _ in 0..ticks_a_beat {
       expect flipped.water == pile.water
       for i, body in pile.bodies { expect is_mirror_image(flipped.bodies[i], body, 1e-6) }
@@ -87,7 +89,7 @@ fn bracket() -> List<Placed> {
 test "mud that only the wall held up falls, and mud that also stood on the ledge stands" {
   var pile = pile_of(column(115.0) + bracket())
   expect pile.bodies.all(body => body.footing == :firm)
-  pile.flip()
+  expect pile.flip()
   expect pile.bodies[10..].all(body => body.footing is :loose(_))
   rest(edit pile, 5)
   expect pile.bodies[..10] == pile_of(column(805.0)).bodies
@@ -99,12 +101,48 @@ test "two flips leave a dry castle as it was, with what hangs on the wall" {
   dribble(edit pile, each(130.0, 333.3, 700.0), 40, 600, 10)
   rest(edit pile, 30)
   before = copy pile.bodies
-  pile.flip()
-  pile.flip()
+  expect pile.flip()
+  expect pile.flip()
   rest(edit pile, 1)
   for i, was in before {
     // The sum for a mirrored place is rounded in its last digit.
     expect (pile.bodies[i].at - was.at).length() < 1e-12 and was.footing == :firm
     expect pile.bodies[i] == Body { ..was, at: pile.bodies[i].at }
   }
+}
+
+test "a flip is refused just if a save couldn't keep a blob where it would be" {
+  (x, height, has_room) = each(
+    (835.0, 100.0, true),
+    (835.01, 100.0, false),
+    (815.0, -25.0, true),
+    (815.0, -25.01, false),
+    (815.0, -55.0, true),
+    (780.0, -61.0, true),
+    (900.0, -100.0, false),
+  )
+
+  var pile = pile_of(column(210.0) + [Placed { x, height }])
+  before = copy pile
+  expect pile.flip() == has_room
+  if has_room {
+    saved = keepsake.from_text(json.encode(Keepsake.of(pile))) else panic("the save can't be read")
+    expect saved.pile().bodies[10].at == above_ledge(920.0 - x, height)
+    expect pile.flip() and pile.bodies == before.bodies
+  } else {
+    expect pile == before
+  }
+}
+
+test "firm mud that's flipped a little way into the wall stays there, and other mud is pushed out" {
+  arm = List.filled_by(3, i => Placed { x: 815.0 + 10.0 * F64(i), height: 95.0 })
+  falling = Placed { x: 830.0, height: 300.0, units: each(0, 900) }
+  var pile = pile_of(column(805.0) + arm + [falling])
+
+  // It starts from rest, and set mud that isn't tumbling is firm as soon as it touches stone.
+  for _ in 0..5 { _ = pile.tick() }
+  expect pile.flip()
+  rest(edit pile, 10)
+  expect pile.bodies[10..13].map(body => body.at.x) == [105.0, 95.0, 85.0]
+  expect pile.bodies[13].at.x > 110.0 and pile.bodies[13].footing == :firm
 }

@@ -5,7 +5,7 @@ import ./body { Body, largest_radius, smallest_radius }
 import ./neighbors { Grid }
 import ./pile { Pile, most_blobs }
 import ./shape { Shape }
-import ./stone { ledge_bottom, ledge_end, ledge_top, scene_height, wall_face }
+import ./stone { deepest, is_deep_in_ledge, is_deep_in_stone, ledge_top, scene_height, wall_face }
 import ./water { Water }
 import ../vector { Vector }
 
@@ -20,9 +20,7 @@ const most_neighbors = 24
 type Id = Int where 0 <= it < id_limit
 type Figure = F64 where -largest_figure <= it <= largest_figure
 
-// A falling piece can drive a blob a third this far into the stone, and a blob that's falling out
-// of sight gets half this far below the scene before it's forgotten.
-const deepest = 25.0
+// A blob that's falling out of sight gets half this far below the scene before it's forgotten.
 const lowest = scene_height + 100.0
 
 data KeptBlob { id: Id, x: Figure, y: Figure, radius: F64, tilt: Figure, flatness: F64 }
@@ -30,13 +28,7 @@ data KeptBlob { id: Id, x: Figure, y: Figure, radius: F64, tilt: Figure, flatnes
 
 KeptBlob is Json
 
-fn is_deep_in_ledge(x: F64, y: F64) -> Bool {
-  x < ledge_end - deepest and ledge_top + deepest < y < ledge_bottom
-}
-
-fn KeptBlob.is_astray(self) -> Bool {
-  @x < wall_face - deepest or @y > lowest or is_deep_in_ledge(@x, @y)
-}
+fn KeptBlob.is_astray(self) -> Bool { is_deep_in_stone(@x, @y) or @y > lowest }
 
 pub type Keepsake { blobs: List<KeptBlob>, water: Water }
   claim @blobs.size == @water.blobs.size and @blobs.size <= most_blobs

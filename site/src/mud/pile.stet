@@ -7,7 +7,7 @@ import ./neighbors { Survey }
 import ../noise
 import ./path { passes_within }
 import ./shape { Shape }
-import ./stone { scene_height }
+import ./stone { is_deep_in_stone, scene_height }
 import ./trickle
 import ../vector { Vector }
 import ./water { Moisture, Runniness, Water, softens_at }
@@ -188,12 +188,16 @@ fn is_moistened(body: Body, point: Vector) -> Bool {
 }
 
 // Mirrors all the mud about the middle of the ledge. Whatever only the wall held up comes loose.
-pub fn Pile.flip(edit self) {
+// Returns false if mud past the ledge's end would be too deep in the stone for a save to keep it.
+pub fn Pile.flip(edit self) -> Bool {
   claim identical(@water, old @water)
 
-  @bodies = @bodies.map(body => body.mirrored())
+  mirrored = @bodies.map(body => body.mirrored())
+  if mirrored.any(body => is_deep_in_stone(body.at.x, body.at.y)) { return false }
+  @bodies = mirrored
   for edit grip in @grips { grip.strain = grip.strain.mirrored() }
   footing.update(edit @bodies, @water.blobs, neighbors.survey(@bodies))
+  true
 }
 
 pub fn Pile.is_out_of_mud(self) -> Bool { @bodies.size >= most_blobs }

@@ -37,6 +37,15 @@ fn ledge_clearance(point: Vector) -> Clearance {
   }
 }
 
+// No mud belongs farther into the stone than this. A falling piece can drive a blob a third as far.
+pub const deepest = 25.0
+
+pub fn is_deep_in_ledge(x: F64, y: F64) -> Bool {
+  x < ledge_end - deepest and ledge_top + deepest < y < ledge_bottom
+}
+
+pub fn is_deep_in_stone(x: F64, y: F64) -> Bool { x < wall_face - deepest or is_deep_in_ledge(x, y) }
+
 fn distance_to_ledge(x: F64, y: F64) -> F64 { ledge_clearance(Vector { x, y }).distance }
 
 expect distance_to_ledge(400.0, ledge_top - 7.0) == 7.0
