@@ -69,9 +69,10 @@ h1 { margin: 0; font-size: clamp(1.2rem, 4.5vw, 1.9rem); font-style: italic; fon
 
 .hint.first { background: #173f55; color: white; font-size: 1.05rem; font-weight: 600 }
 
-.actions { display: grid; grid-template-columns: 1fr 1fr; gap: 0.5rem }
-.actions .swallows { grid-column: 1 / -1 }
-.actions button { min-height: 2.6rem; padding-inline: 0.4rem; background: var(--panel) }
+.actions { display: grid; grid-template-columns: repeat(6, 1fr); gap: 0.5rem }
+.actions .flip { grid-column: span 2 }
+.actions .swallows { grid-column: span 4 }
+.actions button { grid-column: span 3; min-height: 2.6rem; padding-inline: 0.4rem; background: var(--panel) }
 
 .tools { display: grid; grid-auto-flow: column; grid-auto-columns: 1fr; gap: 0.35rem }
 .tools button { flex-direction: column; gap: 0.15rem; height: auto; padding: 0.45rem 0; background: var(--panel); font-size: 0.85rem }

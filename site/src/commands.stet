@@ -8,6 +8,7 @@ import ./play
 
 type Shortcut =
   | choose(Tool)
+  | flip
   | take_back
   | tap
   | tint
@@ -22,6 +23,7 @@ const commands: List<Command<Shortcut>> = [
   Command { id: :choose(:dribble), label: "Dribble", keys: "d" },
   Command { id: :choose(:carve), label: "Carve", keys: "c" },
   Command { id: :choose(:moisten), label: "Moisten", keys: "m" },
+  Command { id: :flip, label: "Flip", keys: "f" },
   Command { id: :take_back, label: "Take back", keys: "z" },
   Command { id: :tap, label: "Tap the ledge", keys: "t" },
   Command { id: :tint, label: "Tint the wet", keys: "w" },
@@ -45,6 +47,7 @@ pub fn press(event: KeyEvent) {
   shortcut = @listener.press(event, commands) else return
   match shortcut {
     :choose(tool) => play.choose(tool)
+    :flip => if not event.repeat { play.flip() }
     :take_back => if not event.repeat { play.take_back() }
     :tap => play.tap_in_middle()
     :tint => if not event.repeat { play.toggle_tint() }
@@ -79,6 +82,10 @@ pub view Help() {
       <li>
         <b>"Moisten"</b>" gives each blob in its ring {dose} units of water, ten times a second. "
         "Hold it to soften set mud."
+      </li>
+      <li>
+        <b>"Flip"</b>" mirrors the castle left to right, so that the sun lights its other side. "
+        "Mud that only the wall holds up, such as the nest, then falls. A flip counts as a stroke."
       </li>
       <li>
         <b>"Take back"</b>" puts the castle back as it was before your last stroke, "

@@ -29,7 +29,8 @@ test "the help opens from its button or its key, and closes again" {
   tab = open_empty_ledge()
   tab.click("How it works")
   expect tab.has_text(role(:dialog), "It sets when it's down to 400")
-  expect tab.texts(css("dialog li b")) == ["Dribble", "Carve", "Moisten", "Take back"]
+  expect tab.texts(css("dialog li b")) == ["Dribble", "Carve", "Moisten", "Flip", "Take back"]
+  expect tab.has_text(css("dialog .shortcuts"), "Flip")
   tab.click("Close")
   tab.press("?")
   expect tab.is_visible(role(:dialog))

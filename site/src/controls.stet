@@ -100,6 +100,15 @@ pub view Actions() {
       <Icon name={icons.droplets}/>"Tint the wet"
     </button>
     <button
+      class="flip"
+      data-tip="Mirror the castle, left to right"
+      data-tip-keys="F"
+      disabled={not play.can_flip}
+      on.click={play.flip()}
+    >
+      <Icon name={icons.flip_vertical_2}/>"Flip"
+    </button>
+    <button
       class="swallows"
       disabled={not play.can_nest and not play.birds.are_building}
       on.click={play.toggle_swallows()}

@@ -1,4 +1,5 @@
 // What the page knows, and how it changes from one frame to the next.
+import widgets/toasts
 import ./mud/hand { Hand, Pace }
 import ./mud/motion { ticks_a_second }
 import ./mud/pile { Pile, ticks_a_beat }
@@ -31,7 +32,7 @@ pub var is_soggy = false
 pub var is_out_of_room = false
 pub var wants_calm = Window.matches_media("(prefers-reduced-motion: reduce)")
 
-// Counts what the player has done to the mud: each press, letting go, tap, call, shoo or
+// Counts what the player has done to the mud: each press, letting go, tap, call, shoo, flip or
 // taking back.
 pub var deeds = 0
 
@@ -43,6 +44,7 @@ pub live pointed_blob = @pile.moisture_at(@pointed_at)
 pub live tool_in_use: Tool? = @strokes.held?.tool
 pub live tool_in_hand = @tool_in_use else @chosen_tool
 pub live can_take_back = @strokes.can_take_back()
+pub live can_flip = @strokes.can_flip(@pile)
 
 pub fn start_from(take pile: Pile) {
   @pile = pile
@@ -100,6 +102,17 @@ pub fn end_stroke() {
   if @strokes.held is not none { @deeds += 1 }
   @hand.relax()
   @strokes.end()
+}
+
+pub fn flip() {
+  if not @can_flip { return }
+  if not @strokes.flip(edit @pile) {
+    toasts.show("Mud past the ledge's end would flip into the wall. Carve it away, or let it fall.")
+    return
+  }
+
+  @deeds += 1
+  take_stock()
 }
 
 pub fn take_back() {

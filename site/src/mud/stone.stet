@@ -44,7 +44,9 @@ pub fn is_deep_in_ledge(x: F64, y: F64) -> Bool {
   x < ledge_end - deepest and ledge_top + deepest < y < ledge_bottom
 }
 
-pub fn is_deep_in_stone(x: F64, y: F64) -> Bool { x < wall_face - deepest or is_deep_in_ledge(x, y) }
+pub fn is_deep_in_stone(x: F64, y: F64) -> Bool {
+  x < wall_face - deepest or is_deep_in_ledge(x, y)
+}
 
 fn distance_to_ledge(x: F64, y: F64) -> F64 { ledge_clearance(Vector { x, y }).distance }
 

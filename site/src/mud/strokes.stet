@@ -60,6 +60,17 @@ pub fn Strokes.end(edit self) {
   if stroke.has_changed { @earlier.record(stroke.before) }
 }
 
+pub fn Strokes.can_flip(self, pile: Pile) -> Bool { @held is none and not pile.bodies.is_empty() }
+
+// A flip is a whole stroke, which is over at once.
+pub fn Strokes.flip(edit self, edit pile: Pile) -> Bool {
+  if not @can_flip(pile) { return false }
+  before = copy pile
+  if not pile.flip() { return false }
+  @earlier.record(before)
+  true
+}
+
 pub fn Strokes.can_take_back(self) -> Bool { @held is none and @earlier.can_undo() }
 
 pub fn Strokes.take_back(edit self, edit pile: Pile) -> Bool {

@@ -22,13 +22,23 @@ test "twenty strokes can be taken back, however many that changed nothing came b
   expect not strokes.take_back(edit pile) and pile.bodies.size == 1
 }
 
+test "a flip is one of the twenty" {
+  var strokes = Strokes(), pile = Pile()
+  expect strokes.begin(:dribble, pile)
+  add_blob(edit strokes, edit pile)
+  strokes.end()
+  for _ in 0..20 { expect strokes.flip(edit pile) }
+  for _ in 0..20 { expect strokes.take_back(edit pile) }
+  expect not strokes.can_take_back() and pile.bodies.map(body => body.at.x) == [200.0]
+}
+
 test "a stroke keeps its tool" {
   var strokes = Strokes()
   expect strokes.begin(:carve, Pile()) and not strokes.begin(:moisten, Pile())
   expect strokes.held?.tool == some(Tool.carve)
 }
 
-type Step = press | change | release | let_time_pass | take_back | clear
+type Step = press | change | release | flip | let_time_pass | take_back | clear
 
 test "Take back agrees with a plain list of castles" (steps: [Step; 60]) {
   var strokes = Strokes(), pile = Pile()
@@ -46,6 +56,13 @@ test "Take back agrees with a plain list of castles" (steps: [Step; 60]) {
       :release => {
         strokes.end()
         if at_press.take() is some(castle) and has_changed { castles.push(castle) }
+      }
+      :flip => {
+        is_allowed = at_press is none and pile.bodies.size > 0
+        places = pile.bodies.map(body => if is_allowed { 920.0 - body.at.x } else { body.at.x })
+        if is_allowed { castles.push(pile) }
+        expect strokes.flip(edit pile) == is_allowed
+        expect pile.bodies.map(body => body.at.x) == places
       }
       :let_time_pass => _ = pile.tick()
       :take_back => {
