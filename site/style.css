@@ -172,10 +172,12 @@ dd { margin: 0; font-variant-numeric: tabular-nums }
     border-radius: 14px;
     font-size: 0.9rem;
   }
+}
 
-  /* The legend takes the hint's place, since there's no room for it on the picture. */
-  .legend { inset: auto 0 0; gap: 0.1rem; padding: 0.3rem 0.75rem; border-radius: 14px; background: #2a2736 }
-  .legend small { display: none }
+/* An upright phone has no room for the legend on the picture, so it comes under the hint. */
+@media (max-width: 56rem) and (orientation: portrait) {
+  main { grid-template-columns: minmax(0, max(20rem, (100dvh - 17.5rem) * 1.5)) }
+  .legend { position: static; gap: 0.1rem; margin-top: 0.5rem; padding: 0.3rem 0.75rem; border-radius: 14px; background: #2a2736 }
 }
 
 /* Sideways, the picture has the whole height, and stays put while the controls scroll beside it. */

@@ -195,6 +195,27 @@ test "the whole picture and the four buttons fit on one screen of a phone, eithe
   }
 }
 
+test "with the tint on, the hint, the whole legend, the picture and the tools fit an upright phone" {
+  set_time_limit(2m)
+  tab = open_blank_tab()
+  tab.add_touch_screen()
+  tab.visit("/")
+  tab.press("c")
+  tab.press("w")
+  for (width, height) in [(320, 480), (331, 667), (360, 740), (390, 844), (430, 932), (600, 620)] {
+    tab.resize(width, height)
+    expect tab.is_visible("Press or drag to carve mud away. Whatever you cut off falls.")
+    expect tab.is_visible("Sets at 400 units, and softens at 480.")
+    boxes = tab.bounding_boxes(css("canvas, .hint, .legend, .tools button"))
+    expect boxes.size == 7
+    for i, box in boxes {
+      expect box.x >= 0.0 and box.x + box.width <= F64(width)
+      expect box.y >= 0.0 and box.y + box.height <= F64(height)
+      expect boxes[..i].all(other => not other.overlaps(box))
+    }
+  }
+}
+
 test "muting is remembered, and the mud works just the same" {
   tab = open_empty_ledge()
   expect tab.attribute("Mute", "aria-pressed") == "false"
