@@ -4,6 +4,7 @@ import ./body { Body }
 import ./building { Placed, above_ledge, column, dribble, pile_of, rest }
 import ./keepsake { Keepsake }
 import ./pile { Pile, ticks_a_beat }
+import ./swallows { Swallows }
 import ./tally { tally_of }
 import ../vector { Vector }
 
@@ -145,4 +146,21 @@ test "firm mud that's flipped a little way into the wall stays there, and other 
   rest(edit pile, 10)
   expect pile.bodies[10..13].map(body => body.at.x) == [105.0, 95.0, 85.0]
   expect pile.bodies[13].at.x > 110.0 and pile.bodies[13].footing == :firm
+}
+
+test "the swallows' nest falls after a flip, however far it has got, and doesn't bar the next one" {
+  set_time_limit(2m)
+  var birds = Swallows(), nested = Pile()
+  birds.call()
+  for pellets in 1..=27 {
+    while nested.bodies.size < pellets {
+      _ = nested.tick()
+      birds.tick(edit nested)
+    }
+
+    var pile = copy nested
+    expect pile.flip()
+    rest(edit pile, 5)
+    expect pile.bodies.all(body => body.at.y > 400.0) and pile.flip()
+  }
 }

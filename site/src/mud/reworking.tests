@@ -1,5 +1,5 @@
-// Rough games with all three tools. These have their own sums for what's in reach and what's joined
-// to the stone, since the claims share theirs with the code.
+// Rough games with all three tools, and with Flip. These have their own sums for what's in reach
+// and what's joined to the stone, since the claims share theirs with the code.
 import json
 import ./body { Body }
 import ./building { above_ledge, dribble, rest }
@@ -60,7 +60,18 @@ fn check_dose(edit pile: Pile, point: Vector) {
   expect blobs_of(pile) == expected and pile.water.poured == poured
 }
 
-type Move = dribble | cut(dx: i8, dy: i8) | moisten
+// No blob may end up over 25 mm into the wall, or that far under the ledge's top and behind its
+// end.
+fn check_flip(edit pile: Pile) {
+  before = blobs_of(pile)
+  mirrored = before.map(((id, at, units)) => (id, Vector { x: 920.0 - at.x, y: at.y }, units))
+  has_room =
+    before.all(((_, at, _)) => at.x <= 835.0 and (at.x <= 135.0 or not (515.0 < at.y < 545.0)))
+  expect pile.flip() == has_room
+  expect blobs_of(pile) == if has_room { mirrored } else { before }
+}
+
+type Move = dribble | cut(dx: i8, dy: i8) | moisten | flip
 data Turn { move: Move, blob: u8, ticks: u8 }
 
 test "however a castle is reworked, just what's in reach changes, and nothing is left in the air" (
@@ -81,6 +92,7 @@ test "however a castle is reworked, just what's in reach changes, and nothing is
       :dribble => dribble(edit pile, max(at.x, 125.0), 8, 700, 4)
       :cut(dx, dy) =>
         check_carve(edit pile, at + Vector { x: F64(dx), y: F64(dy) }, at - Vector { x: F64(dx) })
+      :flip => check_flip(edit pile)
       :moisten => for _ in 0..10 {
         check_dose(edit pile, at)
         for _ in 0..6 { _ = pile.tick() }
