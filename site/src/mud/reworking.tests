@@ -42,10 +42,24 @@ fn blobs_of(pile: Pile) -> List<(Int, Vector, Int)> {
 
 fn check_carve(edit pile: Pile, from: Vector, to: Vector) {
   (before, drained) = (blobs_of(pile), pile.water.drained)
-  left = before.filter(blob => distance_to_line(blob.1, from, to) > 12.0)
-  pile.carve([from, to])
+  carved = pile.carve([from, to]).map(body => body.id)
+  left = before.filter(((id, at, _)) => {
+    // At 12 mm to the last digit, it's rounding that decides, and the two sums round differently.
+    away = distance_to_line(at, from, to)
+    if away.is_near(12.0, 1e-9) { not carved.has(id) } else { away > 12.0 }
+  })
+
   expect blobs_of(pile) == left
   expect pile.water.drained - drained == before.sum(blob => blob.2) - left.sum(blob => blob.2)
+}
+
+test "a slanting cut that passes exactly 12 mm from a blob changes nothing else" {
+  var pile = Pile()
+  dribble(edit pile, 790.0, 60, 540, 8)
+  for body in copy pile.bodies {
+    var cut = copy pile
+    check_carve(edit cut, body.at + Vector { x: 20.0, y: -30.0 }, body.at - Vector { x: 20.0 })
+  }
 }
 
 fn check_dose(edit pile: Pile, point: Vector) {
