@@ -114,6 +114,12 @@ pub fn update(edit bodies: [Body], wetness: [Moisture], survey: Survey) {
 
   claim every i, before in old bodies { is_refooted(bodies[i], before) }
 
+  // Only mud that has just become firm loses its speed.
+  claim every i, before in old bodies {
+    has_firmed_now = bodies[i].footing == :firm and before.footing != :firm
+    identical(bodies[i].velocity, if has_firmed_now { Vector {} } else { before.velocity })
+  }
+
   footings = find(bodies, wetness, survey)
   for i, footing in footings {
     if bodies[i].footing == footing { continue }

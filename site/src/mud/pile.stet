@@ -190,14 +190,74 @@ fn is_moistened(body: Body, point: Vector) -> Bool {
 // Mirrors all the mud about the middle of the ledge. Whatever only the wall held up comes loose.
 // Returns false if mud past the ledge's end would be too deep in the stone for a save to keep it.
 pub fn Pile.flip(edit self) -> Bool {
-  claim identical(@water, old @water)
+  claim result == (old self).has_room_to_flip()
+  claim if result { @is_flip_of(old self) } else { identical(self, old self) }
+
+  // It buries no mud, and loosens none that the stone or firm mud holds in its new place.
+  claim if result {
+    every now in @bodies { not is_deep_in_stone(now.at.x, now.at.y) }
+  }
+
+  claim every i, was in old @bodies {
+    if result and was.footing == :firm and footing.is_held(@bodies[i], @bodies) {
+      @bodies[i].footing == :firm
+    }
+  }
 
   mirrored = @bodies.map(body => body.mirrored())
   if mirrored.any(body => is_deep_in_stone(body.at.x, body.at.y)) { return false }
   @bodies = mirrored
   for edit grip in @grips { grip.strain = grip.strain.mirrored() }
   footing.update(edit @bodies, @water.blobs, neighbors.survey(@bodies))
+  prove every i, was in old @bodies {
+    footing.is_held(@bodies[i], @bodies) == footing.is_held(was.mirrored(), @bodies)
+  }
+
   true
+}
+
+// The wall is at 110 and the ledge ends at 810, so a blob at x goes to 920 - x.
+pub spec fn Pile.has_room_to_flip(self) -> Bool {
+  every body in @bodies { not is_deep_in_stone(920.0 - body.at.x, body.at.y) }
+}
+
+pub spec fn Pile.is_flip_of(self, before: Pile) -> Bool {
+  identical(@water, before.water)
+    and @bodies.size == before.bodies.size
+    and every i, was in before.bodies { is_flipped(@bodies[i], was) }
+}
+
+// Only mud that has just become firm loses its speed.
+spec fn is_flipped(now: Body, was: Body) -> Bool {
+  velocity = Vector { ..was.velocity, x: -was.velocity.x }
+  (now.footing == :soft) == (was.footing == :soft) and identical(now, Body {
+    ..was,
+    at: Vector { ..was.at, x: 920.0 - was.at.x },
+    shape: Shape { ..was.shape, tilt: -was.shape.tilt },
+    footing: now.footing,
+    velocity: if now.footing == :firm and was.footing != :firm { Vector {} } else { velocity },
+  })
+}
+
+// A flip leaves room for the next, which brings each blob back with its water and its shape. Its
+// place is the same but for the rounding of one sum.
+pub proof fn flips_back(before: Pile, between: Pile, after: Pile) {
+  require between.is_flip_of(before) and after.is_flip_of(between) and before.has_room_to_flip()
+  require every was in before.bodies {
+    0.0 <= was.at.x <= 900.0 and not is_deep_in_stone(was.at.x, was.at.y)
+  }
+
+  claim between.has_room_to_flip()
+  claim identical(after.water, before.water) and after.bodies.size == before.bodies.size
+  claim every i, was in before.bodies { is_back(after.bodies[i], was) }
+}
+
+spec fn is_back(now: Body, was: Body) -> Bool {
+  (now.at.x - was.at.x).abs() <= 1e-12
+    and identical(
+      (now.id, now.at.y, now.radius, now.shape),
+      (was.id, was.at.y, was.radius, was.shape),
+    )
 }
 
 pub fn Pile.is_out_of_mud(self) -> Bool { @bodies.size >= most_blobs }

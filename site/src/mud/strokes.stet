@@ -64,6 +64,10 @@ pub fn Strokes.can_flip(self, pile: Pile) -> Bool { @held is none and not pile.b
 
 // A flip is a whole stroke, which is over at once.
 pub fn Strokes.flip(edit self, edit pile: Pile) -> Bool {
+  claim result == (old @held is none and old pile.bodies.size > 0 and (old pile).has_room_to_flip())
+  claim if result { pile.is_flip_of(old pile) and @held is none }
+  claim if not result { identical(pile, old pile) and identical(self, old self) }
+
   if not @can_flip(pile) { return false }
   before = copy pile
   if not pile.flip() { return false }
@@ -100,6 +104,20 @@ spec fn taken_back(earlier: Strokes, tool: Tool, before: Pile, after: Pile) -> P
   _ = strokes.begin(tool, before)
   strokes.note_change()
   strokes.end()
+  _ = strokes.take_back(edit pile)
+  pile
+}
+
+// The same goes for a flip.
+pub proof fn takes_back_a_flip_exactly(strokes: Strokes, before: Pile, after: Pile) {
+  require strokes.can_flip(before) and before.has_room_to_flip()
+  claim if flip_taken_back(strokes, before, after) returns pile { identical(pile, before) }
+}
+
+fn flip_taken_back(earlier: Strokes, before: Pile, after: Pile) -> Pile {
+  var strokes = earlier, pile = before
+  _ = strokes.flip(edit pile)
+  pile = after
   _ = strokes.take_back(edit pile)
   pile
 }
