@@ -21,7 +21,8 @@ becomes of the mud there. In both cases an older rule is kept.
 - **What should become of mud that's far past the ledge's end?** Its mirror image is inside the
   stone, and a save can't have a blob more than 2.5 cm in. For now such a flip is refused, with a
   notice that says why, and nothing changes. That covers mud that's over 2.5 cm past the end, or on
-  the end's face and over 2.5 cm down it, even if it's only falling past.
+  the end's face and over 2.5 cm down it, even if it's only falling past. It's common near the end:
+  of eight heaps of 200 blobs dribbled 4 cm from it, six had to be trimmed, and two of eight at 7 cm.
 
 ## Playing
 
@@ -108,6 +109,19 @@ its water on every sixth of them. Two blobs are *neighbors* if they're within 3 
 - Taking back the stroke that has just ended gives exactly the castle from before it, whatever has
   become of the mud. Nothing is taken back during a stroke, and a stroke keeps its tool.
 
+**Flip**
+
+- A flip happens exactly when there's mud, no stroke is held, and no blob would be too deep in the
+  stone. Otherwise nothing changes.
+- It mirrors each blob's place, lean and speed, though a blob that it makes firm is stopped. Each
+  keeps its height, size and water, and is soft or set as before. No figure for water changes.
+- Afterward, firm mud is still joined to the stone. A firm blob comes loose only if neither the stone
+  nor firm mud holds it in its new place.
+- If no blob was too deep in the stone to begin with, a second flip with no tick between has room
+  too. It brings each blob back with its water, size and shape, to within 10^-12 mm of its place,
+  which is the rounding of a sum. That the firm mud is then all firm again is only tested.
+- Taking back a flip gives exactly the castle from before it, whatever has become of the mud.
+
 **The hand, and saves**
 
 - A hand that's let go is relaxed, and a relaxed hand never drips. A held one never gets ahead of
@@ -119,8 +133,8 @@ its water on every sixth of them. Two blobs are *neighbors* if they're within 3 
 ### Where the proofs stop
 
 - They share the code's own sums for whether a blob touches another blob or the stone, is in the
-  hand's way or a tool's reach, has fallen, or is astray in a save. Those sums are only tested,
-  though it's proved that no pair that they call neighbors is missed.
+  hand's way or a tool's reach, has fallen, or is too deep in the stone or astray in a save. Those
+  sums are only tested, though it's proved that no pair that they call neighbors is missed.
 - They say which blobs gain and lose water, and not how fast. For a blob that's both on stone and
   in the air, they don't say how its loss is split.
 - They're about the files in site/src/mud. That the page calls those, and shows what they return,
@@ -143,6 +157,7 @@ its water on every sixth of them. Two blobs are *neighbors* if they're within 3 
   inside. That includes a blob's trickling until it lands, which is what keeps it wet as it falls.
 - That mud which is cut off falls, keeps its shape and comes to rest, without sinking into what it
   lands on.
+- That moving mud carries on after a flip as its mirror image, and that mud from the wall falls.
 - That doses come ten a second, which strokes count as having changed something, that 20 are taken
   back in order, and what forgets them.
 - That a drag carves its whole path. Within one frame that takes the points that the browser says
