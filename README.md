@@ -68,6 +68,8 @@ There's mud for 2,000 blobs at a time. The castle is kept in your browser, and s
 
 A blob holds from 0 to 1,000 whole units of water. The mud moves 60 times a second, in *ticks*, and
 its water on every sixth of them. Two blobs are *neighbors* if they're within 3 mm of each other.
+A fresh blob is *trickling* until it has found a place to rest. Set mud is *firm* while it stands
+fixed, and otherwise it's a loose piece, which is *tumbling* if it's moving at over 2 cm a second.
 
 ### Proved, for every input
 
@@ -81,7 +83,8 @@ its water on every sixth of them. Two blobs are *neighbors* if they're within 3 
   neighbors get one exchange, unless one of them is still trickling. A trickling blob keeps all its
   water.
 - In an exchange, water goes from the wetter to the drier, and never past level. Some always moves
-  if the drier is under 480 and they differ by two units or more.
+  if the drier is under 480 and they differ by two units or more. That's proved of each exchange by
+  itself. That the blobs end up with what their exchanges gave them is only tested.
 - After the exchanges, a blob loses water exactly when it has some, has stopped trickling, and is on
   stone or in the air. It's in the air if it has fewer than five neighbors, where the wall and the
   ledge each count as two. What's drained comes from blobs that are on stone, have fallen out of
@@ -91,12 +94,11 @@ its water on every sixth of them. Two blobs are *neighbors* if they're within 3 
 
 **Firm mud**
 
-- A blob is moved as soft mud exactly when its water says that it isn't set.
-- Every *firm* blob is set, and is joined to the stone by a chain of firm neighbors. Each time that
+- A blob is free to move as soft mud exactly when it isn't set.
+- Every firm blob is set, and is joined to the stone by a chain of firm neighbors. Each time that
   water moves, a set blob that touches stone or firm mud becomes firm, unless its piece is tumbling.
-- A whole tick leaves a firm blob just as it was, unless it has softened, or no longer touches stone
-  or firm mud. If no firm blob softens, all of them stay. A tap or a new blob leaves every blob
-  where it is.
+- As time passes, a firm blob stays just as it is, unless it has softened, or no longer touches
+  stone or firm mud. If no firm blob softens, all of them stay, through taps and new blobs too.
 
 **Carve, Moisten and Take back**
 
@@ -107,28 +109,30 @@ its water on every sixth of them. Two blobs are *neighbors* if they're within 3 
 - After either, firm mud is still joined to the stone. A firm blob that's left is just as it was,
   unless it has softened, or no longer touches stone or firm mud.
 - Taking back the stroke that has just ended gives exactly the castle from before it, whatever has
-  become of the mud. Nothing is taken back during a stroke, and a stroke keeps its tool.
+  become of the mud, provided that the stroke counted as a change. Nothing is taken back during a
+  stroke, and a stroke keeps its tool.
 
 **Flip**
 
 - A flip happens exactly when there's mud, no stroke is held, and no blob would be too deep in the
-  stone. Otherwise nothing changes.
+  stone (over 2.5 cm). Otherwise nothing changes.
 - It mirrors each blob's place, lean and speed, though a blob that it makes firm is stopped. Each
   keeps its height, size and water, and is soft or set as before. No figure for water changes.
 - Afterward, firm mud is still joined to the stone. A firm blob comes loose only if neither the stone
   nor firm mud holds it in its new place.
-- If no blob was too deep in the stone to begin with, a second flip with no tick between has room
-  too. It brings each blob back with its water, size and shape, to within 10^-12 mm of its place,
-  which is the rounding of a sum. That the firm mud is then all firm again is only tested.
+- Two flips bring each blob back to its place (within 10^-12 mm), with its water, size and shape.
+  That's proved only if no time passes between them, which a player can't manage, and no blob began
+  too deep in the stone. In play, mud that only the wall held up falls, and a second flip doesn't
+  put it back. That the rest of a dry castle stands as it did is only tested.
 - Taking back a flip gives exactly the castle from before it, whatever has become of the mud.
 
 **The hand, and saves**
 
-- A hand that's let go is relaxed, and a relaxed hand never drips. A held one never gets ahead of
-  its pace, beyond the blob that each press gives at once. A blob that's due waits only if the hand
-  finds mud in its way, or has none.
-- No two blobs have the same id. A save that the page makes has the same water as its castle, and
-  passes the first of the checks below, on water, ids and places.
+- A hand that's let go never drips. A held one never gets ahead of its pace, beyond the blob that
+  each press gives at once. A blob that's due waits only if the hand finds mud in its way, or has
+  none.
+- A save that the page makes has the same water as its castle, and passes the first of the checks
+  under "Checked as the page runs". No two blobs have the same id, in a castle or in its save.
 
 ### Where the proofs stop
 
@@ -137,6 +141,8 @@ its water on every sixth of them. Two blobs are *neighbors* if they're within 3 
   sums are only tested, though it's proved that no pair that they call neighbors is missed.
 - They say which blobs gain and lose water, and not how fast. For a blob that's both on stone and
   in the air, they don't say how its loss is split.
+- They don't say that a castle stands the same after a reload, or in another window. Rarely, a
+  carved one breaks there, as REVIEWS.md shows.
 - They're about the files in site/src/mud. That the page calls those, and shows what they return,
   is only tested.
 - They say nothing of a call that panics, and it isn't proved that none does.
