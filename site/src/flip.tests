@@ -3,7 +3,9 @@ import test_tabs { BrowserTab, becomes_true, css, wait }
 import ./mud/building { Placed, column }
 import ./player {
   castle_of, click_at, color, figure, is_muddy, open_beside, open_empty_ledge, open_with, point,
+  saved_places,
 }
+import ./vector { Vector }
 
 with test_tabs
 
@@ -120,6 +122,32 @@ test "the sun lights a flipped column from the right, as before" {
   tab.click("Flip")
   wait(200ms)
   expect color(tab, 715.0, 445.0).r > color(tab, 705.0, 445.0).r + 20
+}
+
+fn are_near(places: [Vector], others: [Vector]) -> Bool {
+  places.size == others.size
+    and List.filled_by(places.size, i => places[i] - others[i]).all(gap => gap.length() < 1e-9)
+}
+
+// A chick's head is dark, and the sky behind it is bright.
+fn has_chicks(tab: BrowserTab) -> Bool { color(tab, 140.0, 86.0).b < 120 }
+
+test "on a first visit the nest stays on the wall with its chicks, and two flips change nothing" {
+  set_time_limit(4m)
+  tab = open_beside()
+  expect not has_chicks(tab)
+  wait(45s)
+  before = saved_places(tab)
+  expect before.size == 326 and tab.is_visible("The nest is finished")
+
+  tab.press("f")
+  wait(5s)
+  mirrored = before[..299].map(at => Vector { ..at, x: 920.0 - at.x })
+  expect are_near(saved_places(tab), mirrored + before[299..]) and has_chicks(tab)
+
+  tab.press("f")
+  wait(3s)
+  expect are_near(saved_places(tab), before) and has_chicks(tab)
 }
 
 test "mud from the wall falls after a flip, and Take back hangs it up again" {

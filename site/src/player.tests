@@ -1,7 +1,9 @@
 // What a player does and sees, for the page tests. Places are in the scene's units.
 import test_tabs { BrowserTab, TestColor, css, open_blank_tab, open_tab, wait }
 import ./mud/building { Placed, save_of }
+import ./mud/keepsake
 import ./mud/stone { ledge_top, scene_width }
+import ./vector { Vector }
 
 // Fewer frames make the tests quicker, and the mud still gets every tick.
 pub fn open_ledge(saved: Str) -> BrowserTab {
@@ -66,3 +68,9 @@ pub fn blob_count(tab: BrowserTab) -> Int { figure(tab, "Soft") + figure(tab, "S
 pub fn click_at(tab: BrowserTab, x: F64, height: F64) { hold(tab, x, ledge_top - height, 0s) }
 
 pub fn castle_of(tab: BrowserTab) -> List<Text> { tab.texts(css(".castle dd")) }
+
+// Where each blob is in the castle that was last saved.
+pub fn saved_places(tab: BrowserTab) -> List<Vector> {
+  text = tab.stored(:local, "castle") else panic("nothing has been saved")
+  (keepsake.from_text(text) else panic("the save can't be read")).pile().bodies.map(body => body.at)
+}
