@@ -4,6 +4,7 @@ import ./body { Body }
 import ./building { Placed, above_ledge, column, dribble, pile_of, rest }
 import ./keepsake { Keepsake }
 import ./pile { Pile, ticks_a_beat }
+import ./stone { is_deep_in_stone }
 import ./swallows { Swallows }
 import ./tally { tally_of }
 import ../vector { Vector }
@@ -110,6 +111,65 @@ test "two flips leave a dry castle as it was, with what hangs on the wall" {
     expect (pile.bodies[i].at - was.at).length() < 1e-12 and was.footing == :firm
     expect pile.bodies[i] == Body { ..was, at: pile.bodies[i].at }
   }
+}
+
+// A place to start building from: on the wall, at its foot, under the ledge, where mud flips toward
+// the wall, and round the ledge's end.
+table Site  | x: F64 | height: F64 {
+  wall      | 112.0  | 70.0
+  foot      | 105.0  | 5.0
+  underside | 115.0  | -75.0
+  near_wall | 150.0  | 5.0
+  near_end  | 770.0  | 5.0
+  corner    | 808.0  | 2.0
+  end_face  | 814.0  | -12.0
+}
+
+// Each step leads to a blob that touches the last.
+table Step   | x: F64 | height: F64 {
+  up         | 0.0    | 10.0
+  up_right   | 7.0    | 8.0
+  right      | 12.0   | 0.0
+  down_right | 8.0    | -7.0
+  down       | 0.0    | -11.0
+  left       | -10.0  | 0.0
+  up_left    | -6.0   | 9.0
+}
+
+data Limb { site: Site, shift: i8, steps: [Step; 9], length: u8 }
+
+// Dry mud that's standing still, in any shape that a save can hold.
+fn castle_of(limbs: [Limb]) -> Pile {
+  var blobs = List<Placed>()
+  for limb in limbs {
+    var (x, height) = (limb.site.x + F64(limb.shift % 8), limb.site.height)
+    for step in limb.steps[..=limb.length % 9] {
+      has_room = blobs.all(other => (other.x - x).hypot(other.height - height) >= 8.0)
+      if has_room and not is_deep_in_stone(x, 490.0 - height) and height > -110.0 {
+        blobs.push(Placed { x, height })
+      }
+
+      (x, height) = (x + step.x, height + step.height)
+    }
+  }
+
+  firm = pile_of(blobs).bodies.filter(body => body.footing == :firm)
+  pile_of(firm.map(body => Placed { x: body.at.x, height: 490.0 - body.at.y }))
+}
+
+test "nothing in a dry castle falls after a flip, and another at any time gives it back" (
+  limbs: [Limb; 3],
+  ticks: u8,
+) {
+  var pile = castle_of(limbs)
+  before = copy pile.bodies
+  has_flipped = pile.flip()
+  between = copy pile.bodies
+  for _ in 0..ticks { _ = pile.tick() }
+  expect pile.bodies == between and between.all(body => body.footing == :firm)
+  expect pile.flip() == has_flipped
+  rest(edit pile, 1)
+  expect pile.bodies == before
 }
 
 test "a flip is refused just if a save couldn't keep a blob where it would be" {
