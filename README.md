@@ -12,12 +12,8 @@ it has only been tried in Chromium.
 ## Open questions
 
 The ledge has a wall at one end and open air at the other, and the ticket for Flip doesn't say what
-becomes of the mud there. In both cases an older rule is kept.
+becomes of the mud past the end. An older rule is kept.
 
-- **Should the swallows' nest stay on the wall?** For now it's mirrored like all other mud. Whatever
-  only the wall held up is then in the air, and falls, since firm mud has to be joined to the stone.
-  So two flips restore such mud only if no tick comes between them, which is quicker than a player
-  can press. Take back always restores it.
 - **What should become of mud that's far past the ledge's end?** Its mirror image is inside the
   stone, and a save can't have a blob more than 2.5 cm in. For now such a flip is refused, with a
   notice that says why, and nothing changes. That covers mud that's over 2.5 cm past the end, or on
@@ -34,9 +30,11 @@ arrow keys and hold Space. That's a *stroke*, and it keeps the tool that it bega
   of a drag. Each returns to "Blobs left", and its water counts as drained. Mud that's cut off falls.
 - **Moisten** (M) gives a dose of water at the press, and then ten a second. A dose is 80 units for
   each blob whose center is within 20 mm, or what brings it to 1,000. A trickling blob takes none.
-- **Flip** (F) mirrors all the mud at once about the middle of the ledge, with its lean and its
-  motion. Each blob keeps its height, size and water. The scenery, the sun and the tool stay put, and
-  the swallows carry on. A flip counts as a stroke, and is disabled during one, or if there's no mud.
+- **Flip** (F) mirrors the mud about the middle of the ledge, with its lean and its motion. A blob
+  stays as it is if a chain of neighbors, soft or set, joins it to the wall, and none joins it to the
+  ledge. If a mirrored blob would be a neighbor of one that stays, the flip is refused with a notice.
+  Each blob keeps its height, size and water. The scenery, the sun and the tool stay put, and the
+  swallows carry on. A flip counts as a stroke, and is disabled during one, or if there's no mud.
 - **Take back** (Z) restores the castle and its water to just before the last stroke that changed
   anything, and sends the swallows away. It goes back up to 20 strokes. Clear, its Undo and "Swap
   back", a reload, and taking another tab's castle each forget them.
@@ -114,16 +112,18 @@ fixed, and otherwise it's a loose piece, which is *tumbling* if it's moving at o
 
 **Flip**
 
-- A flip happens exactly when there's mud, no stroke is held, and no blob would be too deep in the
-  stone (over 2.5 cm). Otherwise nothing changes.
-- It mirrors each blob's place, lean and speed, though a blob that it makes firm is stopped. Each
-  keeps its height, size and water, and is soft or set as before. No figure for water changes.
+- A flip happens exactly when there's mud, no stroke is held, and no mirrored blob would be too deep
+  in the stone (over 2.5 cm), or a neighbor of one that stays. Otherwise nothing changes.
+- A blob stays exactly when neighbors join it to the wall and not to the ledge. Every other has its
+  place, lean and speed mirrored. A blob that the flip makes firm is stopped. Each keeps its height,
+  size and water, and is soft or set as before. No figure for water changes.
 - Afterward, firm mud is still joined to the stone. A firm blob comes loose only if neither the stone
   nor firm mud holds it in its new place.
-- Two flips bring each blob back to its place (within 10^-12 mm), with its water, size and shape.
-  That's proved only if no time passes between them, which a player can't manage, and no blob began
-  too deep in the stone. In play, mud that only the wall held up falls, and a second flip doesn't
-  put it back. That the rest of a dry castle stands as it did is only tested.
+- If every blob is joined to the wall or the ledge, a flip leaves room for a second, which brings each
+  back to its place (within 10^-12 mm), with its water, size and shape. That leaves out a castle with
+  a blob too deep in the stone, or with a gap so nearly 3 mm that rounding in the last digit decides
+  whether it's a touch. It's proved with no time between the flips. That a dry castle stands still
+  for as long as you wait between them is only tested.
 - Taking back a flip gives exactly the castle from before it, whatever has become of the mud.
 
 **The hand, and saves**
@@ -163,7 +163,7 @@ fixed, and otherwise it's a loose piece, which is *tumbling* if it's moving at o
   inside. That includes a blob's trickling until it lands, which is what keeps it wet as it falls.
 - That mud which is cut off falls, keeps its shape and comes to rest, without sinking into what it
   lands on.
-- That moving mud carries on after a flip as its mirror image, and that mud from the wall falls.
+- That moving mud carries on after a flip as its mirror image, or just as it would have if it stays.
 - That doses come ten a second, which strokes count as having changed something, that 20 are taken
   back in order, and what forgets them.
 - That a drag carves its whole path. Within one frame that takes the points that the browser says
@@ -195,8 +195,9 @@ fixed, and otherwise it's a loose piece, which is *tumbling* if it's moving at o
   away in time: held at 9 cm for ten seconds, 13 gives about 12, and 20 about 15. Mud backs up
   sooner against the wall. When a tower reaches the top of the picture the hand stops, and the hint
   says why.
-- A flip counts as a stroke even if the castle looks the same both ways. Mud that it puts a little
-  way into the wall stays there if it's firm, and is otherwise pushed out.
+- A flip counts as a stroke even if all the mud stays, or looks the same both ways. Mud that it puts
+  a little way into the wall is left there if it's firm, and is otherwise pushed out. For a flip the
+  ledge begins at the wall's face, so a blob that's deeper in the wall than its reach isn't on it.
 - The castle is saved at each press, release, tap, call, Flip, Take back or Clear, and every two
   seconds while its water is changing, or mud is being carved or coming to rest. Other tabs then take
   that castle, and their swallows leave. A tab that's in a stroke keeps its own, so of two that are

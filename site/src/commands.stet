@@ -85,7 +85,8 @@ pub view Help() {
       </li>
       <li>
         <b>"Flip"</b>" mirrors the castle left to right, so that the sun lights its other side. "
-        "Mud that only the wall holds up, such as the nest, then falls. A flip counts as a stroke."
+        "Mud that's joined to the wall and not to the ledge, such as the nest, stays where it is. "
+        "A flip counts as a stroke."
       </li>
       <li>
         <b>"Take back"</b>" puts the castle back as it was before your last stroke, "

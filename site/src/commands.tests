@@ -30,6 +30,7 @@ test "the help opens from its button or its key, and closes again" {
   tab.click("How it works")
   expect tab.has_text(role(:dialog), "It sets when it's down to 400")
   expect tab.texts(css("dialog li b")) == ["Dribble", "Carve", "Moisten", "Flip", "Take back"]
+  expect tab.has_text(role(:dialog), "such as the nest, stays where it is")
   expect tab.has_text(css("dialog .shortcuts"), "Flip")
   tab.click("Close")
   tab.press("?")

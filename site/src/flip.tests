@@ -1,6 +1,6 @@
 // The wall is at 110, so a column that's 100 mm from it is at 210, and at 710 after a flip.
 import test_tabs { BrowserTab, becomes_true, css, wait }
-import ./mud/building { Placed, column }
+import ./mud/building { Placed, column, pile_of, shelf }
 import ./player {
   castle_of, click_at, color, figure, is_muddy, open_beside, open_empty_ledge, open_with, point,
   saved_places,
@@ -150,14 +150,36 @@ test "on a first visit the nest stays on the wall with its chicks, and two flips
   expect are_near(saved_places(tab), before) and has_chicks(tab)
 }
 
-test "mud from the wall falls after a flip, and Take back hangs it up again" {
-  tab = open_with("Carve", [Placed { x: 115.0, height: 200.0 }])
+fn places_of(blobs: [Placed]) -> List<Vector> { pile_of(blobs).bodies.map(body => body.at) }
+
+test "a flip leaves a shelf on the wall, and puts a column just clear of it" {
+  tab = open_with("Carve", shelf() + column(770.0))
   tab.click("Flip")
-  wait(2s)
-  expect is_muddy(tab, 805.0, 485.0) and not is_muddy(tab, 805.0, 290.0)
+  wait(1s)
+  expect saved_places(tab) == places_of(shelf() + column(150.0))
+  expect is_muddy(tab, 125.0, 395.0) and is_muddy(tab, 150.0, 445.0)
+  expect not is_muddy(tab, 770.0, 445.0) and not tab.has_text(css("body"), "stays on the wall")
+}
+
+test "a flip that would put a column against a shelf says why, and works once either is carved" {
+  tab = open_with("Carve", shelf() + column(775.0))
+  tab.click("Flip")
+  wait(1s)
+  expect tab.has_text(css("body"), "stays on the wall") and tab.is_disabled("Take back")
+  expect is_muddy(tab, 775.0, 445.0) and saved_places(tab) == places_of(shelf() + column(775.0))
+  click_at(tab, each(140.0, 775.0), 95.0)
+  tab.click("Flip")
+  wait(200ms)
+  expect is_muddy(tab, 145.0, 445.0) and not is_muddy(tab, 775.0, 445.0)
+}
+
+test "a flip in which all the mud stays is still a stroke" {
+  tab = open_with("Carve", shelf())
+  tab.click("Flip")
+  wait(1s)
+  expect saved_places(tab) == places_of(shelf()) and is_muddy(tab, 125.0, 395.0)
   tab.click("Take back")
-  wait(2s)
-  expect is_muddy(tab, 117.0, 290.0) and not is_muddy(tab, 805.0, 485.0)
+  expect tab.is_disabled("Take back") and is_muddy(tab, 125.0, 395.0)
 }
 
 test "a flip that has no room says why, and works once the overhang is carved" {

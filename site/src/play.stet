@@ -1,6 +1,7 @@
 // What the page knows, and how it changes from one frame to the next.
 import widgets/toasts
 import ./mud/hand { Hand, Pace }
+import ./mud/mirror { Obstacle }
 import ./mud/motion { ticks_a_second }
 import ./mud/pile { Pile, ticks_a_beat }
 import ./mud/stone { ledge_end, scene_height, scene_width, wall_face }
@@ -104,10 +105,15 @@ pub fn end_stroke() {
   @strokes.end()
 }
 
+table notice_of(obstacle: Obstacle) -> Str {
+  :stone    => "Mud past the ledge's end would flip into the wall. Carve it away, or let it fall."
+  :wall_mud => "Flipped mud would touch the mud that stays on the wall. Carve some of either away."
+}
+
 pub fn flip() {
   if not @can_flip { return }
   if not @strokes.flip(edit @pile) {
-    toasts.show("Mud past the ledge's end would flip into the wall. Carve it away, or let it fall.")
+    toasts.show(notice_of(mirror.find_obstacle(@pile.bodies) else panic("a flip needs only room")))
     return
   }
 

@@ -41,6 +41,11 @@ pub fn column(x: F64) -> List<Placed> {
   List.filled_by(10, i => Placed { x, height: 5.0 + 10.0 * F64(i) })
 }
 
+// Three dry blobs that stick out from the wall, level with a column's top one.
+pub fn shelf() -> List<Placed> {
+  List.filled_by(3, i => Placed { x: 115.0 + 10.0 * F64(i), height: 95.0 })
+}
+
 // Columns at 430 and 490, with a row of five blobs between their tops.
 pub fn arch() -> List<Placed> {
   lintel = List.filled_by(5, i => Placed { x: 440.0 + 10.0 * F64(i), height: 95.0 })

@@ -1,7 +1,7 @@
 // The wall is at 110 and the ledge's end at 810, so a flip takes a blob from x to 920 - x.
 import json
 import ./body { Body }
-import ./building { Placed, above_ledge, column, dribble, pile_of, rest }
+import ./building { Placed, above_ledge, column, dribble, pile_of, rest, shelf }
 import ./keepsake { Keepsake }
 import ./pile { Pile, ticks_a_beat }
 import ./stone { is_deep_in_stone }
@@ -88,14 +88,68 @@ fn bracket() -> List<Placed> {
   List.filled_by(3, i => Placed { x: 115.0 + 10.0 * F64(i), height: 200.0 })
 }
 
-test "mud that only the wall held up falls, and mud that also stood on the ledge stands" {
+test "mud that only the wall holds stays, and mud that also stands on the ledge is mirrored" {
   var pile = pile_of(column(115.0) + bracket())
-  expect pile.bodies.all(body => body.footing == :firm)
   expect pile.flip()
-  expect pile.bodies[10..].all(body => body.footing is :loose(_))
   rest(edit pile, 5)
-  expect pile.bodies[..10] == pile_of(column(805.0)).bodies
-  expect pile.bodies.size == 13 and pile.bodies[10..].all(body => body.at.y > 380.0)
+  expect pile.bodies == pile_of(column(805.0) + bracket()).bodies
+}
+
+test "a flip is refused just if a mirrored blob would be within 3 mm of one that stays" {
+  (x, has_room) = each((770.0, true), (772.0, true), (772.01, false), (775.0, false))
+  var pile = pile_of(shelf() + column(x))
+  before = copy pile
+  expect pile.flip() == has_room
+  if has_room {
+    expect pile.bodies == pile_of(shelf() + column(920.0 - x)).bodies
+  } else {
+    expect pile == before
+  }
+}
+
+test "a shelf that touches a column is mirrored with it, and comes back a minute later" {
+  var pile = pile_of(shelf() + column(145.0))
+  before = copy pile.bodies
+  expect pile.flip()
+  rest(edit pile, 60)
+  expect pile.bodies.map(body => body.at.x) == [805.0, 795.0, 785.0] + List.filled(10, 775.0)
+  expect pile.flip() and pile.bodies == before
+}
+
+test "soft mud joins a blob to the wall or the ledge, as set mud does" {
+  (soft, tip_x) = each((0, 135.0), (1, 135.0), (3, 785.0), (12, 785.0))
+  var blobs = if soft < 3 { shelf() } else { shelf() + column(145.0) }
+  blobs[soft].units = 600
+  var pile = pile_of(blobs)
+  expect pile.flip() and pile.bodies[2].at.x == tip_x
+}
+
+test "mud that stays can reach past the ledge's end, without barring a flip" {
+  var pile = pile_of(List.filled_by(75, i => Placed { x: 115.0 + 10.0 * F64(i), height: 200.0 }))
+  before = copy pile.bodies
+  expect pile.flip() and pile.bodies == before
+}
+
+test "a blob that's in the wall, and out of reach of the ledge's foot, stays" {
+  (x, flipped_x) = each((104.0, 816.0), (103.0, 103.0))
+  var pile = pile_of([Placed { x, height: 5.0 }])
+  expect pile.flip() and pile.bodies[0].at.x == flipped_x and pile.bodies[0].footing == :firm
+}
+
+test "soft mud that's sagging on the wall goes on just as it would, even straight after a cut" {
+  sagging = shelf().map(it => Placed { ..it, units: 520 })
+  var pile = pile_of(column(400.0) + column(600.0) + sagging)
+  for _ in 0..8 { _ = pile.tick() }
+  if each(false, true) { pile.carve([above_ledge(400.0, 95.0)]) }
+  var flipped = copy pile
+  expect flipped.flip()
+  first = pile.bodies.size - 3
+  expect pile.bodies[first..].all(it => it.velocity.x != 0.0 and it.shape.tilt != 0.0)
+  for _ in 0..30 {
+    expect flipped.bodies[first..] == pile.bodies[first..]
+    _ = pile.tick()
+    _ = flipped.tick()
+  }
 }
 
 test "two flips leave a dry castle as it was, with what hangs on the wall" {
@@ -104,6 +158,7 @@ test "two flips leave a dry castle as it was, with what hangs on the wall" {
   rest(edit pile, 30)
   before = copy pile.bodies
   expect pile.flip()
+  rest(edit pile, each(0, 5))
   expect pile.flip()
   rest(edit pile, 1)
   for i, was in before {
@@ -189,7 +244,10 @@ test "a flip is refused just if a save couldn't keep a blob where it would be" {
   if has_room {
     saved = keepsake.from_text(json.encode(Keepsake.of(pile))) else panic("the save can't be read")
     expect saved.pile().bodies[10].at == above_ledge(920.0 - x, height)
-    expect pile.flip() and pile.bodies == before.bodies
+
+    // A falling blob that the flip has put in the wall is now mud that only the wall holds.
+    back = if height == 100.0 { pile.bodies[10] } else { before.bodies[10] }
+    expect pile.flip() and pile.bodies == before.bodies[..10] + [back]
   } else {
     expect pile == before
   }
@@ -208,19 +266,16 @@ test "firm mud that's flipped a little way into the wall stays there, and other 
   expect pile.bodies[13].at.x > 110.0 and pile.bodies[13].footing == :firm
 }
 
-test "the swallows' nest falls after a flip, however far it has got, and doesn't bar the next one" {
-  set_time_limit(2m)
-  var birds = Swallows(), nested = Pile()
+test "the swallows' nest stays through a flip, however far it has got, and they finish it" {
+  var birds = Swallows(), pile = pile_of(column(400.0))
   birds.call()
-  for pellets in 1..=27 {
-    while nested.bodies.size < pellets {
-      _ = nested.tick()
-      birds.tick(edit nested)
-    }
-
-    var pile = copy nested
-    expect pile.flip()
-    rest(edit pile, 5)
-    expect pile.bodies.all(body => body.at.y > 400.0) and pile.flip()
+  for _ in 0..40 * 60 {
+    _ = pile.tick()
+    birds.tick(edit pile)
+    if pile.ticks % 50 != 0 { continue }
+    nest = pile.bodies[10..].map(body => body.at)
+    expect pile.flip() and pile.bodies[10..].map(body => body.at) == nest
   }
+
+  expect swallows.is_nest_finished(pile) and pile.bodies.size == 37
 }

@@ -18,6 +18,8 @@ pub type Holder = blob(index: Int) | stone(Stone)
 pub data Grip {
   // The ids of the two things, by which the grip is known again at the next tick.
   key: Int,
+  // The gripped blob. Its index only holds until a blob is carved or spilled.
+  id: Int,
   index: Int,
   holder: Holder,
   strain: Vector,
@@ -49,14 +51,14 @@ pub fn find(
     for stone in Stone.all {
       if not body.touches_stone(stone) { continue }
       key = -1 - (body.id * Stone.all.size + Int(stone))
-      grips.push(grip_of(key, index, :stone(stone), strains, strength))
+      grips.push(grip_of(key, body.id, index, :stone(stone), strains, strength))
     }
 
     for other in grid.touching(bodies, body) {
       if not is_gripped_by(body, bodies[other]) { continue }
       weaker = min(strength, strength_of(bodies[other], wetness[other].units) * firmness)
       key = pair_key(body.id, bodies[other].id)
-      grips.push(grip_of(key, index, :blob(other), strains, weaker))
+      grips.push(grip_of(key, body.id, index, :blob(other), strains, weaker))
     }
   }
 
@@ -74,9 +76,17 @@ fn is_gripped_by(body: Body, other: Body) -> Bool {
 
 fn pair_key(a: Int, b: Int) -> Int { max(a, b) * (max(a, b) - 1) / 2 + min(a, b) }
 
-fn grip_of(key: Int, index: Int, holder: Holder, strains: Map<Int, Vector>, strength: F64) -> Grip {
+fn grip_of(
+  key: Int,
+  id: Int,
+  index: Int,
+  holder: Holder,
+  strains: Map<Int, Vector>,
+  strength: F64,
+) -> Grip {
   Grip {
     key,
+    id,
     index,
     holder,
     strain: strains.get(key) else Vector {},

@@ -2,6 +2,7 @@
 import ./body { Body, largest_radius, smallest_radius }
 import ./footing
 import ./grips { Grip }
+import ./mirror { stays }
 import ./motion { Splat }
 import ./neighbors { Survey }
 import ../noise
@@ -187,15 +188,15 @@ fn is_moistened(body: Body, point: Vector) -> Bool {
   (body.at - point).length() <= moisten_reach and not body.is_trickling()
 }
 
-// Mirrors all the mud about the middle of the ledge. Whatever only the wall held up comes loose.
-// Returns false if mud past the ledge's end would be too deep in the stone for a save to keep it.
+// Mirrors the mud about the middle of the ledge, apart from what only the wall holds. Returns false
+// if there's an obstacle.
 pub fn Pile.flip(edit self) -> Bool {
   claim result == (old self).has_room_to_flip()
   claim if result { @is_flip_of(old self) } else { identical(self, old self) }
 
   // It buries no mud, and loosens none that the stone or firm mud holds in its new place.
-  claim if result {
-    every now in @bodies { not is_deep_in_stone(now.at.x, now.at.y) }
+  claim every i, now in @bodies {
+    if result and is_deep_in_stone(now.at.x, now.at.y) { identical(now.at, (old @bodies)[i].at) }
   }
 
   claim every i, was in old @bodies {
@@ -204,45 +205,60 @@ pub fn Pile.flip(edit self) -> Bool {
     }
   }
 
-  mirrored = @bodies.map(body => body.mirrored())
-  if mirrored.any(body => is_deep_in_stone(body.at.x, body.at.y)) { return false }
-  @bodies = mirrored
-  for edit grip in @grips { grip.strain = grip.strain.mirrored() }
+  if mirror.find_obstacle(@bodies) is not none { return false }
+  is_staying = mirror.find_staying(@bodies)
+  var mirrored_ids = Set<Int>()
+  for index, body in @bodies {
+    if not is_staying[index] { mirrored_ids.add(body.id) }
+  }
+
+  for edit grip in @grips {
+    if mirrored_ids.has(grip.id) { grip.strain = grip.strain.mirrored() }
+  }
+
+  @bodies = List.filled_by(@bodies.size, i => if is_staying[i] {
+    @bodies[i]
+  } else {
+    @bodies[i].mirrored()
+  })
+
+  spec placed = @bodies
   footing.update(edit @bodies, @water.blobs, neighbors.survey(@bodies))
-  prove every i, was in old @bodies {
-    footing.is_held(@bodies[i], @bodies) == footing.is_held(was.mirrored(), @bodies)
+  prove every i, body in placed {
+    footing.is_held(@bodies[i], @bodies) == footing.is_held(body, @bodies)
   }
 
   true
 }
 
-// The wall is at 110 and the ledge ends at 810, so a blob at x goes to 920 - x.
 pub spec fn Pile.has_room_to_flip(self) -> Bool {
-  every body in @bodies { not is_deep_in_stone(920.0 - body.at.x, body.at.y) }
+  not mirror.would_bury(@bodies) and not mirror.would_touch(@bodies)
 }
 
 pub spec fn Pile.is_flip_of(self, before: Pile) -> Bool {
   identical(@water, before.water)
     and @bodies.size == before.bodies.size
-    and every i, was in before.bodies { is_flipped(@bodies[i], was) }
+    and every i, was in before.bodies { is_flipped(@bodies[i], was, stays(before.bodies, i)) }
 }
 
 // Only mud that has just become firm loses its speed.
-spec fn is_flipped(now: Body, was: Body) -> Bool {
-  velocity = Vector { ..was.velocity, x: -was.velocity.x }
+spec fn is_flipped(now: Body, was: Body, has_stayed: Bool) -> Bool {
+  velocity = if has_stayed { was.velocity } else { Vector { ..was.velocity, x: -was.velocity.x } }
   (now.footing == :soft) == (was.footing == :soft) and identical(now, Body {
     ..was,
-    at: Vector { ..was.at, x: 920.0 - was.at.x },
-    shape: Shape { ..was.shape, tilt: -was.shape.tilt },
+    at: if has_stayed { was.at } else { Vector { ..was.at, x: 920.0 - was.at.x } },
+    shape: if has_stayed { was.shape } else { Shape { ..was.shape, tilt: -was.shape.tilt } },
     footing: now.footing,
     velocity: if now.footing == :firm and was.footing != :firm { Vector {} } else { velocity },
   })
 }
 
-// A flip leaves room for the next, which brings each blob back with its water and its shape. Its
-// place is the same but for the rounding of one sum.
+// Say that each blob is joined to the stone, as in any castle that's standing. Then a flip leaves
+// room for the next, which brings each blob back with its water and its shape. Its place is the
+// same but for the rounding of one sum.
 pub proof fn flips_back(before: Pile, between: Pile, after: Pile) {
   require between.is_flip_of(before) and after.is_flip_of(between) and before.has_room_to_flip()
+  require mirror.is_standing(before.bodies) and mirror.is_clear_cut(before.bodies)
   require every was in before.bodies {
     0.0 <= was.at.x <= 900.0 and not is_deep_in_stone(was.at.x, was.at.y)
   }
@@ -250,6 +266,8 @@ pub proof fn flips_back(before: Pile, between: Pile, after: Pile) {
   claim between.has_room_to_flip()
   claim identical(after.water, before.water) and after.bodies.size == before.bodies.size
   claim every i, was in before.bodies { is_back(after.bodies[i], was) }
+
+  mirror.same_blobs_stay(before.bodies, between.bodies)
 }
 
 spec fn is_back(now: Body, was: Body) -> Bool {

@@ -2,7 +2,7 @@
 // and what's joined to the stone, since the claims share theirs with the code.
 import json
 import ./body { Body }
-import ./building { above_ledge, dribble, rest }
+import ./building { above_ledge, dribble, pile_of, rest, shelf }
 import ./keepsake { Keepsake }
 import ./pile { Pile }
 import ../vector { Vector }
@@ -18,19 +18,26 @@ fn distance_to_line(point: Vector, from: Vector, to: Vector) -> F64 {
 }
 
 // The ledge's top is at 490, its underside at 545 and its end at 810, and the wall is at 110.
-fn is_on_stone(body: Body) -> Bool {
-  nearest = Vector { x: min(body.at.x, 810.0), y: body.at.y.clamp(490.0, 545.0) }
-  min(distance(body.at, nearest), body.at.x - 110.0) < body.radius + 3.0
+fn is_on_ledge(body: Body) -> Bool {
+  nearest = Vector { x: body.at.x.clamp(110.0, 810.0), y: body.at.y.clamp(490.0, 545.0) }
+  distance(body.at, nearest) < body.radius + 3.0
 }
 
-fn is_all_joined_to_stone(bodies: [Body]) -> Bool {
-  var waiting = bodies.filter(is_on_stone), apart = bodies.filter(body => not is_on_stone(body))
+fn is_on_wall(body: Body) -> Bool { body.at.x - 110.0 < body.radius + 3.0 }
+
+// The blobs that no chain of neighbors joins to one of the roots.
+fn cut_off(bodies: [Body], is_root: fn(Body) -> Bool) -> List<Body> {
+  var waiting = bodies.filter(is_root), apart = bodies.filter(body => not is_root(body))
   while waiting.pop() is some(body) {
     waiting.append(apart.filter(it => distance(it.at, body.at) < it.radius + body.radius + 3.0))
     apart.retain(it => distance(it.at, body.at) >= it.radius + body.radius + 3.0)
   }
 
-  apart.is_empty()
+  apart
+}
+
+fn is_all_joined_to_stone(bodies: [Body]) -> Bool {
+  cut_off(bodies, body => is_on_wall(body) or is_on_ledge(body)).is_empty()
 }
 
 // Each blob's id, place and water.
@@ -74,15 +81,26 @@ fn check_dose(edit pile: Pile, point: Vector) {
   expect blobs_of(pile) == expected and pile.water.poured == poured
 }
 
+fn image_of(at: Vector) -> Vector { Vector { x: 920.0 - at.x, y: at.y } }
+
 // No blob may end up over 25 mm into the wall, or that far under the ledge's top and behind its
-// end.
+// end, or touching one that stays.
 fn check_flip(edit pile: Pile) {
-  before = blobs_of(pile)
-  mirrored = before.map(((id, at, units)) => (id, Vector { x: 920.0 - at.x, y: at.y }, units))
-  has_room =
-    before.all(((_, at, _)) => at.x <= 835.0 and (at.x <= 135.0 or not (515.0 < at.y < 545.0)))
+  off_wall = cut_off(pile.bodies, is_on_wall)
+  staying = cut_off(pile.bodies, is_on_ledge).filter(body => not off_wall.has(body))
+  has_room = pile.bodies.filter(body => not staying.has(body)).all(body => {
+    Vector { x, y } = body.at
+    x <= 835.0
+      and (x <= 135.0 or not (515.0 < y < 545.0))
+      and staying.all(it => distance(it.at, image_of(body.at)) >= it.radius + body.radius + 3.0)
+  })
+
+  expected = blobs_of(pile).map(((id, at, units)) => {
+    (id, if has_room and staying.all(it => it.id != id) { image_of(at) } else { at }, units)
+  })
+
   expect pile.flip() == has_room
-  expect blobs_of(pile) == if has_room { mirrored } else { before }
+  expect blobs_of(pile) == expected
 }
 
 type Move = dribble | cut(dx: i8, dy: i8) | moisten | flip
@@ -91,9 +109,10 @@ data Turn { move: Move, blob: u8, ticks: u8 }
 test "however a castle is reworked, just what's in reach changes, and nothing is left in the air" (
   turns: [Turn; 6],
   is_by_wall: Bool,
+  has_shelf: Bool,
 ) {
   set_time_limit(3m)
-  var pile = Pile()
+  var pile = pile_of(if has_shelf { shelf() } else { [] })
   dribble(edit pile, if is_by_wall { 135.0 } else { 790.0 }, 60, 540, 8)
   for turn in turns {
     at = if pile.bodies.is_empty() {
