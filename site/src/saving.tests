@@ -4,7 +4,7 @@ import test_tabs { BrowserTab, css, open_blank_tab, open_tab, wait }
 import ./mud/building { column }
 import ./player {
   blob_count, castle_of, click_at, figure, hold, is_muddy, open_beside, open_empty_ledge,
-  open_ledge, open_with, point,
+  open_ledge, open_with, point, saved_places,
 }
 
 with test_tabs
@@ -440,4 +440,47 @@ test "of two windows that are in strokes at once, the last to be let go wins" {
   wait(200ms)
   expect (blob_count(first), blob_count(second)) == (9, 9)
   expect first.is_enabled("Take back") and second.is_disabled("Take back")
+}
+
+// Just which spire grows depends on the tick at which Space is pressed.
+fn build_spire(tab: BrowserTab, after: Duration, held_for: Duration) {
+  tab.focus(css("canvas"))
+  wait(after)
+  tab.key_down("space")
+  wait(held_for)
+  tab.key_up("space")
+}
+
+test "a carved spire that's only just holding together is the same after a reload" {
+  set_time_limit(5m)
+  tab = open_empty_ledge()
+  tab.press("3")
+  build_spire(tab, 800ms, 8s)
+  wait(40s)
+  tab.press("c")
+  click_at(tab, 372.0, 35.0)
+  wait(10s)
+  (figures, places) = (castle_of(tab), saved_places(tab))
+  expect figures[0] == "12.2 cm"
+  tab.reload()
+  tab.set_frame_rate(10)
+  wait(15s)
+  expect castle_of(tab) == figures
+
+  // A tap has the castle saved again, and moves no firm mud.
+  tab.press("t")
+  expect saved_places(tab) == places
+}
+
+test "a window that's opened on a spire that has stopped drying leaves it and its strokes alone" {
+  set_time_limit(5m)
+  first = open_empty_ledge()
+  build_spire(first, 6200ms, 20s)
+  wait(45s)
+  figures = first.texts(css("aside dd"))
+  expect figure(first, "In the mud") == 53 and first.is_enabled("Take back")
+  second = open_beside()
+  wait(10s)
+  expect first.texts(css("aside dd")) == figures and second.texts(css("aside dd")) == figures
+  expect first.is_enabled("Take back")
 }
