@@ -57,6 +57,11 @@ fn is_crushed(bodies: [Body]) -> Bool {
 pub fn Keepsake.of(pile: Pile) -> Keepsake {
   claim identical(result.water, pile.water)
 
+  // The least change to a blob can make or break a touch, so each is kept to its last digit.
+  claim every i, body in pile.bodies {
+    if fits_in_save(body) { is_same_blob(body_of(result.blobs[i]), body) }
+  }
+
   // A save that was written by hand may have left no ids to spare.
   needs_new_ids = pile.bodies.any(body => body.id >= id_limit)
   blobs = List.filled_by(pile.bodies.size, i => {
@@ -64,6 +69,18 @@ pub fn Keepsake.of(pile: Pile) -> Keepsake {
   })
 
   Keepsake { blobs, water: pile.water }
+}
+
+spec fn fits_in_save(body: Body) -> Bool {
+  not is_deep_in_stone(body.at.x, body.at.y)
+    and body.at.x <= largest_figure
+    and -largest_figure <= body.at.y <= lowest
+    and -largest_figure <= body.shape.tilt <= largest_figure
+}
+
+spec fn is_same_blob(now: Body, was: Body) -> Bool {
+  (now.at, now.radius, now.shape.tilt, now.shape.flatness)
+    == (was.at, was.radius, was.shape.tilt, was.shape.flatness)
 }
 
 // A blob that's astray is moved, since a save that couldn't be read would lose the whole castle.

@@ -1,6 +1,6 @@
-import ./building { dribble, rest }
+import ./building { above_ledge, dribble, rest }
 import ./neighbors
-import ./water { Units, sets_at }
+import ./water { Runniness, Units, sets_at }
 
 test "a castle reads back with the same water, and its set mud still firm" {
   var pile = Pile()
@@ -33,6 +33,42 @@ test "each blob reads back with its own id, size, tilt and flatness" {
     expect again.id == body.id and again.radius.is_near(body.radius, 0.006)
     expect again.shape.tilt.is_near(body.shape.tilt, 0.006)
     expect again.shape.flatness.is_near(body.shape.flatness, 0.006)
+  }
+}
+
+fn rest_until_dry(edit pile: Pile) {
+  loop {
+    water = copy pile.water
+    rest(edit pile, 1)
+    if pile.water == water and pile.bodies.all(body => body.footing == :firm) { return }
+  }
+}
+
+// All that there is to see of each blob, or to go on from once it's still.
+fn blobs_of(pile: Pile) -> List<Body> {
+  pile.bodies.map(it => Body { ..it, trickle_left: 0.0, shape: Shape { ..it.shape, wobble: 0.0 } })
+}
+
+test "any castle that has stopped moving and drying reads back the same, and stays so" (
+  place: u8,
+  units: Runniness,
+  cuts: [(i8, u8); 2],
+  is_flipped: Bool,
+) {
+  var pile = Pile()
+  x = 120.0 + 2.7 * F64(place)
+  dribble(edit pile, x, 40, units, 8)
+  for (dx, height) in cuts {
+    rest(edit pile, 2)
+    pile.carve([above_ledge(x + F64(dx) / 6.0, F64(height) / 3.0)])
+  }
+
+  if is_flipped { _ = pile.flip() }
+  rest_until_dry(edit pile)
+  var opened = (from_text(json.encode(Keepsake.of(pile))) else panic("it can't be read")).pile()
+  for _ in 0..2 {
+    expect blobs_of(opened) == blobs_of(pile) and opened.water == pile.water
+    rest(edit opened, 1)
   }
 }
 
