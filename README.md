@@ -56,6 +56,8 @@ There's mud for 2,000 blobs at a time. The castle is kept in your browser, and s
 - **A save doesn't keep the mud's motion,** only its places, shapes and water. So after a reload, or
   in another window, falling mud starts from rest and doesn't trickle, and a toppling piece sticks to
   whatever firm mud it was brushing.
+- **Older saves were rounded to 0.01 mm.** They still open, but rarely one of them shifts or dries a
+  little the first time.
 - **A browser that's killed** can lose the last minute of saves.
 - **The player isn't told of a save that can't be read.** The first visit's castle just appears. The
   old text is kept under "castle.unread", but nothing offers it back.
@@ -133,6 +135,9 @@ fixed, and otherwise it's a loose piece, which is *tumbling* if it's moving at o
   none.
 - A save that the page makes has the same water as its castle, and passes the first of the checks
   under "Checked as the page runs". No two blobs have the same id, in a castle or in its save.
+- A save keeps each blob's place, size, lean and flatness to the last digit, if it's in a possible
+  place. So a castle that's all firm is opened with the same blobs and water, and all firm. Turning
+  the save into text and back is only tested, and so is that dry mud then stays as dry.
 
 ### Where the proofs stop
 
@@ -141,8 +146,6 @@ fixed, and otherwise it's a loose piece, which is *tumbling* if it's moving at o
   sums are only tested, though it's proved that no pair that they call neighbors is missed.
 - They say which blobs gain and lose water, and not how fast. For a blob that's both on stone and
   in the air, they don't say how its loss is split.
-- They don't say that a castle stands the same after a reload, or in another window. Rarely, a
-  carved one breaks there, as REVIEWS.md shows.
 - They're about the files in site/src/mud. That the page calls those, and shows what they return,
   is only tested.
 - They say nothing of a call that panics, and it isn't proved that none does.
@@ -169,8 +172,8 @@ fixed, and otherwise it's a loose piece, which is *tumbling* if it's moving at o
 - That a drag carves its whole path. Within one frame that takes the points that the browser says
   it passed, which was checked by hand in Chromium, and has no test.
 - How many blobs the hand really gives, the swallows' nest, and "Tallest".
-- That a reload keeps each blob's place and shape, what Clear and Undo do, how tabs share a
-  castle, and that saving goes on after a full device or a frozen tab.
+- That the page saves in time for a reload, what Clear and Undo do, how tabs share a castle, and that
+  saving goes on after a full device or a frozen tab.
 - The tint, the controls, that they fit a phone, and the rest of what the page draws and shows.
 - Which sounds the page asks for, and that it asks for none when it's muted. The tests listen in
   place of the browser, so no test checks what speaker.stet makes of them.

@@ -2,6 +2,7 @@
 // its blobs have the same id, or if one is where no mud could be, or crushed in among others.
 import json { Json }
 import ./body { Body, largest_radius, smallest_radius }
+import ./footing
 import ./neighbors { Grid }
 import ./pile { Pile, most_blobs }
 import ./shape { Shape }
@@ -79,26 +80,34 @@ spec fn fits_in_save(body: Body) -> Bool {
 }
 
 spec fn is_same_blob(now: Body, was: Body) -> Bool {
-  (now.at, now.radius, now.shape.tilt, now.shape.flatness)
-    == (was.at, was.radius, was.shape.tilt, was.shape.flatness)
+  identical(
+    (now.at, now.radius, now.shape.tilt, now.shape.flatness),
+    (was.at, was.radius, was.shape.tilt, was.shape.flatness),
+  )
 }
 
 // A blob that's astray is moved, since a save that couldn't be read would lose the whole castle.
 fn kept(body: Body, id: Id) -> KeptBlob {
-  x = body.at.x.round_to(2).clamp(wall_face - deepest, largest_figure)
-  y = body.at.y.round_to(2).clamp(-largest_figure, lowest)
+  x = body.at.x.clamp(wall_face - deepest, largest_figure)
+  y = body.at.y.clamp(-largest_figure, lowest)
   KeptBlob {
     id,
     x,
     y: if is_deep_in_ledge(x, y) { ledge_top + deepest } else { y },
-    radius: body.radius.round_to(2),
-    tilt: body.shape.tilt.round_to(2).clamp(-largest_figure, largest_figure),
-    flatness: body.shape.flatness.round_to(2),
+    radius: body.radius,
+    tilt: body.shape.tilt.clamp(-largest_figure, largest_figure),
+    flatness: body.shape.flatness,
   }
 }
 
 pub fn Keepsake.pile(self) -> Pile {
-  claim identical(result.water, @water)
+  claim identical(result.water, @water) and result.bodies.size == @blobs.size
+  claim every i, blob in @blobs { is_same_blob(result.bodies[i], body_of(blob)) }
+
+  // Nothing that's read is tumbling, so all the set mud that's held is firm.
+  claim every i, body in result.bodies {
+    if @water.blobs[i].is_set and footing.is_held(body, result.bodies) { body.footing == :firm }
+  }
 
   Pile.restored(@blobs.map(body_of), @water)
 }
@@ -107,3 +116,17 @@ fn body_of(blob: KeptBlob) -> Body {
   shape = Shape { flatness: blob.flatness, tilt: blob.tilt }
   Body { id: blob.id, at: Vector { x: blob.x, y: blob.y }, radius: blob.radius, shape }
 }
+
+// A castle that's all firm comes back with the same blobs and water, and is all firm still.
+pub proof fn stands_when_reopened(pile: Pile) {
+  require every body in pile.bodies { body.footing == :firm and fits_in_save(body) }
+  claim if reopened(pile) returns again {
+    identical(again.water, pile.water) and every i, body in again.bodies {
+      body.footing == :firm and is_same_blob(body, pile.bodies[i])
+    }
+  }
+
+  if reopened(pile) returns again { footing.firms_again(pile.bodies, again.bodies) }
+}
+
+fn reopened(pile: Pile) -> Pile { Keepsake.of(pile).pile() }

@@ -9,7 +9,7 @@ test "a castle reads back with the same water, and its set mud still firm" {
   var restored = json.decode<Keepsake>(json.encode(Keepsake.of(pile))).pile()
   expect restored.water == pile.water and 0 < pile.water.soft_count() < 80
   for i, body in pile.bodies {
-    expect (restored.bodies[i].at - body.at).length() < 0.01
+    expect restored.bodies[i].at == body.at
     expect (restored.bodies[i].footing == :firm) == (body.footing == :firm)
   }
 
@@ -30,9 +30,8 @@ test "each blob reads back with its own id, size, tilt and flatness" {
   restored = json.decode<Keepsake>(json.encode(Keepsake.of(pile))).pile()
   for i, body in pile.bodies {
     again = restored.bodies[i]
-    expect again.id == body.id and again.radius.is_near(body.radius, 0.006)
-    expect again.shape.tilt.is_near(body.shape.tilt, 0.006)
-    expect again.shape.flatness.is_near(body.shape.flatness, 0.006)
+    expect again.id == body.id and again.radius == body.radius
+    expect again.shape.tilt == body.shape.tilt and again.shape.flatness == body.shape.flatness
   }
 }
 

@@ -46,7 +46,13 @@ pub fn Pile.restored(take bodies: List<Body>, take water: Water) -> Pile {
   require bodies.size == water.blobs.size and bodies.size <= most_blobs
   proved require bodies.all_distinct(body => body.id) and bodies.all(body => body.id >= 0)
   require bodies.all(body => not body.is_trickling())
-  claim identical(result.water, water)
+  claim identical(result.water, water) and result.bodies.size == bodies.size
+  claim every i, body in bodies { footing.is_refooted(result.bodies[i], body) }
+  claim every i, body in bodies {
+    if water.blobs[i].is_set and body.footing == :soft and footing.is_held(body, result.bodies) {
+      result.bodies[i].footing == :firm
+    }
+  }
 
   footing.update(edit bodies, water.blobs, neighbors.survey(bodies))
   next_id = bodies.map(body => body.id + 1).max() else 0

@@ -215,3 +215,19 @@ pub proof fn spilling_stirs_nothing(was: [Body], rest: [Body], now: [Body]) {
     if is_tumbling(body, rest) { is_tumbling(body, was) }
   }
 }
+
+// Blobs in the places of firm ones are all firm, since any others would have been floating before.
+pub proof fn firms_again(was: [Body], now: [Body]) {
+  require is_grounded(was) and was.all(body => body.footing == :firm) and now.size == was.size
+  require was.all_distinct(body => body.id) and now.all_distinct(body => body.id)
+  require every i, body in now {
+    identical((body.at, body.radius), (was[i].at, was[i].radius))
+      and (body.footing == :firm or not is_held(body, now))
+  }
+
+  claim every body in now { body.footing == :firm }
+
+  others = range_list(0, was.size).filter(i => now[i].footing != :firm).map(i => was[i].id)
+  prove every i, body in was { others.has(body.id) == (now[i].footing != :firm) }
+  prove is_floating(others, was)
+}
