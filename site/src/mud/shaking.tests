@@ -1,0 +1,69 @@
+// Taps at any rhythm, on mud that has no reason to go one way more than the other.
+import ./building { Placed, above_ledge, pile_of }
+import ./pile { Pile }
+
+// The ticks from each tap to the next, over and over.
+type Gap = Int where 1 <= it <= 100
+data Rhythm { gaps: [Gap; 3], length: u8 }
+
+// Calls `meanwhile` at each tick.
+fn shake(edit pile: Pile, rhythm: Rhythm, ticks: Int, meanwhile: fn(edit Pile)) {
+  var taps = 0, next_tap = 0
+  for tick in 0..ticks {
+    if tick == next_tap {
+      pile.tap()
+      next_tap += rhythm.gaps[taps % (1 + rhythm.length % 3)]
+      taps += 1
+    }
+
+    meanwhile(edit pile)
+    _ = pile.tick()
+  }
+}
+
+fn middle_of(pile: Pile) -> F64 { pile.bodies.sum(body => body.at.x) / F64(pile.bodies.size) }
+
+// Each row has one blob fewer than the row below it.
+fn mound(rows: Int, units: Int) -> Pile {
+  var blobs = List<Placed>()
+  for row in 0..rows {
+    for i in 0..rows - row {
+      x = 460.0 + 5.0 * F64(2 * i + row + 1 - rows)
+      blobs.push(Placed { x, height: 5.0 + 8.66 * F64(row), units })
+    }
+  }
+
+  pile_of(blobs)
+}
+
+test "a soft mound slumps where it stands, however it's tapped" (rhythm: Rhythm, dryness: u8) {
+  set_time_limit(2m)
+  var pile = mound(8, 1000 - 2 * Int(dryness))
+  shake(edit pile, rhythm, 300, (edit _) => {})
+  expect middle_of(pile).is_near(460.0, 10.0)
+}
+
+test "slurry that's kept wet doesn't creep along the ledge in a minute of taps" (rhythm: Rhythm) {
+  set_time_limit(2m)
+  var pile = mound(1, 1000)
+  shake(edit pile, rhythm, 3600, (edit it) => {
+    if it.ticks % 6 == 0 { it.moisten(it.bodies[0].at) }
+  })
+
+  expect middle_of(pile).is_near(460.0, 10.0)
+}
+
+test "a piece that's cut off falls straight, however the ledge is tapped" (
+  rhythm: Rhythm,
+  cut_at: u8,
+) {
+  var pile = pile_of(List.filled_by(40, i => Placed { x: 460.0, height: 5.0 + 10.0 * F64(i) }))
+  shake(edit pile, rhythm, Int(cut_at) + 65, (edit it) => {
+    if it.ticks == cut_at {
+      it.carve([above_ledge(460.0, 0.0), above_ledge(460.0, 360.0)])
+    }
+  })
+
+  expect pile.bodies.size == 3 and pile.bodies[0].at.y > 440.0
+  expect middle_of(pile).is_near(460.0, 1.0)
+}
