@@ -42,7 +42,8 @@ arrow keys and hold Space. That's a *stroke*, and it keeps the tool that it bega
   tapers, and slurry soaks what it touches, which can topple a tower.
 - **Pace** is how fast the blobs fall, if nothing is in their way. Too fast, and the pile stays soft
   under its crust.
-- **Tap the ledge,** by pressing on it or with T, to shake whatever is soft.
+- **Tap the ledge,** by pressing on it or with T, to shake whatever is soft. It trembles and slumps
+  where it stands, however fast the taps come.
 - **Tint the wet** (W) shows soft mud in blue, and reads the blob that you point at, with the
   pointer or the arrow keys. A ring shows where.
 - **The swallows** (S) build a nest on the wall, or repair it, from the same mud and by the same
@@ -162,6 +163,7 @@ fixed, and otherwise it's a loose piece, which is *tumbling* if it's moving at o
 
 - That soft mud wobbles in the picture until it sets, that set mud doesn't, and that a tap sets soft
   mud trembling.
+- That taps at any rhythm push no mud steadily to one side.
 - How fast water moves, how mud trickles, slumps and topples, and that a fast pile stays soft
   inside. That includes a blob's trickling until it lands, which is what keeps it wet as it falls.
 - That mud which is cut off falls, keeps its shape and comes to rest, without sinking into what it
@@ -187,6 +189,8 @@ fixed, and otherwise it's a loose piece, which is *tumbling* if it's moving at o
 - Set mud never cracks. It only comes loose when the mud that holds it is soft, or is carved away.
 - A loose piece stops dead once it has pressed 4 mm into stone or set mud. Otherwise a heavy one
   would sink through what it lands on.
+- A tapped ledge shakes in swings of a third of a second, and a tap that comes during one takes effect
+  at the next. A blob or a piece that's falling and touches nothing isn't shaken.
 - Carve goes on while it's held still, so it takes whatever falls into its ring. Mud from just above
   gets there in about an eighth of a second.
 - A stroke has changed something if its own tool gave a blob, took one or gave water. What the

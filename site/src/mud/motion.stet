@@ -19,7 +19,7 @@ const splat_speed = 110.0
 pub data Splat { index: Int, speed: F64 }
 
 // Moves everything on by one tick, and returns the blobs that landed in it. `sway` is a sideways
-// shove on every blob, as a share of its weight.
+// shove on the mud that's touching something, as a share of its weight.
 pub fn advance(edit bodies: [Body], edit grips: [Grip], sway: F64) -> List<Splat> {
   claim every i, before in old bodies { bodies[i].footing == before.footing }
   claim every i, before in old bodies { bodies[i].id == before.id }
@@ -29,9 +29,13 @@ pub fn advance(edit bodies: [Body], edit grips: [Grip], sway: F64) -> List<Splat
 
   splats = land(edit bodies, grips)
   pieces = piece.members_of_each(bodies)
+  is_gripped = find_gripped(bodies, pieces, grips)
   var forces = List.filled(bodies.size, Vector {})
   for _ in 0..steps_a_tick {
-    forces.fill(Vector { x: sway * gravity, y: gravity })
+    for i, is_so in is_gripped {
+      forces[i] = Vector { x: if is_so { sway * gravity } else { 0.0 }, y: gravity }
+    }
+
     add_pulls(edit forces, edit grips, bodies)
     for i in 0..bodies.size {
       if bodies[i].footing != :firm { accelerate(edit bodies[i], forces[i]) }
@@ -59,6 +63,23 @@ fn land(edit bodies: [Body], grips: [Grip]) -> List<Splat> {
   }
 
   splats
+}
+
+// Says of each blob whether it has a grip, or its piece does. Shaking any other mud would send it
+// off to one side, at the speed that the ledge had as it fell.
+fn find_gripped(bodies: [Body], pieces: Map<Int, List<Int>>, grips: [Grip]) -> List<Bool> {
+  var is_gripped = List.filled(bodies.size, false)
+  for grip in grips {
+    is_gripped[grip.index] = true
+    if grip.holder is :blob(other) { is_gripped[other] = true }
+  }
+
+  for _, members in pieces {
+    if not members.any(index => is_gripped[index]) { continue }
+    for index in members { is_gripped[index] = true }
+  }
+
+  is_gripped
 }
 
 fn add_pulls(edit forces: [Vector], edit grips: [Grip], bodies: [Body]) {

@@ -9,6 +9,7 @@ import ../noise
 import ./path { passes_within }
 import ./shape { Shape }
 import ./stone { is_deep_in_stone, scene_height }
+import ./tremor { Tremor }
 import ./trickle
 import ../vector { Vector }
 import ./water { Moisture, Runniness, Water, softens_at }
@@ -21,15 +22,13 @@ pub const moisten_reach = 20.0
 // Water moves more slowly than mud does, ten times a second.
 pub const ticks_a_beat = 6
 
-const ticks_a_tremor = 80
-
 pub type Pile {
   pub readonly bodies: List<Body> = [],
   pub readonly water: Water = Water(),
   pub readonly ticks: Int = 0,
   grips: List<Grip> = [],
   next_id: Int = 0,
-  tremor_left: Int = 0,
+  pub readonly tremor: Tremor = Tremor(),
 }
   claim @bodies.size == @water.blobs.size and @bodies.size <= most_blobs
   // Blobs are told apart by their ids, and two with the same one would pass through each other.
@@ -301,11 +300,8 @@ pub fn Pile.moisture_at(self, point: Vector) -> Moisture? {
 pub fn Pile.tap(edit self) {
   claim identical(@water, old @water) and identical(@bodies, old @bodies)
 
-  @tremor_left = ticks_a_tremor
+  @tremor.renew()
 }
-
-// This is 1 just after a tap, and dies away to 0.
-pub fn Pile.tremor(self) -> F64 { F64(@tremor_left) / F64(ticks_a_tremor) }
 
 // Lets a sixtieth of a second pass, and returns the blobs that landed in it.
 pub fn Pile.tick(edit self) -> List<Splat> {
@@ -336,7 +332,7 @@ pub fn Pile.tick(edit self) -> List<Splat> {
   claim if @ticks % ticks_a_beat == 0 { footing.has_firmed(old @bodies, @bodies) }
 
   @ticks += 1
-  @tremor_left = max(@tremor_left - 1, 0)
+  @tremor.tick()
   if @ticks % ticks_a_beat == 0 {
     @spill()
     spec unspilled = @bodies
@@ -395,10 +391,9 @@ fn Pile.move(edit self) -> List<Splat> {
   }
 
   grid = neighbors.Grid(@bodies)
-  @grips = grips.find(@bodies, @water.blobs, grid, @grips, 1.0 - 0.55 * @tremor().powi(2))
+  @grips = grips.find(@bodies, @water.blobs, grid, @grips, @tremor.firmness())
   trickle.steer(edit @bodies, @water.blobs, grid, 1.0 / F64(motion.ticks_a_second))
-  sway = 0.9 * @tremor() * (F64(@tremor_left) * 0.7).sin()
-  splats = motion.advance(edit @bodies, edit @grips, sway)
+  splats = motion.advance(edit @bodies, edit @grips, @tremor.sway())
   proof footing.stays_grounded(old @bodies, @bodies)
   splats
 }

@@ -43,14 +43,24 @@ test "a soft mound slumps where it stands, however it's tapped" (rhythm: Rhythm,
   expect middle_of(pile).is_near(460.0, 10.0)
 }
 
-test "slurry that's kept wet doesn't creep along the ledge in a minute of taps" (rhythm: Rhythm) {
-  set_time_limit(2m)
+// How far a blob of slurry that's kept wet has gone after a minute.
+fn creep_of(rhythm: Rhythm) -> F64 {
   var pile = mound(1, 1000)
   shake(edit pile, rhythm, 3600, (edit it) => {
     if it.ticks % 6 == 0 { it.moisten(it.bodies[0].at) }
   })
 
-  expect middle_of(pile).is_near(460.0, 10.0)
+  (middle_of(pile) - 460.0).abs()
+}
+
+test "slurry doesn't creep along the ledge, however it's tapped" (rhythm: Rhythm) {
+  set_time_limit(2m)
+  expect creep_of(rhythm) <= 10.0
+}
+
+test "slurry doesn't wander under slow and uneven taps" {
+  expect creep_of(Rhythm { gaps: [64, 20, 1], length: 1 }) <= 10.0
+  expect creep_of(Rhythm { gaps: [32, 66, 65], length: 2 }) <= 10.0
 }
 
 test "a piece that's cut off falls straight, however the ledge is tapped" (

@@ -24,7 +24,7 @@ pub fn lumps_of(pile: Pile) -> List<Lump> {
   crowding = crowding_of(pile.bodies)
   List.filled_by(pile.bodies.size, i => {
     body = pile.bodies[i]
-    lump_of(body, pile.water.blobs[i], facing_of(body, crowding), pile.ticks, pile.tremor())
+    lump_of(body, pile.water.blobs[i], facing_of(body, crowding), pile.ticks, pile.tremor.level())
   })
 }
 

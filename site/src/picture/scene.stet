@@ -41,7 +41,7 @@ pub fn Scene.draw(edit self, pile: Pile, extras: Extras) {
   @pen.save()
   @pen.clip(Path2D("M0 {ledge_top - 11.0}H{ledge_end}V{ledge_bottom}H0Z"))
   draw_stains(@pen, pile)
-  draw_knock(@pen, extras.tapped_at, pile.tremor())
+  draw_knock(@pen, extras.tapped_at, pile.tremor.level())
   @pen.restore()
 
   // The tint would be lost against the sea and the sky, so they're dimmed behind it. That hides
