@@ -131,6 +131,15 @@ async function openColumn() {
     localStorage.castle = save;
     window.restorations = 0;
     addEventListener("contextrestored", () => restorations++, { capture: true });
+
+    // This finds the canvases that aren't on the page too.
+    window.pens = new Set();
+    const { getContext } = HTMLCanvasElement.prototype;
+    HTMLCanvasElement.prototype.getContext = function (...args) {
+      const pen = getContext.apply(this, args);
+      pens.add(pen);
+      return pen;
+    };
   };
 
   await tab("Page.enable");
@@ -148,6 +157,7 @@ async function testCrashOfGpu() {
   const flipped = await picture();
   assert(changes(unflipped, flipped) > 400, "the flip should show");
 
+  await inPage(() => { restorations = 0; });
   await send("Browser.crashGpuProcess");
   await until("the canvas to come back", () => restorations > 0);
   await expectPicture(flipped, "after the GPU's crash");
@@ -163,8 +173,27 @@ async function testCrashOfGpu() {
   await expectPicture(unflipped, "after two Take backs");
 }
 
+// A browser may take any of the page's canvases, and gives each back blank in its own time.
+async function testEachLoss() {
+  const expected = await picture();
+  const count = await inPage(() => pens.size);
+  assert(count > 0, "the page's canvases should have been found");
+  for (let lost = 1; lost < 2 ** count; lost++) {
+    await inPage(lost => {
+      for (const pen of [...pens].filter((_, i) => lost & (1 << i))) {
+        pen.reset();
+        for (const type of ["contextlost", "contextrestored"]) pen.canvas.dispatchEvent(new Event(type));
+      }
+    }, lost);
+
+    for (const x of [300, 400]) await point(x, 300);
+    await expectPicture(expected, `after losing canvases ${lost.toString(2)}`);
+  }
+}
+
 try {
   await openColumn();
+  await testEachLoss();
   await testCrashOfGpu();
 } finally {
   browser.kill();
