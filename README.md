@@ -5,7 +5,7 @@ beneath it has drunk its water. It's a web page written in Stet, whose pages are
 it has only been tried in Chromium.
 
     stet run --watch    # serves it at http://127.0.0.1:8080, with Node 22.15 or later
-    stet test           # needs Chromium too
+    stet test --scripts # needs Chromium too
     stet prove
     stet release        # writes the site to site/dist
 
@@ -177,6 +177,7 @@ fixed, and otherwise it's a loose piece, which is *tumbling* if it's moving at o
 - That the page saves in time for a reload, what Clear and Undo do, how tabs share a castle, and that
   saving goes on after a full device or a frozen tab.
 - The tint, the controls, that they fit a phone, and the rest of what the page draws and shows.
+- That the whole picture comes back after the browser resets its graphics. That's a script in test/.
 - Which sounds the page asks for, and that it asks for none when it's muted. The tests listen in
   place of the browser, so no test checks what speaker.stet makes of them.
 

@@ -76,9 +76,9 @@ async function until(what, condition) {
 }
 
 // Frames are counted in place of time, since a software GPU is slow. A second has 60.
-const waitFrames = () => inPage(async () => {
-  for (let frame = 0; frame < 4; frame++) await new Promise(requestAnimationFrame);
-});
+const waitFrames = (count = 3) => inPage(async count => {
+  for (let frame = 0; frame < count; frame++) await new Promise(requestAnimationFrame);
+}, count);
 
 async function press(key) {
   for (const type of ["keyDown", "keyUp"]) await tab("Input.dispatchKeyEvent", { type, key });
@@ -170,6 +170,9 @@ async function testCrashOfGpu() {
   for (const key of ["z", "z", "d"]) await press(key);
   await point(400, 300);
   assert.deepEqual(await savedXs(), Array(10).fill(210));
+
+  // The hand rose over the column, and takes most of a second to sink back.
+  await waitFrames(60);
   await expectPicture(unflipped, "after two Take backs");
 }
 

@@ -18,6 +18,9 @@ var held_keys = Set<Text>()
 var is_over_ledge = false
 var wants_picture = false
 
+// When a browser resets its graphics, it gives each canvas back blank, and in its own time.
+var has_blank_canvas = false
+
 const hand_keys: List<Text> = [" ", "ArrowLeft", "ArrowRight", "ArrowUp", "ArrowDown"]
 
 live heading = Vector { x: axis("ArrowLeft", "ArrowRight"), y: axis("ArrowUp", "ArrowDown") }
@@ -102,6 +105,7 @@ fn update_stroke() {
 
 fn animate(canvas: HTMLCanvasElement) {
   var scene = Scene(canvas)
+  for pen in scene.pens() { pen.canvas.on_contextrestored(_ => @has_blank_canvas = true) }
   var last_frame = await Window.next_frame(), ticks_owed = 0.0
   loop {
     now = await Window.next_frame()
@@ -118,6 +122,8 @@ fn animate(canvas: HTMLCanvasElement) {
 }
 
 fn draw(edit scene: Scene, canvas: HTMLCanvasElement, seconds: F64) {
+  if @has_blank_canvas { scene.start_over() }
+  @has_blank_canvas = false
   scene.draw(play.pile, Extras {
     seconds: if play.wants_calm { 0.0 } else { seconds },
     tapped_at: play.tapped_at,

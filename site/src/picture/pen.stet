@@ -7,19 +7,21 @@ import ./relief { pixels_a_unit }
 pub type Pen = CanvasRenderingContext2D
 
 pub fn pen_of(canvas: HTMLCanvasElement) -> Pen {
-  pen = canvas.get_context("2d") else panic("a new canvas has a 2D context")
+  canvas.get_context("2d") else panic("a new canvas has a 2D context")
+}
+
+// A pen on a canvas that isn't on the page.
+pub fn new_layer() -> Pen {
+  pen_of(document.create_element("canvas").as<HTMLCanvasElement>() else panic("it's a canvas"))
+}
+
+// Leaves the pen's canvas clear and the size of the scene, and the pen ready to draw on it.
+pub fn prepare(pen: Pen) {
+  pen.canvas.width = painter.width
+  pen.canvas.height = painter.height
   pen.set_transform(pixels_a_unit, 0, 0, pixels_a_unit, 0, 0)
   pen.line_cap = :round
   pen.line_join = :round
-  pen
-}
-
-// A pen on a clear canvas that's the size of the scene, and isn't on the page.
-pub fn new_layer() -> Pen {
-  canvas = document.create_element("canvas").as<HTMLCanvasElement>() else panic("it's a canvas")
-  canvas.width = painter.width
-  canvas.height = painter.height
-  pen_of(canvas)
 }
 
 pub fn draw_layer(pen: Pen, layer: Pen) {

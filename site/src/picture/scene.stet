@@ -7,7 +7,7 @@ import ./implements { Crumbs }
 import ./lumps
 import ./masonry { ledge_front }
 import ./painter { Painter }
-import ./pen { Pen, draw_layer, fill_glow, fill_shape, new_layer, pen_of, stroke_shape }
+import ./pen { Pen, draw_layer, fill_glow, fill_shape, new_layer, pen_of, prepare, stroke_shape }
 import ./relief { tile_size }
 import ./seaside
 import ../mud/hand { Hand }
@@ -23,10 +23,26 @@ pub data Extras { seconds: F64, tapped_at: F64, is_tinted: Bool, trips: [Trip], 
 pub type Scene { pen: Pen, view_layer: Pen, stone_layer: Pen, mud_layer: Pen, painter: Painter }
 
 pub fn Scene.new(canvas: HTMLCanvasElement) -> Scene {
-  (view_layer, stone_layer) = (new_layer(), new_layer())
-  seaside.draw_still(view_layer)
-  masonry.draw(stone_layer)
-  Scene { pen: pen_of(canvas), view_layer, stone_layer, mud_layer: new_layer(), painter: Painter() }
+  var scene = Scene {
+    pen: pen_of(canvas),
+    view_layer: new_layer(),
+    stone_layer: new_layer(),
+    mud_layer: new_layer(),
+    painter: Painter(),
+  }
+
+  scene.start_over()
+  scene
+}
+
+pub fn Scene.pens(self) -> List<Pen> { [@pen, @view_layer, @stone_layer, @mud_layer] }
+
+// Makes anew all that's kept from one frame to the next.
+pub fn Scene.start_over(edit self) {
+  for pen in @pens() { prepare(pen) }
+  seaside.draw_still(@view_layer)
+  masonry.draw(@stone_layer)
+  @painter = Painter()
 }
 
 pub fn Scene.draw(edit self, pile: Pile, extras: Extras) {
