@@ -1,6 +1,9 @@
 // Heavy pieces that fall on the stone, and on the soft mud that's lying there.
 import ./building { Placed, column, pile_of, rest }
+import ./body { Body }
+import ./pile { Pile }
 import ./stone { ledge_top }
+import ../vector { Vector }
 
 test "a dry block that falls on a soft blob doesn't bury it in the ledge" {
   block = (column(400.0) + column(410.0) + column(420.0)).map(it => Placed {
@@ -12,4 +15,55 @@ test "a dry block that falls on a soft blob doesn't bury it in the ledge" {
   rest(edit pile, 30)
   expect pile.bodies.size == 31 and pile.bodies.all(body => body.footing == :firm)
   for body in pile.bodies { expect body.at.y < ledge_top }
+}
+
+// The wall is at 110, and the ledge goes from there to 810, between 490 and 545.
+fn is_buried(body: Body) -> Bool {
+  body.at.x <= 110.0 or (body.at.x <= 810.0 and 490.0 <= body.at.y <= 545.0)
+}
+
+table Spot | x: F64 {
+  by_wall  | 116.0
+  middle   | 400.0
+  at_end   | 770.0
+}
+
+// A block of the smallest blobs, which have the least room to sink.
+data Block { columns: u8, rows: u8, tilt: i8, height: u8 }
+
+fn drop(block: Block, spot: Spot, soft_count: Int) -> Pile {
+  (columns, rows) = (1 + Int(block.columns % 10), 1 + Int(block.rows % 20))
+  places = List.filled_by(columns * rows, i => {
+    Vector { x: 10.0 * F64(i % columns), y: -10.0 * F64(i / columns) }.turned(
+      F64(block.tilt) / 200.0
+    )
+  })
+
+  corner = Vector {
+    x: places.map(at => at.x).min() else 0.0,
+    y: places.map(at => at.y).max() else 0.0,
+  }
+
+  dry = places.map(at => Placed {
+    x: spot.x + at.x - corner.x,
+    height: 20.0 + F64(block.height) + corner.y - at.y,
+  })
+
+  soft =
+    List.filled_by(soft_count, i => Placed { x: spot.x + 10.0 * F64(i), height: 5.0, units: 900 })
+  pile = pile_of(dry + soft)
+  Pile.restored(pile.bodies.map(body => Body { ..body, radius: 4.2, footing: :soft }), pile.water)
+}
+
+test "whatever falls, and on whatever, no center goes into the stone, and it all comes to rest" (
+  block: Block,
+  spot: Spot,
+  soft_count: u8,
+) {
+  set_time_limit(2m)
+  var pile = drop(block, spot, Int(soft_count % 5))
+  while pile.bodies.any(body => body.footing != :firm) {
+    _ = pile.tick()
+    expect not pile.bodies.any(is_buried) and pile.ticks < 60 * 60
+  }
 }

@@ -8,7 +8,7 @@ import ./neighbors { Survey }
 import ../noise
 import ./path { passes_within }
 import ./shape { Shape }
-import ./stone { is_deep_in_stone, scene_height }
+import ./stone { is_deep_in_stone, is_in_stone, scene_height }
 import ./tremor { Tremor }
 import ./trickle
 import ../vector { Vector }
@@ -330,6 +330,13 @@ pub fn Pile.tick(edit self) -> List<Splat> {
 
   // On a beat, set mud that's held becomes firm, unless it's tumbling past.
   claim if @ticks % ticks_a_beat == 0 { footing.has_firmed(old @bodies, @bodies) }
+
+  // Nothing drives a blob's center into the stone.
+  claim every was in old @bodies {
+    every now in @bodies {
+      if now.id == was.id and is_in_stone(now.at) { is_in_stone(was.at) }
+    }
+  }
 
   @ticks += 1
   @tremor.tick()

@@ -37,6 +37,10 @@ fn ledge_clearance(point: Vector) -> Clearance {
   }
 }
 
+pub fn is_in_stone(point: Vector) -> Bool {
+  point.x < wall_face or (point.x < ledge_end and ledge_top < point.y < ledge_bottom)
+}
+
 // No mud belongs farther into the stone than this. A falling piece can drive a blob a third as far.
 pub const deepest = 25.0
 
