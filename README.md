@@ -100,6 +100,8 @@ fixed, and otherwise it's a loose piece, which is *tumbling* if it's moving at o
   water moves, a set blob that touches stone or firm mud becomes firm, unless its piece is tumbling.
 - As time passes, a firm blob stays just as it is, unless it has softened, or no longer touches
   stone or firm mud. If no firm blob softens, all of them stay, through taps and new blobs too.
+- Time never takes a blob's center into the stone, whatever falls on it, and nor do Carve and Moisten.
+  That the hand and the swallows put each new blob outside it is only tested.
 
 **Carve, Moisten and Take back**
 
@@ -189,7 +191,7 @@ fixed, and otherwise it's a loose piece, which is *tumbling* if it's moving at o
   units for good.
 - Set mud never cracks. It only comes loose when the mud that holds it is soft, or is carved away.
 - A loose piece stops dead once it has pressed 4 mm into stone or set mud. Otherwise a heavy one
-  would sink through what it lands on.
+  would sink through what it lands on. The stone also stops any blob's center 0.1 mm short of it.
 - A tapped ledge shakes in swings of a third of a second, and a tap that comes during one takes effect
   at the next. A blob or a piece that's falling and touches nothing isn't shaken.
 - Carve goes on while it's held still, so it takes whatever falls into its ring. Mud from just above
@@ -217,7 +219,6 @@ fixed, and otherwise it's a loose piece, which is *tumbling* if it's moving at o
   tab, and "Swap back" is then offered for that mud in the same way.
 - A save that can't be read gives way to the first visit's castle. That's one that fails the checks
   above, where a possible place is no more than 10 cm below the picture, or 2.5 cm into the stone.
-  A falling piece has been seen to drive a blob in a third as far.
 
 ## The code
 

@@ -116,7 +116,7 @@ test "a heavy piece that lands on its corner doesn't sink into the ledge" {
   cut_level(edit pile, 5.0, 100.0, 900.0)
   for _ in 0..180 {
     _ = pile.tick()
-    expect pile.bodies.all(body => body.at.y < ledge_top + 5.0 or body.at.x > 800.0)
+    expect pile.bodies.all(body => body.at.y < ledge_top or body.at.x > 810.0)
   }
 }
 

@@ -67,3 +67,18 @@ test "whatever falls, and on whatever, no center goes into the stone, and it all
     expect not pile.bodies.any(is_buried) and pile.ticks < 60 * 60
   }
 }
+
+test "a piece that the stone stops dead keeps its shape" (block: Block, spot: Spot) {
+  set_time_limit(2m)
+  var pile = drop(block, spot, 0)
+  before = pile.bodies.map(body => body.at)
+  for _ in 0..120 {
+    _ = pile.tick()
+
+    // Some of it has fallen off the ledge's end, and out of sight.
+    if pile.bodies.size < before.size { return }
+    for i, body in pile.bodies {
+      expect (body.at - pile.bodies[0].at).length().is_near((before[i] - before[0]).length(), 0.01)
+    }
+  }
+}

@@ -2,6 +2,7 @@
 import ./body { Body }
 import ./grips { Grip, gravity }
 import ./piece
+import ./stone { clear_of_stone, is_in_stone }
 import ../vector { Vector }
 
 pub const ticks_a_second = 60
@@ -27,6 +28,12 @@ pub fn advance(edit bodies: [Body], edit grips: [Grip], sway: F64) -> List<Splat
     if before.footing == :firm { identical(bodies[i], before) }
   }
 
+  claim every i, before in old bodies {
+    if is_in_stone(bodies[i].at) { is_in_stone(before.at) }
+  }
+
+  // Mud that a flip or a save has put in the stone is left to its grips, which ease it out.
+  is_outside = bodies.map(body => not is_in_stone(body.at))
   splats = land(edit bodies, grips)
   pieces = piece.members_of_each(bodies)
   is_gripped = find_gripped(bodies, pieces, grips)
@@ -43,6 +50,7 @@ pub fn advance(edit bodies: [Body], edit grips: [Grip], sway: F64) -> List<Splat
     }
 
     if pieces.size > 0 { carry(edit bodies, pieces, grips) }
+    keep_out_of_stone(edit bodies, pieces, is_outside)
   }
 
   spread(edit bodies, grips)
@@ -103,6 +111,31 @@ fn carry(edit bodies: [Body], pieces: Map<Int, List<Int>>, grips: [Grip]) {
   for grip in grips { piece.stop_sinking(edit drifts, grip, bodies) }
   for edit body in bodies {
     if body.footing is :loose(leader) { drifts[leader].carry(edit body, step_seconds) }
+  }
+}
+
+// A grip is only a spring, which a heavy piece can press through. So the stone also stops a blob's
+// center dead. A loose piece is lifted out whole, to keep its shape.
+fn keep_out_of_stone(edit bodies: [Body], pieces: Map<Int, List<Int>>, is_outside: [Bool]) {
+  for leader, members in pieces {
+    var lift = Vector {}
+    for index in members {
+      at = bodies[index].at + lift
+      if is_outside[index] { lift += clear_of_stone(at) - at }
+    }
+
+    if lift == Vector {} { continue }
+    for edit body in bodies {
+      if body.footing == :loose(leader) { body.at += lift }
+    }
+  }
+
+  for i in 0..bodies.size {
+    if bodies[i].footing == :firm or not is_outside[i] { continue }
+    clear = clear_of_stone(bodies[i].at)
+    if clear == bodies[i].at { continue }
+    bodies[i].velocity += (clear - bodies[i].at) / step_seconds
+    bodies[i].at = clear
   }
 }
 

@@ -397,6 +397,10 @@ fn Pile.move(edit self) -> List<Splat> {
     if before.footing == :firm { identical(@bodies[i], before) }
   }
 
+  claim every i, before in old @bodies {
+    if is_in_stone(@bodies[i].at) { is_in_stone(before.at) }
+  }
+
   grid = neighbors.Grid(@bodies)
   @grips = grips.find(@bodies, @water.blobs, grid, @grips, @tremor.firmness())
   trickle.steer(edit @bodies, @water.blobs, grid, 1.0 / F64(motion.ticks_a_second))

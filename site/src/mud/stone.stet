@@ -41,7 +41,19 @@ pub fn is_in_stone(point: Vector) -> Bool {
   point.x < wall_face or (point.x < ledge_end and ledge_top < point.y < ledge_bottom)
 }
 
-// No mud belongs farther into the stone than this. A falling piece can drive a blob a third as far.
+// The nearest place to a point that's a hair outside the stone.
+pub fn clear_of_stone(point: Vector) -> Vector {
+  claim not is_in_stone(result)
+
+  hair = 0.1
+  (top, bottom, end) = (ledge_top - hair, ledge_bottom + hair, ledge_end + hair)
+  (x, y) = (max(point.x, wall_face + hair), point.y)
+  if not (x < end and top < y < bottom) { return Vector { x, y } }
+  if end - x < min(y - top, bottom - y) { return Vector { x: end, y } }
+  Vector { x, y: if y - top < bottom - y { top } else { bottom } }
+}
+
+// A flip or a save may put mud this far into the stone, and no farther.
 pub const deepest = 25.0
 
 pub fn is_deep_in_ledge(x: F64, y: F64) -> Bool {
@@ -58,3 +70,17 @@ expect distance_to_ledge(400.0, ledge_top - 7.0) == 7.0
 expect distance_to_ledge(400.0, ledge_top + 2.0) == -2.0
 expect distance_to_ledge(ledge_end + 3.0, ledge_top - 4.0) == 5.0
 expect distance_to_ledge(ledge_end - 1.0, ledge_top + 20.0) == -1.0
+
+test "a point that's just inside the stone leaves by the nearest face, and any other stays" {
+  (x, y, clear_x, clear_y) = each(
+    (400.0, 491.0, 400.0, 489.9),
+    (400.0, 544.0, 400.0, 545.1),
+    (809.0, 520.0, 810.1, 520.0),
+    (109.0, 300.0, 110.1, 300.0),
+    (109.0, 491.0, 110.1, 489.9),
+    (400.0, 489.0, 400.0, 489.0),
+    (811.0, 520.0, 811.0, 520.0),
+  )
+
+  expect (clear_of_stone(Vector { x, y }) - Vector { x: clear_x, y: clear_y }).length() < 1e-9
+}
