@@ -9,17 +9,6 @@ it has only been tried in Chromium.
     stet prove
     stet release        # writes the site to site/dist
 
-## Open questions
-
-The ledge has a wall at one end and open air at the other, and the ticket for Flip doesn't say what
-becomes of the mud past the end. An older rule is kept.
-
-- **What should become of mud that's far past the ledge's end?** Its mirror image is inside the
-  stone, and a save can't have a blob more than 2.5 cm in. For now such a flip is refused, with a
-  notice that says why, and nothing changes. That covers mud that's over 2.5 cm past the end, or on
-  the end's face and over 2.5 cm down it, even if it's only falling past. It's common near the end:
-  of eight heaps of 200 blobs dribbled 4 cm from it, six had to be trimmed, and two of eight at 7 cm.
-
 ## Playing
 
 Choose a tool, and press and hold in the picture. With a keyboard, tab to the picture, move with the
@@ -54,6 +43,12 @@ There's mud for 2,000 blobs at a time. The castle is kept in your browser, and s
 
 ## Limits
 
+- **A flip that would put mud over 2.5 cm into the stone is refused,** with a notice. That's mud over
+  2.5 cm past the ledge's end, or on the end's face and over 2.5 cm down it, even if it's only falling
+  past. A heap within about 7 cm of the end often has to be trimmed first.
+- **A second tab that's opened while mud is still drying** can cost Take back's strokes.
+- **A stroke lasts until both mouse buttons are let go.**
+- **A double click on Clear's Undo can land on "Swap back",** if mud has been dribbled since.
 - **A save doesn't keep the mud's motion,** only its places, shapes and water. So after a reload, or
   in another window, falling mud starts from rest and doesn't trickle, and a toppling piece sticks to
   whatever firm mud it was brushing.
@@ -207,7 +202,8 @@ fixed, and otherwise it's a loose piece, which is *tumbling* if it's moving at o
   says why.
 - A flip counts as a stroke even if all the mud stays, or looks the same both ways. Mud that it puts
   a little way into the wall is left there if it's firm, and is otherwise pushed out. For a flip the
-  ledge begins at the wall's face, so a blob that's deeper in the wall than its reach isn't on it.
+  ledge begins at the wall's face, so mud that's well inside the wall isn't on it, and can stay.
+- The wall drains what a flip puts against it, so two flips can cost a buried blob its last few units.
 - The castle is saved at each press, release, tap, call, Flip, Take back or Clear, and every two
   seconds while its water is changing, or mud is being carved or coming to rest. Other tabs then take
   that castle, and their swallows leave. A tab that's in a stroke keeps its own, so of two that are
