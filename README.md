@@ -121,9 +121,9 @@ fixed, and otherwise it's a loose piece, which is *tumbling* if it's moving at o
   nor firm mud holds it in its new place.
 - If every blob is joined to the wall or the ledge, a flip leaves room for a second, which brings each
   back to its place (within 10^-12 mm), with its water, size and shape. That leaves out a castle with
-  a blob too deep in the stone, or with a gap so nearly 3 mm that rounding in the last digit decides
-  whether it's a touch. It's proved with no time between the flips. That a dry castle stands still
-  for as long as you wait between them is only tested.
+  a blob off the side of the picture or too deep in the stone, or with a gap so nearly 3 mm that
+  rounding in the last digit decides whether it's a touch. It's proved with no time between the flips.
+  That a dry castle stands still for as long as you wait between them is only tested.
 - Taking back a flip gives exactly the castle from before it, whatever has become of the mud.
 
 **The hand, and saves**
@@ -140,8 +140,8 @@ fixed, and otherwise it's a loose piece, which is *tumbling* if it's moving at o
 ### Where the proofs stop
 
 - They share the code's own sums for whether a blob touches another blob or the stone, is in the
-  hand's way or a tool's reach, has fallen, or is too deep in the stone or astray in a save. Those
-  sums are only tested, though it's proved that no pair that they call neighbors is missed.
+  hand's way or a tool's reach, has fallen, or is in the stone, too deep in it or astray in a save.
+  Those sums are only tested, though it's proved that no pair that they call neighbors is missed.
 - They say which blobs gain and lose water, and not how fast. For a blob that's both on stone and
   in the air, they don't say how its loss is split.
 - They're about the files in site/src/mud. That the page calls those, and shows what they return,

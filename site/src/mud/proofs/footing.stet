@@ -229,5 +229,4 @@ pub proof fn firms_again(was: [Body], now: [Body]) {
 
   others = range_list(0, was.size).filter(i => now[i].footing != :firm).map(i => was[i].id)
   prove every i, body in was { others.has(body.id) == (now[i].footing != :firm) }
-  prove is_floating(others, was)
 }
