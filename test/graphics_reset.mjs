@@ -9,7 +9,7 @@ import os from "node:os";
 import path from "node:path";
 import { setTimeout as sleep } from "node:timers/promises";
 
-const { SITE, PORT, SKIP_FILE, CHROME, CHROME_PATH, PATH } = process.env;
+const { SITE, SKIP_FILE, CHROME, CHROME_PATH, PATH } = process.env;
 
 const names = ["chromium", "chromium-browser", "google-chrome"];
 const onPath = PATH.split(path.delimiter).flatMap(dir => names.map(name => path.join(dir, name)));
@@ -24,7 +24,7 @@ const server = http.createServer((request, response) => {
   const file = path.join(SITE, request.url === "/" ? "index.html" : request.url);
   if (!fs.existsSync(file)) return response.writeHead(404).end();
   response.writeHead(200, { "content-type": types[path.extname(file)] ?? "" }).end(fs.readFileSync(file));
-}).listen(PORT, "127.0.0.1");
+}).listen(0, "127.0.0.1");
 
 // These have it draw canvases on a GPU, though one that's in software.
 const gpuFlags = [
@@ -146,7 +146,7 @@ async function openColumn() {
   await tab("Page.addScriptToEvaluateOnNewDocument", { source: `(${prepare})(${JSON.stringify(save)})` });
   await tab("Emulation.setDeviceMetricsOverride", { width: 900, height: 560, deviceScaleFactor: 1, mobile: false });
   await tab("Emulation.setEmulatedMedia", { features: [{ name: "prefers-reduced-motion", value: "reduce" }] });
-  await tab("Page.navigate", { url: `http://127.0.0.1:${PORT}/` });
+  await tab("Page.navigate", { url: `http://127.0.0.1:${server.address().port}/` });
   await until("the column", () => document.body?.innerText.includes("10.0 cm"));
   await point(400, 300);
 }
