@@ -202,5 +202,7 @@ try {
   browser.kill();
   await exited;
   server.close();
-  fs.rmSync(profile, { recursive: true, force: true, maxRetries: 10 });
+
+  // Chromium's helpers can outlive it for a moment, and write more files. rmSync would miss those.
+  await fs.promises.rm(profile, { recursive: true, force: true, maxRetries: 10 });
 }
