@@ -193,6 +193,40 @@ test "a flip that has no room says why, and works once the overhang is carved" {
   expect feet_of(tab) == [710.0]
 }
 
+test "a flip that has both obstacles names the overhang first, and then the mud on the wall" {
+  arm = List.filled_by(7, i => Placed { x: 785.0 + 10.0 * F64(i), height: 95.0 })
+  tab = open_with("Carve", shelf() + column(775.0) + arm)
+  tab.click("Flip")
+  expect tab.has_text(css("body"), "past the ledge's end")
+  expect not tab.has_text(css("body"), "stays on the wall")
+  click_at(tab, 850.0, 95.0)
+  expect figure(tab, "Set") == 19
+  tab.click("Flip")
+  wait(200ms)
+  expect tab.has_text(css("body"), "stays on the wall") and is_muddy(tab, 775.0, 445.0)
+  expect saved_places(tab) == places_of(shelf() + column(775.0) + arm[..6])
+}
+
+test "a held S calls the swallows once, and they finish their nest through a flip" {
+  set_time_limit(4m)
+  tab = open_with("Dribble", column(400.0))
+  tab.key_down("s")
+  for _ in 0..5 {
+    wait(400ms)
+    tab.key_repeat("s")
+    expect tab.is_visible("Shoo the swallows")
+  }
+
+  tab.key_up("s")
+  wait(8s)
+  tab.press("f")
+  expect tab.is_visible("Shoo the swallows")
+  wait(30s)
+  expect tab.is_visible("The nest is finished")
+  expect saved_places(tab)[..10] == places_of(column(520.0)) and is_muddy(tab, 520.0, 445.0)
+  expect (figure(tab, "Set"), figure(tab, "Units poured")) == (37, 12_960)
+}
+
 test "Flip works with no blobs left" {
   set_time_limit(2m)
   slab = List.filled_by(2000, i => Placed {

@@ -43,6 +43,25 @@ test "a blob's tilt is drawn, and is still there after it has been saved again" 
   expect is_muddy(tab, 406.0, 479.5) and not is_muddy(tab, 394.0, 479.5)
 }
 
+// The tool, the two sliders' values, and the tint's button if it's pressed.
+fn choices_of(tab: BrowserTab) -> List<Text> {
+  tab.texts(css(".tools [aria-pressed=true]"))
+    + [tab.value("Runniness"), tab.value("Pace")]
+    + tab.texts(css(".actions [aria-pressed=true]"))
+}
+
+test "a reload keeps the castle, but not the tool, the sliders or the tint" {
+  tab = open_with("Moisten", column(460.0))
+  tab.type("Runniness", "900")
+  tab.type("Pace", "12")
+  tab.click("Tint the wet")
+  expect choices_of(tab) == ["Moisten", "900", "12", "Tint the wet"]
+  tab.reload()
+  wait(200ms)
+  expect figure(tab, "Set") == 10 and is_muddy(tab, 460.0, 445.0)
+  expect choices_of(tab) == ["Dribble", "660", "7"]
+}
+
 test "clearing empties the ledge for good, unless it's undone" {
   tab = open_empty_ledge()
   expect tab.is_disabled("Clear")
@@ -61,6 +80,20 @@ test "clearing empties the ledge for good, unless it's undone" {
   tab.reload()
   wait(200ms)
   expect blob_count(tab) == 0
+}
+
+test "Undo is offered for ten seconds, and after that nothing brings the castle back" {
+  set_time_limit(2m)
+  tab = open_with("Clear", column(400.0))
+  point(tab, 200.0, 200.0)
+  tab.focus(css("canvas"))
+  wait(9s)
+  expect tab.is_visible("Undo")
+  wait(2s)
+  expect not tab.is_visible("Undo")
+  tab.press("z")
+  wait(200ms)
+  expect blob_count(tab) == 0 and tab.is_disabled("Clear")
 }
 
 // Clears a castle of 4 blobs at 400, and dribbles one of 8 blobs at 600.
@@ -173,6 +206,15 @@ test "the swallows wait to be called for someone who has asked for less motion" 
 
 test "a save whose water doesn't add up gives way to the first castle" {
   expect blob_count(open_ledge(`{"blobs":[],"water":{"poured":5}}`)) == 299
+}
+
+test "a save that can't be read is kept as it was, once the first castle is saved in its place" {
+  unreadable = `{"blobs":[],"water":{"poured":5}}`
+  tab = open_ledge(unreadable)
+  expect blob_count(tab) == 299
+  tab.press("t")
+  tab.reload()
+  expect tab.stored(:local, "castle.unread") == unreadable and saved_places(tab).size == 299
 }
 
 test "a save with one id twice, or a blob far inside the wall, gives way to the first castle" {

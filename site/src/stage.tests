@@ -2,6 +2,7 @@ import json
 import test_tabs { BrowserTab, becomes_true, css, open_blank_tab, wait }
 import ./player {
   blob_count, color, figure, hold, is_muddy, open_empty_ledge, open_ledge, pixels, point,
+  saved_places,
 }
 
 with test_tabs
@@ -55,6 +56,37 @@ test "the arrow keys move the hand, and the space bar dribbles" {
   expect is_dripping(tab)
   tab.key_up("space")
   expect not is_dripping(tab) and is_muddy(tab, 300.0, 485.0)
+}
+
+test "the pointer and Space make one stroke, which lasts until both are let go" {
+  tab = open_empty_ledge()
+  tab.type("Pace", "2")
+  point(tab, 400.0, 300.0)
+  tab.pointer_down()
+  wait(600ms)
+  tab.key_down("space")
+  wait(600ms)
+  tab.pointer_up()
+  expect blob_count(tab) == 3 and tab.is_disabled("Take back")
+  wait(1s)
+  expect blob_count(tab) == 5 and tab.is_disabled("Take back")
+  tab.key_up("space")
+  tab.click("Take back")
+  expect blob_count(tab) == 0 and tab.is_disabled("Take back")
+}
+
+test "Space drips nothing with Ctrl, Alt or Meta" {
+  tab = open_empty_ledge()
+  tab.focus(css("canvas"))
+  for keys in ["ctrl+space", "alt+space", "meta+space"] {
+    tab.press(keys)
+    wait(500ms)
+    expect blob_count(tab) == 0
+  }
+
+  tab.press("space")
+  wait(500ms)
+  expect blob_count(tab) == 1
 }
 
 test "each arrow key moves the hand its own way" {
@@ -212,6 +244,21 @@ test "a press on the ledge taps it there, and drips nothing" {
   expect is_ringing(tab, 250.0) and blob_count(tab) == 0
   wait(2s)
   expect not is_ringing(tab, 250.0)
+}
+
+test "a second finger taps the ledge where it touches, and the first one's stroke goes on" {
+  set_time_limit(2m)
+  tab = open_empty_ledge()
+  tab.finger_down(css("canvas"), pixels(tab, 600.0), pixels(tab, 300.0))
+  wait(500ms)
+  tab.finger_down(css("canvas"), pixels(tab, 250.0), pixels(tab, 520.0), finger: 2)
+  tab.finger_up(finger: 2)
+  expect is_ringing(tab, 250.0) and not is_ringing(tab, 460.0)
+  expect is_dripping(tab)
+  tab.finger_up()
+  expect saved_places(tab).all(at => at.x.is_near(600.0, 30.0))
+  tab.click("Take back")
+  expect blob_count(tab) == 0 and tab.is_disabled("Take back")
 }
 
 test "the button and the T key tap the middle of the ledge" {
