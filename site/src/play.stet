@@ -1,9 +1,8 @@
 // What the page knows, and how it changes from one frame to the next.
 import widgets/toasts
 import ./mud/hand { Hand, Pace }
-import ./mud/mirror { Obstacle }
 import ./mud/motion { ticks_a_second }
-import ./mud/pile { Pile, ticks_a_beat }
+import ./mud/pile { Obstacle, Pile, ticks_a_beat }
 import ./mud/stone { ledge_end, scene_height, scene_width, wall_face }
 import ./mud/strokes { Strokes, Tool }
 import ./mud/swallows { Swallows }
@@ -113,7 +112,7 @@ table notice_of(obstacle: Obstacle) -> Str {
 pub fn flip() {
   if not @can_flip { return }
   if not @strokes.flip(edit @pile) {
-    toasts.show(notice_of(mirror.find_obstacle(@pile.bodies) else panic("a flip needs only room")))
+    toasts.show(notice_of(pile.find_obstacle(@pile.bodies) else panic("a flip needs only room")))
     return
   }
 

@@ -1,23 +1,22 @@
 // All of the mud, with its water and its motion in step.
-import ./body { Body, largest_radius, smallest_radius }
+import ./body { Body, largest_radius, smallest_radius, touch_is_mutual }
 import ./footing
 import ./grips { Grip }
-import ./mirror { stays }
 import ./motion { Splat }
-import ./neighbors { Survey }
+import ./neighbors { Grid, Survey }
 import ../noise
 import ./path { passes_within }
 import ./shape { Shape }
-import ./stone { is_deep_in_stone, is_in_stone, scene_height }
+import ./stone { Stone, is_deep_in_stone, is_in_stone, scene_height }
 import ./tremor { Tremor }
 import ./trickle
 import ../vector { Vector }
 import ./water { Moisture, Runniness, Water, softens_at }
 
+part flip, proofs/flip, tools
+
 pub const most_blobs = 2000
 pub const pellet_radius = 5.4
-pub const carve_reach = 12.0
-pub const moisten_reach = 20.0
 
 // Water moves more slowly than mud does, ten times a second.
 pub const ticks_a_beat = 6
@@ -104,183 +103,6 @@ fn Pile.add(edit self, body: Body, units: Runniness) -> Bool {
   @water.pour(units)
   @next_id += 1
   true
-}
-
-// Removes the blobs along a path, and returns them. Whatever only they held up comes loose.
-pub fn Pile.carve(edit self, path: [Vector]) -> ignorable List<Body> {
-  // Just the blobs in reach go, and their water is drained.
-  claim identical(result, (old @bodies).filter(body => is_carved(body, path)))
-  claim @bodies.size == old @bodies.size - result.size
-  claim every was in old @bodies {
-    is_carved(was, path) != any now in @bodies { now.id == was.id }
-  }
-
-  claim @water.poured == old @water.poured and @water.evaporated == old @water.evaporated
-  claim if result.is_empty() { identical(self, old self) }
-
-  // The others keep their places and their water.
-  claim every j, now in @bodies {
-    any i, was in old @bodies {
-      footing.is_refooted(now, was) and @water.blobs[j] == (old @water).blobs[i]
-    }
-  }
-
-  // Firm mud comes loose only if neither the stone nor firm mud holds it any more.
-  claim every was in old @bodies {
-    every now in @bodies {
-      if now.id == was.id and was.footing == :firm { footing.is_kept(was, now, @bodies) }
-    }
-  }
-
-  carved = @bodies.filter(body => is_carved(body, path))
-  if carved.is_empty() { return carved }
-  for index in reverse 0..@bodies.size {
-    invariant every i in 0..index {
-      identical(@bodies[i], (old @bodies)[i]) and @water.blobs[i] == (old @water).blobs[i]
-    }
-
-    invariant @bodies.size
-      == old @bodies.size - (old @bodies)[index..].count(body => is_carved(body, path))
-    invariant every j, now in @bodies {
-      (j < index or not is_carved(now, path)) and any i, was in old @bodies {
-        identical(now, was) and @water.blobs[j] == (old @water).blobs[i]
-      }
-    }
-
-    invariant every was in old @bodies {
-      is_carved(was, path) or any now in @bodies { identical(now, was) }
-    }
-
-    if not is_carved(@bodies[index], path) { continue }
-    _ = @bodies.remove(index)
-    @water.spill(index)
-  }
-
-  footing.update(edit @bodies, @water.blobs, neighbors.survey(@bodies))
-  carved
-}
-
-fn is_carved(body: Body, path: [Vector]) -> Bool { passes_within(path, carve_reach, body.at) }
-
-// Gives a dose of water to the blobs round a point. Whatever only they held up comes loose if they
-// soften.
-pub fn Pile.moisten(edit self, point: Vector) {
-  // Just the blobs in reach get a dose, and only what they take is poured.
-  claim @bodies.size == old @bodies.size
-  claim every i, was in old @bodies {
-    if (was.at - point).length() <= moisten_reach and not was.is_trickling() {
-      @water.blobs[i].is_dosed((old @water).blobs[i])
-    } else {
-      @water.blobs[i] == (old @water).blobs[i]
-    }
-  }
-
-  claim @water.drained == old @water.drained and @water.evaporated == old @water.evaporated
-
-  // No blob moves.
-  claim every i, was in old @bodies { footing.is_refooted(@bodies[i], was) }
-  claim footing.has_stayed_put(old @bodies, @bodies)
-
-  if not @bodies.any(body => is_moistened(body, point)) { return }
-  for index, body in @bodies {
-    if is_moistened(body, point) { @water.moisten(index) }
-  }
-
-  footing.update(edit @bodies, @water.blobs, neighbors.survey(@bodies))
-}
-
-fn is_moistened(body: Body, point: Vector) -> Bool {
-  (body.at - point).length() <= moisten_reach and not body.is_trickling()
-}
-
-// Mirrors the mud about the middle of the ledge, apart from what only the wall holds. Returns false
-// if there's an obstacle.
-pub fn Pile.flip(edit self) -> Bool {
-  claim result == (old self).has_room_to_flip()
-  claim if result { @is_flip_of(old self) } else { identical(self, old self) }
-
-  // It buries no mud, and loosens none that the stone or firm mud holds in its new place.
-  claim every i, now in @bodies {
-    if result and is_deep_in_stone(now.at.x, now.at.y) { identical(now.at, (old @bodies)[i].at) }
-  }
-
-  claim every i, was in old @bodies {
-    if result and was.footing == :firm and footing.is_held(@bodies[i], @bodies) {
-      @bodies[i].footing == :firm
-    }
-  }
-
-  if mirror.find_obstacle(@bodies) is not none { return false }
-  is_staying = mirror.find_staying(@bodies)
-  var mirrored_ids = Set<Int>()
-  for index, body in @bodies {
-    if not is_staying[index] { mirrored_ids.add(body.id) }
-  }
-
-  for edit grip in @grips {
-    if mirrored_ids.has(grip.id) { grip.strain = grip.strain.mirrored() }
-  }
-
-  @bodies = List.filled_by(@bodies.size, i => if is_staying[i] {
-    @bodies[i]
-  } else {
-    @bodies[i].mirrored()
-  })
-
-  spec placed = @bodies
-  footing.update(edit @bodies, @water.blobs, neighbors.survey(@bodies))
-  prove every i, body in placed {
-    footing.is_held(@bodies[i], @bodies) == footing.is_held(body, @bodies)
-  }
-
-  true
-}
-
-pub spec fn Pile.has_room_to_flip(self) -> Bool {
-  not mirror.would_bury(@bodies) and not mirror.would_touch(@bodies)
-}
-
-pub spec fn Pile.is_flip_of(self, before: Pile) -> Bool {
-  identical(@water, before.water)
-    and @bodies.size == before.bodies.size
-    and every i, was in before.bodies { is_flipped(@bodies[i], was, stays(before.bodies, i)) }
-}
-
-// Only mud that has just become firm loses its speed.
-spec fn is_flipped(now: Body, was: Body, has_stayed: Bool) -> Bool {
-  velocity = if has_stayed { was.velocity } else { Vector { ..was.velocity, x: -was.velocity.x } }
-  (now.footing == :soft) == (was.footing == :soft) and identical(now, Body {
-    ..was,
-    at: if has_stayed { was.at } else { Vector { ..was.at, x: 920.0 - was.at.x } },
-    shape: if has_stayed { was.shape } else { Shape { ..was.shape, tilt: -was.shape.tilt } },
-    footing: now.footing,
-    velocity: if now.footing == :firm and was.footing != :firm { Vector {} } else { velocity },
-  })
-}
-
-// Say that each blob is joined to the stone, as in any castle that's standing. Then a flip leaves
-// room for the next, which brings each blob back with its water and its shape. Its place is the
-// same but for the rounding of one sum.
-pub proof fn flips_back(before: Pile, between: Pile, after: Pile) {
-  require between.is_flip_of(before) and after.is_flip_of(between) and before.has_room_to_flip()
-  require mirror.is_standing(before.bodies) and mirror.is_clear_cut(before.bodies)
-  require every was in before.bodies {
-    0.0 <= was.at.x <= 900.0 and not is_deep_in_stone(was.at.x, was.at.y)
-  }
-
-  claim between.has_room_to_flip()
-  claim identical(after.water, before.water) and after.bodies.size == before.bodies.size
-  claim every i, was in before.bodies { is_back(after.bodies[i], was) }
-
-  mirror.same_blobs_stay(before.bodies, between.bodies)
-}
-
-spec fn is_back(now: Body, was: Body) -> Bool {
-  (now.at.x - was.at.x).abs() <= 1e-12
-    and identical(
-      (now.id, now.at.y, now.radius, now.shape),
-      (was.id, was.at.y, was.radius, was.shape),
-    )
 }
 
 pub fn Pile.is_out_of_mud(self) -> Bool { @bodies.size >= most_blobs }
@@ -401,7 +223,7 @@ fn Pile.move(edit self) -> List<Splat> {
     if is_in_stone(@bodies[i].at) { is_in_stone(before.at) }
   }
 
-  grid = neighbors.Grid(@bodies)
+  grid = Grid(@bodies)
   @grips = grips.find(@bodies, @water.blobs, grid, @grips, @tremor.firmness())
   trickle.steer(edit @bodies, @water.blobs, grid, 1.0 / F64(motion.ticks_a_second))
   splats = motion.advance(edit @bodies, edit @grips, @tremor.sway())

@@ -1,12 +1,73 @@
-// Which blobs a flip leaves on the wall, and what can stand in the way of the others.
-import ./body { Body, touch_is_mutual }
-import ./neighbors { Grid }
-import ./stone { Stone, is_deep_in_stone }
+// Flip: what it does to the mud, which blobs it leaves on the wall, and what can stand in its way.
+part of pile
 
-part proofs/mirror
+// Mirrors the mud about the middle of the ledge, apart from what only the wall holds. Returns false
+// if there's an obstacle.
+pub fn Pile.flip(edit self) -> Bool {
+  claim result == (old self).has_room_to_flip()
+  claim if result { @is_flip_of(old self) } else { identical(self, old self) }
+
+  // It buries no mud, and loosens none that the stone or firm mud holds in its new place.
+  claim every i, now in @bodies {
+    if result and is_deep_in_stone(now.at.x, now.at.y) { identical(now.at, (old @bodies)[i].at) }
+  }
+
+  claim every i, was in old @bodies {
+    if result and was.footing == :firm and footing.is_held(@bodies[i], @bodies) {
+      @bodies[i].footing == :firm
+    }
+  }
+
+  if find_obstacle(@bodies) is not none { return false }
+  is_staying = find_staying(@bodies)
+  var mirrored_ids = Set<Int>()
+  for index, body in @bodies {
+    if not is_staying[index] { mirrored_ids.add(body.id) }
+  }
+
+  for edit grip in @grips {
+    if mirrored_ids.has(grip.id) { grip.strain = grip.strain.mirrored() }
+  }
+
+  @bodies = List.filled_by(@bodies.size, i => if is_staying[i] {
+    @bodies[i]
+  } else {
+    @bodies[i].mirrored()
+  })
+
+  spec placed = @bodies
+  footing.update(edit @bodies, @water.blobs, neighbors.survey(@bodies))
+  prove every i, body in placed {
+    footing.is_held(@bodies[i], @bodies) == footing.is_held(body, @bodies)
+  }
+
+  true
+}
+
+pub spec fn Pile.has_room_to_flip(self) -> Bool {
+  not would_bury(@bodies) and not would_touch(@bodies)
+}
+
+pub spec fn Pile.is_flip_of(self, before: Pile) -> Bool {
+  identical(@water, before.water)
+    and @bodies.size == before.bodies.size
+    and every i, was in before.bodies { is_flipped(@bodies[i], was, stays(before.bodies, i)) }
+}
+
+// Only mud that has just become firm loses its speed.
+spec fn is_flipped(now: Body, was: Body, has_stayed: Bool) -> Bool {
+  velocity = if has_stayed { was.velocity } else { Vector { ..was.velocity, x: -was.velocity.x } }
+  (now.footing == :soft) == (was.footing == :soft) and identical(now, Body {
+    ..was,
+    at: if has_stayed { was.at } else { Vector { ..was.at, x: 920.0 - was.at.x } },
+    shape: if has_stayed { was.shape } else { Shape { ..was.shape, tilt: -was.shape.tilt } },
+    footing: now.footing,
+    velocity: if now.footing == :firm and was.footing != :firm { Vector {} } else { velocity },
+  })
+}
 
 // A blob stays if a chain of neighbors joins it to the wall, and none joins it to the ledge.
-pub spec fn stays(bodies: [Body], index: Int) -> Bool {
+spec fn stays(bodies: [Body], index: Int) -> Bool {
   is_joined(bodies, index, :wall) and not is_joined(bodies, index, :ledge)
 }
 
@@ -32,7 +93,7 @@ fn is_on(body: Body, stone: Stone) -> Bool {
   body.touches_stone(stone) and (stone == :wall or body.mirrored().touches_stone(stone))
 }
 
-pub fn find_staying(bodies: [Body]) -> List<Bool> {
+fn find_staying(bodies: [Body]) -> List<Bool> {
   claim result.size == bodies.size
   claim every i, is_staying in result { is_staying == stays(bodies, i) }
 
@@ -83,13 +144,13 @@ fn find_joined(bodies: [Body], stone: Stone) -> List<Bool> {
 pub type Obstacle = stone | wall_mud
 
 // The wall is at 110 and the ledge ends at 810, so a blob at x goes to 920 - x.
-pub spec fn would_bury(bodies: [Body]) -> Bool {
+spec fn would_bury(bodies: [Body]) -> Bool {
   any i, body in bodies {
     not stays(bodies, i) and is_deep_in_stone(920.0 - body.at.x, body.at.y)
   }
 }
 
-pub spec fn would_touch(bodies: [Body]) -> Bool {
+spec fn would_touch(bodies: [Body]) -> Bool {
   any i, body in bodies {
     not stays(bodies, i)
       and any j, other in bodies { stays(bodies, j) and body.mirrored().is_neighbor_of(other) }

@@ -1,12 +1,38 @@
-// The steps to showing that a second flip leaves the same blobs on the wall as the first did.
-part of mirror
+// The proof that a second flip undoes the first. Most of it shows that the same blobs stay both
+// times.
+part of pile
 
-pub spec fn is_standing(bodies: [Body]) -> Bool {
+// Say that each blob is joined to the stone, as in any castle that's standing. Then a flip leaves
+// room for the next, which brings each blob back with its water and its shape. Its place is the
+// same but for the rounding of one sum.
+pub proof fn flips_back(before: Pile, between: Pile, after: Pile) {
+  require between.is_flip_of(before) and after.is_flip_of(between) and before.has_room_to_flip()
+  require is_standing(before.bodies) and is_clear_cut(before.bodies)
+  require every was in before.bodies {
+    0.0 <= was.at.x <= 900.0 and not is_deep_in_stone(was.at.x, was.at.y)
+  }
+
+  claim between.has_room_to_flip()
+  claim identical(after.water, before.water) and after.bodies.size == before.bodies.size
+  claim every i, was in before.bodies { is_back(after.bodies[i], was) }
+
+  same_blobs_stay(before.bodies, between.bodies)
+}
+
+spec fn is_back(now: Body, was: Body) -> Bool {
+  (now.at.x - was.at.x).abs() <= 1e-12
+    and identical(
+      (now.id, now.at.y, now.radius, now.shape),
+      (was.id, was.at.y, was.radius, was.shape),
+    )
+}
+
+spec fn is_standing(bodies: [Body]) -> Bool {
   every i in 0..bodies.size { is_joined(bodies, i, :wall) or is_joined(bodies, i, :ledge) }
 }
 
 // No gap is so nearly 3 mm that the rounding of a mirrored place decides whether it's a touch.
-pub spec fn is_clear_cut(bodies: [Body]) -> Bool {
+spec fn is_clear_cut(bodies: [Body]) -> Bool {
   every body in bodies {
     image = body.mirrored()
     is_on(image, :ledge) == is_on(body, :ledge) and every other in bodies {
@@ -16,7 +42,7 @@ pub spec fn is_clear_cut(bodies: [Body]) -> Bool {
   }
 }
 
-pub spec fn is_placed_by_flip(now: [Body], was: [Body]) -> Bool {
+spec fn is_placed_by_flip(now: [Body], was: [Body]) -> Bool {
   now.size == was.size and every i, body in was {
     at = if stays(was, i) { body.at } else { body.mirrored().at }
     identical((now[i].id, now[i].at, now[i].radius), (body.id, at, body.radius))
@@ -46,7 +72,7 @@ spec fn list_staying(bodies: [Body], end: Int) -> [Bool] {
   if end == 0 { [] } else { list_staying(bodies, end - 1) + [stays(bodies, end - 1)] }
 }
 
-pub proof fn same_blobs_stay(was: [Body], now: [Body]) {
+proof fn same_blobs_stay(was: [Body], now: [Body]) {
   require is_placed_by_flip(now, was) and not would_touch(was)
   require is_standing(was) and is_clear_cut(was)
   claim every i in 0..was.size { stays(now, i) == stays(was, i) }
