@@ -110,12 +110,12 @@ table notice_of(obstacle: Obstacle) -> Str {
 }
 
 pub fn flip() {
-  if not @can_flip { return }
-  if not @strokes.flip(edit @pile) {
-    toasts.show(notice_of(pile.find_obstacle(@pile.bodies) else panic("a flip needs only room")))
+  has_flipped = @strokes.flip(edit @pile) catch obstacle {
+    toasts.show(notice_of(obstacle))
     return
   }
 
+  if not has_flipped { return }
   @deeds += 1
   take_stock()
 }

@@ -72,3 +72,9 @@ pub fn save_of(blobs: [Placed]) -> Text {
 pub fn pile_of(blobs: [Placed]) -> Pile {
   (keepsake.from_text(save_of(blobs)) else panic("the save can't be read")).pile()
 }
+
+// Says whether the flip found room.
+pub fn try_to_flip(edit pile: Pile) -> Bool {
+  pile.flip() catch _ { return false }
+  true
+}

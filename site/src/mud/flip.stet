@@ -1,25 +1,29 @@
 // Flip: what it does to the mud, which blobs it leaves on the wall, and what can stand in its way.
 part of pile
 
-// Mirrors the mud about the middle of the ledge, apart from what only the wall holds. Returns false
-// if there's an obstacle.
-pub fn Pile.flip(edit self) -> Bool {
-  claim result == (old self).has_room_to_flip()
-  claim if result { @is_flip_of(old self) } else { identical(self, old self) }
+// A mirrored blob would be too deep in the stone for a save to keep it, or would touch mud that
+// stays, which a second flip couldn't then part it from.
+pub type Obstacle = stone | wall_mud
+
+// Mirrors the mud about the middle of the ledge, apart from what only the wall holds.
+pub fn Pile.flip(edit self) fails Obstacle {
+  claim succeeds == (old self).has_room_to_flip()
+  claim (fails :stone) == would_bury(old @bodies)
+  claim if succeeds { @is_flip_of(old self) } else { identical(self, old self) }
 
   // It buries no mud, and loosens none that the stone or firm mud holds in its new place.
   claim every i, now in @bodies {
-    if result and is_deep_in_stone(now.at.x, now.at.y) { identical(now.at, (old @bodies)[i].at) }
+    if succeeds and is_deep_in_stone(now.at.x, now.at.y) { identical(now.at, (old @bodies)[i].at) }
   }
 
   claim every i, was in old @bodies {
-    if result and was.footing == :firm and footing.is_held(@bodies[i], @bodies) {
+    if succeeds and was.footing == :firm and footing.is_held(@bodies[i], @bodies) {
       @bodies[i].footing == :firm
     }
   }
 
-  if find_obstacle(@bodies) is not none { return false }
   is_staying = find_staying(@bodies)
+  if find_obstacle(@bodies, is_staying) is some(obstacle) { fail obstacle }
   var mirrored_ids = Set<Int>()
   for index, body in @bodies {
     if not is_staying[index] { mirrored_ids.add(body.id) }
@@ -40,8 +44,6 @@ pub fn Pile.flip(edit self) -> Bool {
   prove every i, body in placed {
     footing.is_held(@bodies[i], @bodies) == footing.is_held(body, @bodies)
   }
-
-  true
 }
 
 pub spec fn Pile.has_room_to_flip(self) -> Bool {
@@ -139,10 +141,6 @@ fn find_joined(bodies: [Body], stone: Stone) -> List<Bool> {
   is_reached
 }
 
-// A mirrored blob would be too deep in the stone for a save to keep it, or would touch mud that
-// stays, which a second flip couldn't then part it from.
-pub type Obstacle = stone | wall_mud
-
 // The wall is at 110 and the ledge ends at 810, so a blob at x goes to 920 - x.
 spec fn would_bury(bodies: [Body]) -> Bool {
   any i, body in bodies {
@@ -157,11 +155,14 @@ spec fn would_touch(bodies: [Body]) -> Bool {
   }
 }
 
-pub fn find_obstacle(bodies: [Body]) -> Obstacle? {
+// If there are both, this gives the stone.
+fn find_obstacle(bodies: [Body], is_staying: [Bool]) -> Obstacle? {
+  proved require is_staying.size == bodies.size
+  proved require every i, is_so in is_staying { is_so == stays(bodies, i) }
   claim (result == some(:stone)) == would_bury(bodies)
   claim (result is none) == not (would_bury(bodies) or would_touch(bodies))
 
-  (is_staying, grid) = (find_staying(bodies), Grid(bodies))
+  grid = Grid(bodies)
   var obstacle: Obstacle? = none
   for index, body in bodies {
     invariant obstacle != some(:stone)

@@ -1,7 +1,7 @@
 // The wall is at 110 and the ledge's end at 810, so a flip takes a blob from x to 920 - x.
 import json
 import ./body { Body }
-import ./building { Placed, above_ledge, column, dribble, pile_of, rest, shelf }
+import ./building { Placed, above_ledge, column, dribble, pile_of, rest, shelf, try_to_flip }
 import ./keepsake { Keepsake }
 import ./pile { Pile, ticks_a_beat }
 import ./stone { is_deep_in_stone }
@@ -26,17 +26,17 @@ fn is_mirror_image(now: Body, was: Body, tolerance: F64) -> Bool {
 test "two columns change sides and stand still, and a second flip brings them back" {
   var pile = pile_of(column(210.0) + column(560.0)[..4])
   before = copy pile.bodies
-  expect pile.flip()
+  pile.flip()
   rest(edit pile, 2)
   expect pile.bodies == pile_of(column(710.0) + column(360.0)[..4]).bodies
-  expect pile.flip()
+  pile.flip()
   expect pile.bodies == before
 }
 
 test "a soft blob is flipped with its 900 units, and has set within five seconds" {
   var pile = pile_of([Placed { x: 310.0, height: 5.0, units: 900 }])
   before = tally_of(pile)
-  expect pile.flip()
+  pile.flip()
   expect pile.bodies[0].at == above_ledge(610.0, 5.0) and pile.bodies[0].footing == :soft
   expect pile.water.blobs[0].units == 900 and tally_of(pile) == before
   rest(edit pile, 5)
@@ -47,7 +47,7 @@ test "a falling blob lands on the other side, with all its water" {
   var pile = Pile()
   pile.drip(above_ledge(310.0, 400.0), Vector {}, 660)
   for _ in 0..each(0, 1, 30, 60) { _ = pile.tick() }
-  expect pile.flip()
+  pile.flip()
   while pile.tick().is_empty() { expect pile.water.blobs[0].units == 660 }
   expect pile.bodies[0].at.x == 610.0 and pile.water.blobs[0].units == 660
 }
@@ -73,7 +73,7 @@ test "mud that's trickling, slumping or falling goes on as the mirror image of w
   for _ in 0..4 {
     expect pile.ticks % ticks_a_beat == 0
     var flipped = copy pile
-    expect flipped.flip()
+    flipped.flip()
     for _ in 0..ticks_a_beat {
       expect flipped.water == pile.water
       for i, body in pile.bodies { expect is_mirror_image(flipped.bodies[i], body, 1e-6) }
@@ -90,7 +90,7 @@ fn bracket() -> List<Placed> {
 
 test "mud that only the wall holds stays, and mud that also stands on the ledge is mirrored" {
   var pile = pile_of(column(115.0) + bracket())
-  expect pile.flip()
+  pile.flip()
   rest(edit pile, 5)
   expect pile.bodies == pile_of(column(805.0) + bracket()).bodies
 }
@@ -99,10 +99,11 @@ test "a flip is refused just if a mirrored blob would be within 3 mm of one that
   (x, has_room) = each((770.0, true), (772.0, true), (772.01, false), (775.0, false))
   var pile = pile_of(shelf() + column(x))
   before = copy pile
-  expect pile.flip() == has_room
   if has_room {
+    pile.flip()
     expect pile.bodies == pile_of(shelf() + column(920.0 - x)).bodies
   } else {
+    expect pile.flip() fails :wall_mud
     expect pile == before
   }
 }
@@ -110,10 +111,11 @@ test "a flip is refused just if a mirrored blob would be within 3 mm of one that
 test "a shelf that touches a column is mirrored with it, and comes back a minute later" {
   var pile = pile_of(shelf() + column(145.0))
   before = copy pile.bodies
-  expect pile.flip()
+  pile.flip()
   rest(edit pile, 60)
   expect pile.bodies.map(body => body.at.x) == [805.0, 795.0, 785.0] + List.filled(10, 775.0)
-  expect pile.flip() and pile.bodies == before
+  pile.flip()
+  expect pile.bodies == before
 }
 
 test "soft mud joins a blob to the wall or the ledge, as set mud does" {
@@ -121,19 +123,22 @@ test "soft mud joins a blob to the wall or the ledge, as set mud does" {
   var blobs = if soft < 3 { shelf() } else { shelf() + column(145.0) }
   blobs[soft].units = 600
   var pile = pile_of(blobs)
-  expect pile.flip() and pile.bodies[2].at.x == tip_x
+  pile.flip()
+  expect pile.bodies[2].at.x == tip_x
 }
 
 test "mud that stays can reach past the ledge's end, without barring a flip" {
   var pile = pile_of(List.filled_by(75, i => Placed { x: 115.0 + 10.0 * F64(i), height: 200.0 }))
   before = copy pile.bodies
-  expect pile.flip() and pile.bodies == before
+  pile.flip()
+  expect pile.bodies == before
 }
 
 test "a blob that's in the wall, and out of reach of the ledge's foot, stays" {
   (x, flipped_x) = each((104.0, 816.0), (103.0, 103.0))
   var pile = pile_of([Placed { x, height: 5.0 }])
-  expect pile.flip() and pile.bodies[0].at.x == flipped_x and pile.bodies[0].footing == :firm
+  pile.flip()
+  expect pile.bodies[0].at.x == flipped_x and pile.bodies[0].footing == :firm
 }
 
 test "soft mud that's sagging on the wall goes on just as it would, even straight after a cut" {
@@ -142,7 +147,7 @@ test "soft mud that's sagging on the wall goes on just as it would, even straigh
   for _ in 0..8 { _ = pile.tick() }
   if each(false, true) { pile.carve([above_ledge(400.0, 95.0)]) }
   var flipped = copy pile
-  expect flipped.flip()
+  flipped.flip()
   first = pile.bodies.size - 3
   expect pile.bodies[first..].all(it => it.velocity.x != 0.0 and it.shape.tilt != 0.0)
   for _ in 0..30 {
@@ -157,9 +162,9 @@ test "two flips leave a dry castle as it was, with what hangs on the wall" {
   dribble(edit pile, each(130.0, 333.3, 700.0), 40, 600, 10)
   rest(edit pile, 30)
   before = copy pile.bodies
-  expect pile.flip()
+  pile.flip()
   rest(edit pile, each(0, 5))
-  expect pile.flip()
+  pile.flip()
   rest(edit pile, 1)
   for i, was in before {
     // The sum for a mirrored place is rounded in its last digit.
@@ -218,11 +223,11 @@ test "nothing in a dry castle falls after a flip, and another at any time gives 
 ) {
   var pile = castle_of(limbs)
   before = copy pile.bodies
-  has_flipped = pile.flip()
+  has_flipped = try_to_flip(edit pile)
   between = copy pile.bodies
   for _ in 0..ticks { _ = pile.tick() }
   expect pile.bodies == between and between.all(body => body.footing == :firm)
-  expect pile.flip() == has_flipped
+  expect try_to_flip(edit pile) == has_flipped
   rest(edit pile, 1)
   expect pile.bodies == before
 }
@@ -240,15 +245,17 @@ test "a flip is refused just if a save couldn't keep a blob where it would be" {
 
   var pile = pile_of(column(210.0) + [Placed { x, height }])
   before = copy pile
-  expect pile.flip() == has_room
   if has_room {
+    pile.flip()
     saved = keepsake.from_text(json.encode(Keepsake.of(pile))) else panic("the save can't be read")
     expect saved.pile().bodies[10].at == above_ledge(920.0 - x, height)
 
     // A falling blob that the flip has put in the wall is now mud that only the wall holds.
     back = if height == 100.0 { pile.bodies[10] } else { before.bodies[10] }
-    expect pile.flip() and pile.bodies == before.bodies[..10] + [back]
+    pile.flip()
+    expect pile.bodies == before.bodies[..10] + [back]
   } else {
+    expect pile.flip() fails :stone
     expect pile == before
   }
 }
@@ -260,7 +267,7 @@ test "firm mud that's flipped a little way into the wall stays there, and other 
 
   // It starts from rest, and set mud that isn't tumbling is firm as soon as it touches stone.
   for _ in 0..5 { _ = pile.tick() }
-  expect pile.flip()
+  pile.flip()
   rest(edit pile, 10)
   expect pile.bodies[10..13].map(body => body.at.x) == [105.0, 95.0, 85.0]
   expect pile.bodies[13].at.x > 110.0 and pile.bodies[13].footing == :firm
@@ -274,7 +281,8 @@ test "the swallows' nest stays through a flip, however far it has got, and they 
     birds.tick(edit pile)
     if pile.ticks % 50 != 0 { continue }
     nest = pile.bodies[10..].map(body => body.at)
-    expect pile.flip() and pile.bodies[10..].map(body => body.at) == nest
+    pile.flip()
+    expect pile.bodies[10..].map(body => body.at) == nest
   }
 
   expect swallows.is_nest_finished(pile) and pile.bodies.size == 37

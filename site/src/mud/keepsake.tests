@@ -1,4 +1,4 @@
-import ./building { above_ledge, dribble, rest }
+import ./building { above_ledge, dribble, rest, try_to_flip }
 import ./neighbors
 import ./water { Runniness, Units, sets_at }
 
@@ -62,7 +62,7 @@ test "any castle that has stopped moving and drying reads back the same, and sta
     pile.carve([above_ledge(x + F64(dx) / 6.0, F64(height) / 3.0)])
   }
 
-  if is_flipped { _ = pile.flip() }
+  if is_flipped { _ = try_to_flip(edit pile) }
   rest_until_dry(edit pile)
   var opened = (from_text(json.encode(Keepsake.of(pile))) else panic("it can't be read")).pile()
   for _ in 0..2 {

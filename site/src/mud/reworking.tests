@@ -2,7 +2,7 @@
 // and what's joined to the stone, since the claims share theirs with the code.
 import json
 import ./body { Body }
-import ./building { above_ledge, dribble, pile_of, rest, shelf }
+import ./building { above_ledge, dribble, pile_of, rest, shelf, try_to_flip }
 import ./keepsake { Keepsake }
 import ./pile { Pile }
 import ../vector { Vector }
@@ -99,7 +99,7 @@ fn check_flip(edit pile: Pile) {
     (id, if has_room and staying.all(it => it.id != id) { image_of(at) } else { at }, units)
   })
 
-  expect pile.flip() == has_room
+  expect try_to_flip(edit pile) == has_room
   expect blobs_of(pile) == expected
 }
 

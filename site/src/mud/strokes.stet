@@ -1,6 +1,6 @@
 // The stroke that the player is making, and the castles from before the earlier ones.
 import extra/undo { History }
-import ./pile { Pile }
+import ./pile { Obstacle, Pile }
 
 pub type Tool = dribble | carve | moisten
 
@@ -62,15 +62,20 @@ pub fn Strokes.end(edit self) {
 
 pub fn Strokes.can_flip(self, pile: Pile) -> Bool { @held is none and not pile.bodies.is_empty() }
 
-// A flip is a whole stroke, which is over at once.
-pub fn Strokes.flip(edit self, edit pile: Pile) -> Bool {
-  claim result == (old @held is none and old pile.bodies.size > 0 and (old pile).has_room_to_flip())
-  claim if result { pile.is_flip_of(old pile) and @held is none }
-  claim if not result { identical(pile, old pile) and identical(self, old self) }
+// A flip is a whole stroke, which is over at once. Returns false during a stroke, or with no mud.
+pub fn Strokes.flip(edit self, edit pile: Pile) -> Bool fails Obstacle {
+  spec is_offered = old @held is none and old pile.bodies.size > 0
+  claim fails == (is_offered and not (old pile).has_room_to_flip())
+  claim if succeeds { result == is_offered }
+  claim if succeeds and result {
+    pile.is_flip_of(old pile) and @held is none
+  } else {
+    identical(pile, old pile) and identical(self, old self)
+  }
 
   if not @can_flip(pile) { return false }
   before = copy pile
-  if not pile.flip() { return false }
+  pile.flip()
   @earlier.record(before)
   true
 }
