@@ -29,10 +29,7 @@ pub fn Pile.flip(edit self) fails Obstacle {
     if not is_staying[index] { mirrored_ids.add(body.id) }
   }
 
-  for edit grip in @grips {
-    if mirrored_ids.has(grip.id) { grip.strain = grip.strain.mirrored() }
-  }
-
+  @strains.mirror(mirrored_ids)
   @bodies = List.filled_by(@bodies.size, i => if is_staying[i] {
     @bodies[i]
   } else {

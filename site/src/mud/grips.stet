@@ -15,17 +15,38 @@ const surface_tension = 0.35 * gravity
 
 pub type Holder = blob(index: Int) | stone(Stone)
 
+// A grip lasts for one tick.
 pub data Grip {
   // The ids of the two things, by which the grip is known again at the next tick.
   key: Int,
-  // The gripped blob. Its index only holds until a blob is carved or spilled.
-  id: Int,
+  // The gripped blob.
   index: Int,
   holder: Holder,
-  strain: Vector,
-  is_new: Bool,
   most_strain: F64,
   viscosity: F64,
+  strain: Vector = Vector {},
+  is_new: Bool = true,
+}
+
+// All that's kept of the grips from one tick to the next. It knows a blob by its id, since an index
+// only holds until a blob is carved or spilled.
+pub type Strains { by_key: Map<Int, Strain> = Map() }
+data Strain { blob_id: Int, stretch: Vector }
+
+pub fn Strains.new() -> Strains { Strains {} }
+
+pub fn Strains.of(grips: [Grip], bodies: [Body]) -> Strains {
+  by_key = Map.of(grips, grip => {
+    (grip.key, Strain { blob_id: bodies[grip.index].id, stretch: grip.strain })
+  })
+
+  Strains { by_key }
+}
+
+pub fn Strains.mirror(edit self, blob_ids: Set<Int>) {
+  for _, edit strain in @by_key {
+    if blob_ids.has(strain.blob_id) { strain.stretch = strain.stretch.mirrored() }
+  }
 }
 
 // How many times its own weight a grip can bear. This is what makes wet mud run and damp mud stand.
@@ -40,26 +61,29 @@ pub fn find(
   bodies: [Body],
   wetness: [Moisture],
   grid: Grid,
-  before: [Grip],
+  strains: Strains,
   firmness: F64,
 ) -> List<Grip> {
-  strains = Map.of(before, grip => (grip.key, grip.strain))
   var grips = List<Grip>()
   for index, body in bodies {
     if body.footing == :firm { continue }
     strength = strength_of(body, wetness[index].units) * firmness
     for stone in Stone.all {
       if not body.touches_stone(stone) { continue }
-      key = -1 - (body.id * Stone.all.size + Int(stone))
-      grips.push(grip_of(key, body.id, index, :stone(stone), strains, strength))
+      grips.push(grip_of(stone_key(body.id, stone), index, :stone(stone), strength))
     }
 
     for other in grid.touching(bodies, body) {
       if not is_gripped_by(body, bodies[other]) { continue }
       weaker = min(strength, strength_of(bodies[other], wetness[other].units) * firmness)
-      key = pair_key(body.id, bodies[other].id)
-      grips.push(grip_of(key, body.id, index, :blob(other), strains, weaker))
+      grips.push(grip_of(pair_key(body.id, bodies[other].id), index, :blob(other), weaker))
     }
+  }
+
+  for edit grip in grips {
+    kept = strains.by_key.get(grip.key) else continue
+    grip.strain = kept.stretch
+    grip.is_new = false
   }
 
   grips
@@ -74,23 +98,15 @@ fn is_gripped_by(body: Body, other: Body) -> Bool {
   }
 }
 
+// Each pair has a key of its own, which is negative just if one of the two is stone.
+fn stone_key(id: Int, stone: Stone) -> Int { -1 - (id * Stone.all.size + Int(stone)) }
 fn pair_key(a: Int, b: Int) -> Int { max(a, b) * (max(a, b) - 1) / 2 + min(a, b) }
 
-fn grip_of(
-  key: Int,
-  id: Int,
-  index: Int,
-  holder: Holder,
-  strains: Map<Int, Vector>,
-  strength: F64,
-) -> Grip {
+fn grip_of(key: Int, index: Int, holder: Holder, strength: F64) -> Grip {
   Grip {
     key,
-    id,
     index,
     holder,
-    strain: strains.get(key) else Vector {},
-    is_new: not strains.has(key),
     most_strain: strength * gravity / springiness,
     viscosity: min(1.0 + 16.0 * strength, 36.0),
   }

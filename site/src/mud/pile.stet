@@ -1,7 +1,7 @@
 // All of the mud, with its water and its motion in step.
 import ./body { Body, largest_radius, smallest_radius, touch_is_mutual }
 import ./footing
-import ./grips { Grip }
+import ./grips { Strains }
 import ./motion { Splat }
 import ./neighbors { Grid, Survey }
 import ../noise
@@ -25,7 +25,7 @@ pub type Pile {
   pub readonly bodies: List<Body> = [],
   pub readonly water: Water = Water(),
   pub readonly ticks: Int = 0,
-  grips: List<Grip> = [],
+  strains: Strains = Strains(),
   next_id: Int = 0,
   pub readonly tremor: Tremor = Tremor(),
 }
@@ -224,9 +224,10 @@ fn Pile.move(edit self) -> List<Splat> {
   }
 
   grid = Grid(@bodies)
-  @grips = grips.find(@bodies, @water.blobs, grid, @grips, @tremor.firmness())
+  var holds = grips.find(@bodies, @water.blobs, grid, @strains, @tremor.firmness())
   trickle.steer(edit @bodies, @water.blobs, grid, 1.0 / F64(motion.ticks_a_second))
-  splats = motion.advance(edit @bodies, edit @grips, @tremor.sway())
+  splats = motion.advance(edit @bodies, edit holds, @tremor.sway())
+  @strains = Strains.of(holds, @bodies)
   proof footing.stays_grounded(old @bodies, @bodies)
   splats
 }
