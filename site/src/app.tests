@@ -1,6 +1,5 @@
-import json
 import test_tabs { becomes_true, css, open_blank_tab, wait }
-import ./mud/building { Placed }
+import ./mud/building { Placed, save_of, slab }
 import ./player {
   blob_count, color, figure, hold, is_muddy, open_empty_ledge, open_ledge, open_with, point,
 }
@@ -132,20 +131,9 @@ test "the hint says why the hand has stopped at the top of the picture, until it
   expect blob_count(tab) > 45 and tab.has_text(css(".hint"), "Go slowly")
 }
 
-// A save of dry blobs, in rows of sixty on the ledge.
-fn dry_slab(count: Int) -> Text {
-  blobs = List.filled_by(count, id => {
-    (x, y) = (200 + id % 60 * 10, 485 - id / 60 * 10)
-    json.fill(`{"id":?,"x":?,"y":?,"radius":5,"tilt":0,"flatness":1}`, id, x, y)
-  })
-
-  water = List.filled(count, `{"units":0,"is_set":true}`).join(",")
-  `{"blobs":[` + blobs.join(",") + `],"water":{"blobs":[` + water + "]}}"
-}
-
 test "the mud runs out at 2,000 blobs, and clearing the ledge brings it back" {
   set_time_limit(2m)
-  tab = open_ledge(dry_slab(1998))
+  tab = open_ledge(save_of(slab(1998, 200.0, 60)))
   expect tab.texts(css(".castle dd")) == ["34.0 cm", "0", "1,998", "2"]
   hold(tab, 400.0, 100.0, 2s)
   expect figure(tab, "Blobs left") == 0 and figure(tab, "Units poured") == 1320

@@ -1,6 +1,6 @@
 // The wall is at 110, so a column that's 100 mm from it is at 210, and at 710 after a flip.
 import test_tabs { BrowserTab, becomes_true, css, wait }
-import ./mud/building { Placed, column, pile_of, shelf }
+import ./mud/building { Placed, column, pile_of, shelf, slab }
 import ./player {
   castle_of, click_at, color, figure, is_muddy, open_beside, open_empty_ledge, open_with, point,
   saved_places,
@@ -229,12 +229,7 @@ test "a held S calls the swallows once, and they finish their nest through a fli
 
 test "Flip works with no blobs left" {
   set_time_limit(2m)
-  slab = List.filled_by(2000, i => Placed {
-    x: 150.0 + F64(i % 50 * 10),
-    height: 5.0 + F64(i / 50 * 10),
-  })
-
-  tab = open_with("Dribble", slab)
+  tab = open_with("Dribble", slab(2000, 150.0, 50))
   tab.click("Flip")
   expect feet_of(tab) == [310.0, 360.0, 560.0, 610.0, 710.0]
   expect castle_of(tab) == ["40.0 cm", "0", "2,000", "0"]

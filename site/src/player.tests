@@ -1,7 +1,6 @@
 // What a player does and sees, for the page tests. Places are in the scene's units.
 import test_tabs { BrowserTab, TestColor, css, open_blank_tab, open_tab, wait }
-import ./mud/building { Placed, save_of }
-import ./mud/keepsake
+import ./mud/building { Placed, pile_in, save_of }
 import ./mud/stone { ledge_top, scene_width }
 import ./vector { Vector }
 
@@ -15,6 +14,7 @@ pub fn open_ledge(saved: Str) -> BrowserTab {
   tab
 }
 
+// A save may leave out whatever is empty or zero.
 pub fn open_empty_ledge() -> BrowserTab { open_ledge(`{"blobs":[],"water":{}}`) }
 
 pub fn open_with(tool: Str, blobs: [Placed]) -> BrowserTab {
@@ -71,6 +71,5 @@ pub fn castle_of(tab: BrowserTab) -> List<Text> { tab.texts(css(".castle dd")) }
 
 // Where each blob is in the castle that was last saved.
 pub fn saved_places(tab: BrowserTab) -> List<Vector> {
-  text = tab.stored(:local, "castle") else panic("nothing has been saved")
-  (keepsake.from_text(text) else panic("the save can't be read")).pile().bodies.map(body => body.at)
+  pile_in(tab.stored(:local, "castle") else panic("nothing has been saved")).bodies.map(it => it.at)
 }

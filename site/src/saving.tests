@@ -1,7 +1,6 @@
-import json
 import random
 import test_tabs { BrowserTab, css, open_blank_tab, open_tab, wait }
-import ./mud/building { column }
+import ./mud/building { Placed, column, save_of }
 import ./player {
   blob_count, castle_of, click_at, figure, hold, is_muddy, open_beside, open_empty_ledge,
   open_ledge, open_with, point, saved_places,
@@ -30,11 +29,7 @@ test "mud that has dried since it was last poured is still dry after a reload" {
 }
 
 test "a blob's tilt is drawn, and is still there after it has been saved again" {
-  tab = open_ledge("""
-    \{"blobs":[\{"id":0,"x":400,"y":485,"radius":6,"tilt":-0.8,"flatness":1}],
-    "water":\{"blobs":[\{"units":0,"is_set":true}]}}
-    """)
-
+  tab = open_ledge(save_of([Placed { x: 400.0, height: 5.0, radius: 6.0, tilt: -0.8 }]))
   expect is_muddy(tab, 406.0, 479.5) and not is_muddy(tab, 394.0, 479.5)
   hold(tab, 600.0, 440.0, 0s)
   tab.reload()
@@ -218,19 +213,13 @@ test "a save that can't be read is kept as it was, once the first castle is save
 }
 
 test "a save with one id twice, or a blob far inside the wall, gives way to the first castle" {
-  (id, x, count) = each((1, 410, 2), (0, 410, 299), (1, 40, 299))
-  saved = """
-    \{"blobs":[\{"id":0,"x":400,"y":485,"radius":5,"tilt":0,"flatness":1},
-    \{"id":{id},"x":{x},"y":485,"radius":5,"tilt":0,"flatness":1}],
-    "water":\{"blobs":[\{"units":0,"is_set":true},\{"units":0,"is_set":true}]}}
-    """
-
+  (id, x, count) = each((1, 410.0, 2), (0, 410.0, 299), (1, 40.0, 299))
+  saved = save_of([Placed { x: 400.0, height: 5.0 }, Placed { x, height: 5.0, id }])
   expect blob_count(open_ledge(saved)) == count
 }
 
 test "a save that has no room to count more water doesn't stop the page" {
-  total = Int.max_value() - 800
-  tab = open_ledge(json.fill(`{"blobs":[],"water":{"poured":?,"drained":?}}`, total, total))
+  tab = open_ledge(save_of([], drained: Int.max_value() - 800))
   before = blob_count(tab)
   hold(tab, 300.0, 400.0, 500ms)
   wait(200ms)
@@ -238,17 +227,12 @@ test "a save that has no room to count more water doesn't stop the page" {
 }
 
 test "a save with a hundred blobs on one spot gives way to the first castle" {
-  blobs = List.filled_by(100, id => {
-    json.fill(`{"id":?,"x":400,"y":485,"radius":5,"tilt":0,"flatness":1}`, id)
-  })
-
-  water = List.filled(100, `{"units":0,"is_set":true}`).join(",")
-  tab = open_ledge(`{"blobs":[` + blobs.join(",") + `],"water":{"blobs":[` + water + "]}}")
+  tab = open_ledge(save_of(List.filled(100, Placed { x: 400.0, height: 5.0 })))
   expect blob_count(tab) == 299
 }
 
 test "a save's mud can be cleared, even if it says that no water was poured" {
-  tab = open_ledge(blob_at_600.replace("480", "0"))
+  tab = open_ledge(save_of([Placed { x: 600.0, height: 5.0, radius: 6.0 }]))
   expect blob_count(tab) == 1
   tab.click("Clear")
   expect blob_count(tab) == 0
@@ -333,10 +317,7 @@ fn miss_a_save(tab: BrowserTab, saved: Str) {
   tab.show()
 }
 
-const blob_at_600 = """
-  \{"blobs":[\{"id":0,"x":600,"y":485,"radius":6,"tilt":0,"flatness":1}],
-  "water":\{"blobs":[\{"units":0,"is_set":true}],"poured":480,"drained":480}}
-  """
+const blob_at_600 = save_of([Placed { x: 600.0, height: 5.0, radius: 6.0 }], drained: 480)
 
 test "a tab that was frozen while its mud dried doesn't save over a newer castle" {
   tab = open_empty_ledge()

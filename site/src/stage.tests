@@ -1,7 +1,7 @@
-import json
 import test_tabs { BrowserTab, becomes_true, css, open_blank_tab, wait }
+import ./mud/building { Placed }
 import ./player {
-  blob_count, color, figure, hold, is_muddy, open_empty_ledge, open_ledge, pixels, point,
+  blob_count, color, figure, hold, is_muddy, open_empty_ledge, open_with, pixels, point,
   saved_places,
 }
 
@@ -108,15 +108,6 @@ test "each arrow key moves the hand its own way" {
   expect color(tab, x + 24.0, y - 72.0).r > 200 and color(tab, 424.0, 178.0).r < 120
 }
 
-// A save of one dry blob.
-fn blob_at(x: Int, y: Int) -> Text {
-  json.fill(
-    `{"blobs":[{"id":0,"x":?,"y":?,"radius":5,"tilt":0,"flatness":1}],"water":{"blobs":[{"units":0,"is_set":true}]}}`,
-    x,
-    y,
-  )
-}
-
 // Holds an arrow key, and says whether the tint reads a blob on the way.
 fn reads_a_blob(tab: BrowserTab, key: Str) -> Bool {
   tab.focus(css("canvas"))
@@ -125,8 +116,7 @@ fn reads_a_blob(tab: BrowserTab, key: Str) -> Bool {
 }
 
 test "the arrow keys can read a blob that's lying on the ledge" {
-  tab = open_ledge(blob_at(370, 485))
-  tab.click("Tint the wet")
+  tab = open_with("Tint the wet", [Placed { x: 370.0, height: 5.0 }])
   expect reads_a_blob(tab, "down")
 }
 
@@ -139,8 +129,7 @@ test "the arrow keys can read a blob beyond the hand's reach on any side, and a 
     (115, 485, 200.0, 485.0, "left"),
   )
 
-  tab = open_ledge(blob_at(x, y))
-  tab.click("Tint the wet")
+  tab = open_with("Tint the wet", [Placed { x: F64(x), height: 490.0 - F64(y) }])
   point(tab, from_x, from_y)
   expect reads_a_blob(tab, key)
   tab.key_up(key)

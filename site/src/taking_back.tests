@@ -1,4 +1,4 @@
-import test_tabs { BrowserTab, css, wait }
+import test_tabs { css, wait }
 import ./mud/building { Placed, column }
 import ./player {
   blob_count, castle_of, click_at, figure, hold, is_muddy, open_beside, open_empty_ledge, open_with,

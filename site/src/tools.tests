@@ -1,5 +1,5 @@
 import test_tabs { BrowserTab, becomes_true, css, open_blank_tab, wait }
-import ./mud/building { Placed, arch, column, save_of }
+import ./mud/building { Placed, arch, column, save_of, slab }
 import ./player {
   blob_count, castle_of, click_at, color, figure, hold, is_muddy, open_empty_ledge, open_with,
   pixels, point,
@@ -88,12 +88,7 @@ test "a carved blob's water is drained at that moment" {
 
 test "both tools work with no blobs left, and carving one lets just one more be dribbled" {
   set_time_limit(2m)
-  slab = List.filled_by(1999, i => Placed {
-    x: 150.0 + F64(i % 55 * 10),
-    height: 5.0 + F64(i / 55 * 10),
-  })
-
-  tab = open_with("Moisten", slab + [Placed { x: 780.0, height: 5.0 }])
+  tab = open_with("Moisten", slab(1999, 150.0, 55) + [Placed { x: 780.0, height: 5.0 }])
   click_at(tab, 780.0, 5.0)
   expect (figure(tab, "Blobs left"), figure(tab, "Units poured")) == (0, 80)
   tab.click("Carve")

@@ -1,7 +1,5 @@
-import json
 import ./body { Body }
-import ./building { Placed, above_ledge, arch, column, pile_of, rest }
-import ./keepsake { Keepsake }
+import ./building { Placed, above_ledge, arch, column, pile_of, read_back, rest, slab }
 import ./neighbors
 import ./pile { Pile }
 import ./stone { ledge_top, wall_face }
@@ -74,20 +72,13 @@ test "a falling piece that's carved through goes on as two" {
     == List.filled(3, body.Footing.loose(0)) + List.filled(4, body.Footing.loose(3))
 }
 
-// Dry blobs packed in rows of fifty, from 200 to 700 along the ledge.
-fn slab(count: Int) -> Pile {
-  pile_of(List.filled_by(count, i => {
-    Placed { x: 200.0 + F64(i % 50 * 10 + i / 50 % 2 * 5), height: 5.0 + 8.66 * F64(i / 50) }
-  }))
-}
-
 fn cut_level(edit pile: Pile, height: F64, from: F64, to: F64) {
   pile.carve([above_ledge(from, height), above_ledge(to, height)])
 }
 
 test "a heavy piece that's dropped on a stump again and again never crushes it, or spoils the save" {
   set_time_limit(2m)
-  var pile = slab(2000)
+  var pile = pile_of(slab(2000, 200.0, 50, is_packed: true))
   for _ in 0..4 {
     for height in [5.0, 23.0] {
       cut_level(edit pile, height, 100.0, 425.0)
@@ -98,13 +89,13 @@ test "a heavy piece that's dropped on a stump again and again never crushes it, 
     rest(edit pile, 2)
     grid = neighbors.Grid(pile.bodies)
     expect pile.bodies.all(body => grid.touching(pile.bodies, body).size <= 12)
-    expect keepsake.from_text(json.encode(Keepsake.of(pile))) is not none
+    expect read_back(pile).water == pile.water
   }
 }
 
 test "a heavy piece that lands on its corner doesn't sink into the ledge" {
   set_time_limit(2m)
-  var pile = slab(2000)
+  var pile = pile_of(slab(2000, 200.0, 50, is_packed: true))
   for step in 0..8 {
     pile.carve([
       above_ledge(190.0, 100.0 - 20.0 * F64(step)),

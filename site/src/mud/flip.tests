@@ -1,8 +1,8 @@
 // The wall is at 110 and the ledge's end at 810, so a flip takes a blob from x to 920 - x.
-import json
 import ./body { Body }
-import ./building { Placed, above_ledge, column, dribble, pile_of, rest, shelf, try_to_flip }
-import ./keepsake { Keepsake }
+import ./building {
+  Placed, above_ledge, column, dribble, pile_of, read_back, rest, shelf, try_to_flip,
+}
 import ./pile { Pile, ticks_a_beat }
 import ./stone { is_deep_in_stone }
 import ./swallows { Swallows }
@@ -83,16 +83,11 @@ test "mud that's trickling, slumping or falling goes on as the mirror image of w
   }
 }
 
-// Three dry blobs that stick out from the wall, 200 mm above the ledge.
-fn bracket() -> List<Placed> {
-  List.filled_by(3, i => Placed { x: 115.0 + 10.0 * F64(i), height: 200.0 })
-}
-
 test "mud that only the wall holds stays, and mud that also stands on the ledge is mirrored" {
-  var pile = pile_of(column(115.0) + bracket())
+  var pile = pile_of(column(115.0) + shelf(height: 200.0))
   pile.flip()
   rest(edit pile, 5)
-  expect pile.bodies == pile_of(column(805.0) + bracket()).bodies
+  expect pile.bodies == pile_of(column(805.0) + shelf(height: 200.0)).bodies
 }
 
 test "a flip is refused just if a mirrored blob would be within 3 mm of one that stays" {
@@ -158,7 +153,7 @@ test "soft mud that's sagging on the wall goes on just as it would, even straigh
 }
 
 test "two flips leave a dry castle as it was, with what hangs on the wall" {
-  var pile = pile_of(bracket())
+  var pile = pile_of(shelf(height: 200.0))
   dribble(edit pile, each(130.0, 333.3, 700.0), 40, 600, 10)
   rest(edit pile, 30)
   before = copy pile.bodies
@@ -247,8 +242,7 @@ test "a flip is refused just if a save couldn't keep a blob where it would be" {
   before = copy pile
   if has_room {
     pile.flip()
-    saved = keepsake.from_text(json.encode(Keepsake.of(pile))) else panic("the save can't be read")
-    expect saved.pile().bodies[10].at == above_ledge(920.0 - x, height)
+    expect read_back(pile).bodies[10].at == above_ledge(920.0 - x, height)
 
     // A falling blob that the flip has put in the wall is now mud that only the wall holds.
     back = if height == 100.0 { pile.bodies[10] } else { before.bodies[10] }

@@ -1,6 +1,4 @@
-import json
-import ./building { rest, tallness }
-import ./keepsake { Keepsake }
+import ./building { read_back, rest, tallness }
 import ./stone { Stone }
 
 fn hold(edit hand: Hand, edit pile: Pile, ticks: Int, pace: Pace, units: Runniness = 660) {
@@ -129,7 +127,7 @@ test "whatever is built can be saved, dries out, and stands clear of the stone" 
     hand.aim_at(Vector { x: 100.0 + 3.0 * F64(stroke.x), y: 490.0 - F64(stroke.y) })
     hold(edit hand, edit pile, 2 * ticks_a_second, stroke.pace, units: stroke.units)
     if stroke.taps { pile.tap() }
-    expect keepsake.from_text(json.encode(Keepsake.of(pile))) is not none
+    expect read_back(pile).water == pile.water
   }
 
   // A buried blob keeps a few units for good, since a difference of one can't be shared.

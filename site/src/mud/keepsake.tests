@@ -1,4 +1,6 @@
-import ./building { above_ledge, dribble, rest, try_to_flip }
+import ./building {
+  Placed, above_ledge, dribble, pile_of, read_back, rest, save_of, slab, try_to_flip,
+}
 import ./neighbors
 import ./water { Runniness, Units, sets_at }
 
@@ -6,7 +8,7 @@ test "a castle reads back with the same water, and its set mud still firm" {
   var pile = Pile()
   dribble(edit pile, 450.0, 80, 700, 5)
   rest(edit pile, 1)
-  var restored = json.decode<Keepsake>(json.encode(Keepsake.of(pile))).pile()
+  var restored = read_back(pile)
   expect restored.water == pile.water and 0 < pile.water.soft_count() < 80
   for i, body in pile.bodies {
     expect restored.bodies[i].at == body.at
@@ -27,7 +29,7 @@ test "each blob reads back with its own id, size, tilt and flatness" {
   expect pile.bodies.any(body => body.shape.tilt < -0.5)
   expect pile.bodies.any(body => body.shape.tilt > 0.5)
 
-  restored = json.decode<Keepsake>(json.encode(Keepsake.of(pile))).pile()
+  restored = read_back(pile)
   for i, body in pile.bodies {
     again = restored.bodies[i]
     expect again.id == body.id and again.radius == body.radius
@@ -64,13 +66,14 @@ test "any castle that has stopped moving and drying reads back the same, and sta
 
   if is_flipped { _ = try_to_flip(edit pile) }
   rest_until_dry(edit pile)
-  var opened = (from_text(json.encode(Keepsake.of(pile))) else panic("it can't be read")).pile()
+  var opened = read_back(pile)
   for _ in 0..2 {
     expect blobs_of(opened) == blobs_of(pile) and opened.water == pile.water
     rest(edit opened, 1)
   }
 }
 
+// This one is spelled out, since the tests below damage its text.
 const one_blob = """
   \{"blobs":[\{"id":0,"x":300,"y":485,"radius":5,"tilt":0,"flatness":1}],
   "water":\{"blobs":[\{"units":100,"is_set":true}],"poured":600,"drained":200,"evaporated":300}}
@@ -106,45 +109,28 @@ test "a save is read if its blob is anywhere that play could leave one" {
   expect from_text(one_blob.replace(`"x":300,"y":485`, place)) is not none
 }
 
-// A save of dry blobs with these ids, in a row on the ledge.
-fn row_of(ids: [Int]) -> Text {
-  blobs = List.filled_by(ids.size, i => {
-    json.fill(`{"id":?,"x":?,"y":485,"radius":5,"tilt":0,"flatness":1}`, ids[i], 200 + 10 * i)
-  })
-
-  water = List.filled(ids.size, `{"units":0,"is_set":true}`).join(",")
-  `{"blobs":[` + blobs.join(",") + `],"water":{"blobs":[` + water + "]}}"
+// Dry blobs with these ids, in a row on the ledge.
+fn row_of(ids: [Int]) -> List<Placed> {
+  List.filled_by(ids.size, i => Placed { x: 200.0 + 10.0 * F64(i), height: 5.0, id: ids[i] })
 }
 
 test "a save is read just if no two of its blobs have the same id" {
   (a, b, c) = (each(0..3), each(0..3), each(0..3))
-  is_read = from_text(row_of([a, b, c])) is not none
+  is_read = from_text(save_of(row_of([a, b, c]))) is not none
   expect is_read == (a != b and b != c and a != c)
 }
 
 test "a castle whose save has the very last id can be built on, and saved again" {
-  var pile = json.decode<Keepsake>(row_of([99_999_999, 5])).pile()
+  var pile = pile_of(row_of([99_999_999, 5]))
   dribble(edit pile, 205.0, 3, 600, 20)
-  expect json.decode<Keepsake>(json.encode(Keepsake.of(pile))).pile().bodies.size == 5
+  expect read_back(pile).bodies.size == 5
 }
 
 test "a castle's save can be read, wherever a blob has got to" (x: i16, y: i16, is_near: Bool) {
   var pile = Pile()
   at = Vector { x: F64(x), y: F64(y) }
   pile.drip(if is_near { Vector { x: 400.0, y: 520.0 } + at / 100.0 } else { at }, Vector {}, 600)
-  expect json.decode<Keepsake>(json.encode(Keepsake.of(pile))).water == pile.water
-}
-
-// Blobs in rows of sixteen, which are this far apart both ways.
-fn heap(count: Int, spacing: F64, units: Units, drained: Int) -> Text {
-  blobs = List.filled_by(count, id => {
-    (x, y) = (300.0 + spacing * F64(id % 16), 485.0 - spacing * F64(id / 16))
-    json.fill(`{"id":?,"x":?,"y":?,"radius":5,"tilt":0,"flatness":1}`, id, x, y)
-  })
-
-  water = List.filled(count, json.fill(`{"units":?,"is_set":?}`, units, units <= sets_at))
-  totals = `"poured":` + "{i128(drained) + count * units}," + `"drained":` + "{drained}"
-  `{"blobs":[` + blobs.join(",") + `],"water":{"blobs":[` + water.join(",") + "]," + totals + "}}"
+  expect read_back(pile).water == pile.water
 }
 
 test "any save that's read can be played on, with little work for each blob" (
@@ -159,7 +145,10 @@ test "any save that's read can be played on, with little work for each blob" (
     if is_near_top { Int.max_value() - Int(count) * units - drained } else { drained },
   )
 
-  save = from_text(heap(count, apart, units, total)) else {
+  heap = slab(count, 300.0, 16, spacing: apart)
+    .map(it => { Placed { ..it, units, is_set: units <= sets_at } })
+
+  save = from_text(save_of(heap, drained: total)) else {
     // Mud isn't this tight even under a tower, and nobody pours this much in a lifetime.
     expect apart < 6.0 or total > 100_000_000_000_000
     return

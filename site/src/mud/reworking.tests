@@ -1,9 +1,7 @@
 // Rough games with all three tools, and with Flip. These have their own sums for what's in reach
 // and what's joined to the stone, since the claims share theirs with the code.
-import json
 import ./body { Body }
-import ./building { above_ledge, dribble, pile_of, rest, shelf, try_to_flip }
-import ./keepsake { Keepsake }
+import ./building { above_ledge, dribble, pile_of, read_back, rest, shelf, try_to_flip }
 import ./pile { Pile }
 import ../vector { Vector }
 
@@ -134,7 +132,7 @@ test "however a castle is reworked, just what's in reach changes, and nothing is
 
     expect is_all_joined_to_stone(pile.bodies.filter(body => body.footing == :firm))
     for _ in 0..turn.ticks { _ = pile.tick() }
-    expect keepsake.from_text(json.encode(Keepsake.of(pile))) is not none
+    expect read_back(pile).water == pile.water
   }
 
   for _ in 0..60 {
