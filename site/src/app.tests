@@ -1,15 +1,16 @@
 import test_tabs { becomes_true, css, open_blank_tab, wait }
 import ./mud/building { Placed, save_of, slab }
 import ./player {
-  blob_count, color, figure, hold, is_muddy, open_empty_ledge, open_ledge, open_with, point,
+  blob_count, castle_figures, color, figure, hold, is_muddy, open_empty_ledge, open_ledge,
+  open_with, point, water_figures,
 }
 
 with test_tabs
 
 test "an empty ledge has nothing to count" {
   tab = open_empty_ledge()
-  expect tab.texts(css(".castle dd")) == ["0.0 cm", "0", "0", "2,000"]
-  expect tab.texts(css(".ledger dd")) == ["0", "0", "0", "0"]
+  expect castle_figures(tab) == ["0.0 cm", "0", "0", "2,000"]
+  expect water_figures(tab) == ["0", "0", "0", "0"]
 }
 
 test "a click drops one blob, which is soft at first and then sets where it landed" {
@@ -17,12 +18,12 @@ test "a click drops one blob, which is soft at first and then sets where it land
   expect not is_muddy(tab, 400.0, 485.0)
   hold(tab, 400.0, 400.0, 0s)
   wait(800ms)
-  expect tab.texts(css(".castle dd")) == ["0.0 cm", "1", "0", "1,999"]
+  expect castle_figures(tab) == ["0.0 cm", "1", "0", "1,999"]
   wait(2s)
   expect (figure(tab, "Soft"), figure(tab, "Set")) == (0, 1) and is_muddy(tab, 400.0, 485.0)
 
   // The first blob's radius is 5.05 mm, and it sticks 0.45 mm short of the stone.
-  expect tab.texts(css(".castle dd"))[0] == "1.1 cm"
+  expect castle_figures(tab)[0] == "1.1 cm"
 }
 
 test "the sliders set how wet each blob is and how many fall, and all the water is accounted for" {
@@ -46,7 +47,7 @@ test "mud that misses the ledge is all drained" {
   tab = open_empty_ledge()
   hold(tab, 860.0, 400.0, 0s)
   wait(2s)
-  expect tab.texts(css(".ledger dd")) == ["0", "660", "0", "660"] and blob_count(tab) == 0
+  expect water_figures(tab) == ["0", "660", "0", "660"] and blob_count(tab) == 0
 }
 
 test "the tint shows a blob in blue until it sets, and reads its water" {
@@ -92,7 +93,7 @@ test "the swallows can be called and shooed, and their finished nest has chicks 
   wait(35s)
   expect tab.is_disabled("The nest is finished") and is_muddy(tab, 150.0, 112.0)
   expect color(tab, 142.0, 86.0) != sky
-  expect tab.texts(css(".castle dd")) == ["0.0 cm", "0", "27", "1,973"]
+  expect castle_figures(tab) == ["0.0 cm", "0", "27", "1,973"]
 }
 
 test "the hint follows the building" {
@@ -134,7 +135,7 @@ test "the hint says why the hand has stopped at the top of the picture, until it
 test "the mud runs out at 2,000 blobs, and clearing the ledge brings it back" {
   set_time_limit(2m)
   tab = open_ledge(save_of(slab(1998, 200.0, 60)))
-  expect tab.texts(css(".castle dd")) == ["34.0 cm", "0", "1,998", "2"]
+  expect castle_figures(tab) == ["34.0 cm", "0", "1,998", "2"]
   hold(tab, 400.0, 100.0, 2s)
   expect figure(tab, "Blobs left") == 0 and figure(tab, "Units poured") == 1320
   expect tab.has_text(css(".hint"), "That's all the mud") and tab.is_disabled("Call the swallows")

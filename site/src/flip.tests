@@ -2,8 +2,8 @@
 import test_tabs { BrowserTab, becomes_true, css, wait }
 import ./mud/building { Placed, column, pile_of, shelf, slab }
 import ./player {
-  castle_of, click_at, color, figure, is_muddy, open_beside, open_empty_ledge, open_with, point,
-  saved_places,
+  all_figures, castle_figures, click_at, color, figure, is_muddy, open_beside, open_empty_ledge,
+  open_with, point, saved_places,
 }
 import ./vector { Vector }
 
@@ -23,7 +23,7 @@ test "the button or F mirrors two columns with any tool chosen, and a second fli
     wait(1s)
     expect feet_of(tab) == [tall, short].sorted()
     expect is_muddy(tab, tall, 395.0) and not is_muddy(tab, short, 395.0)
-    expect castle_of(tab) == ["10.0 cm", "0", "14", "1,986"]
+    expect castle_figures(tab) == ["10.0 cm", "0", "14", "1,986"]
   }
 }
 
@@ -41,11 +41,11 @@ test "an arm is carved where it is now, and not where it was" {
 
 test "a soft blob is flipped with its water, and then sets" {
   tab = open_with("Tint the wet", [Placed { x: 310.0, height: 5.0, units: 1000 }])
-  (figures, units) = (tab.texts(css("aside dd")), figure(tab, "In the mud"))
+  (figures, units) = (all_figures(tab), figure(tab, "In the mud"))
   tab.click("Flip")
   point(tab, 610.0, 485.0)
   expect tab.texts(css("output")) == ["This blob: {units} units, soft"]
-  expect tab.texts(css("aside dd")) == figures
+  expect all_figures(tab) == figures
   expect becomes_true(5s, () => figure(tab, "Set") == 1)
 }
 
@@ -232,5 +232,5 @@ test "Flip works with no blobs left" {
   tab = open_with("Dribble", slab(2000, 150.0, 50))
   tab.click("Flip")
   expect feet_of(tab) == [310.0, 360.0, 560.0, 610.0, 710.0]
-  expect castle_of(tab) == ["40.0 cm", "0", "2,000", "0"]
+  expect castle_figures(tab) == ["40.0 cm", "0", "2,000", "0"]
 }

@@ -56,18 +56,24 @@ pub fn is_muddy(tab: BrowserTab, x: F64, y: F64) -> Bool {
   seen.r > seen.b + 22
 }
 
+// Tallest, Soft, Set and Blobs left.
+pub fn castle_figures(tab: BrowserTab) -> List<Text> { tab.texts(css(".castle dd")) }
+
+// In the mud, Drained, Evaporated and Units poured.
+pub fn water_figures(tab: BrowserTab) -> List<Text> { tab.texts(css(".ledger dd")) }
+
+pub fn all_figures(tab: BrowserTab) -> List<Text> { tab.texts(css("aside dd")) }
+
 // The whole number that the page shows beside this label.
 pub fn figure(tab: BrowserTab, label: Str) -> Int {
   row = tab.texts(css("aside dt")).find(label) else panic("no figure is labeled {label}")
-  tab.texts(css("aside dd"))[row].replace(",", "").to_int() else panic("{label} isn't a number")
+  all_figures(tab)[row].replace(",", "").to_int() else panic("{label} isn't a number")
 }
 
 pub fn blob_count(tab: BrowserTab) -> Int { figure(tab, "Soft") + figure(tab, "Set") }
 
 // Presses and lets go at once, at a height above the ledge.
 pub fn click_at(tab: BrowserTab, x: F64, height: F64) { hold(tab, x, ledge_top - height, 0s) }
-
-pub fn castle_of(tab: BrowserTab) -> List<Text> { tab.texts(css(".castle dd")) }
 
 // Where each blob is in the castle that was last saved.
 pub fn saved_places(tab: BrowserTab) -> List<Vector> {

@@ -2,8 +2,8 @@ import random
 import test_tabs { BrowserTab, css, open_blank_tab, open_tab, wait }
 import ./mud/building { Placed, column, save_of }
 import ./player {
-  blob_count, castle_of, click_at, figure, hold, is_muddy, open_beside, open_empty_ledge,
-  open_ledge, open_with, point, saved_places,
+  all_figures, blob_count, castle_figures, click_at, figure, hold, is_muddy, open_beside,
+  open_empty_ledge, open_ledge, open_with, point, saved_places, water_figures,
 }
 
 with test_tabs
@@ -64,7 +64,7 @@ test "clearing empties the ledge for good, unless it's undone" {
   wait(600ms)
   tab.click("Clear")
   wait(200ms)
-  expect tab.texts(css(".ledger dd")) == ["0", "0", "0", "0"] and not is_muddy(tab, 400.0, 485.0)
+  expect water_figures(tab) == ["0", "0", "0", "0"] and not is_muddy(tab, 400.0, 485.0)
 
   tab.click("Undo")
   wait(200ms)
@@ -404,10 +404,10 @@ test "whatever has happened, a castle that has dried is just the same after a re
   wait(12s)
   expect figure(tab, "In the mud") == 0
   tab.set_storage_full(false)
-  figures = tab.texts(css("aside dd"))
+  figures = all_figures(tab)
   tab.reload()
   wait(200ms)
-  expect tab.texts(css("aside dd")) == figures
+  expect all_figures(tab) == figures
 }
 
 test "dry mud that's carved in a stroke that's still held is saved, though no water has changed" {
@@ -429,9 +429,9 @@ test "a dry piece that has fallen doesn't fall again after a reload" {
   tab = open_with("Carve", column(460.0))
   click_at(tab, 460.0, 45.0)
   wait(1s)
-  landed = castle_of(tab)
+  landed = castle_figures(tab)
   tab.reload()
-  expect castle_of(tab) == landed and landed[0] != "3.0 cm"
+  expect castle_figures(tab) == landed and landed[0] != "3.0 cm"
 }
 
 test "a window that only watches leaves the other's strokes to be taken back, and sees that too" {
@@ -440,11 +440,11 @@ test "a window that only watches leaves the other's strokes to be taken back, an
   second = open_beside()
   hold(first, 460.0, 445.0, 100ms)
   wait(12s)
-  expect second.texts(css("aside dd")) == first.texts(css("aside dd"))
+  expect all_figures(second) == all_figures(first)
   expect second.is_disabled("Take back")
   first.click("Take back")
   wait(200ms)
-  expect castle_of(second) == ["10.0 cm", "0", "10", "1,990"]
+  expect castle_figures(second) == ["10.0 cm", "0", "10", "1,990"]
     and figure(second, "Units poured") == 0
 }
 
@@ -483,12 +483,12 @@ test "a carved spire that's only just holding together is the same after a reloa
   tab.press("c")
   click_at(tab, 372.0, 35.0)
   wait(10s)
-  (figures, places) = (castle_of(tab), saved_places(tab))
+  (figures, places) = (castle_figures(tab), saved_places(tab))
   expect figures[0] == "12.2 cm"
   tab.reload()
   tab.set_frame_rate(10)
   wait(15s)
-  expect castle_of(tab) == figures
+  expect castle_figures(tab) == figures
 
   // A tap has the castle saved again, and moves no firm mud.
   tab.press("t")
@@ -500,10 +500,10 @@ test "a window that's opened on a spire that has stopped drying leaves it and it
   first = open_empty_ledge()
   build_spire(first, 6200ms, 20s)
   wait(45s)
-  figures = first.texts(css("aside dd"))
+  figures = all_figures(first)
   expect figure(first, "In the mud") == 53 and first.is_enabled("Take back")
   second = open_beside()
   wait(10s)
-  expect first.texts(css("aside dd")) == figures and second.texts(css("aside dd")) == figures
+  expect all_figures(first) == figures and all_figures(second) == figures
   expect first.is_enabled("Take back")
 }

@@ -1,8 +1,8 @@
-import test_tabs { css, wait }
+import test_tabs { wait }
 import ./mud/building { Placed, column }
 import ./player {
-  blob_count, castle_of, click_at, figure, hold, is_muddy, open_beside, open_empty_ledge, open_with,
-  point,
+  all_figures, blob_count, castle_figures, click_at, figure, hold, is_muddy, open_beside,
+  open_empty_ledge, open_with, point,
 }
 
 with test_tabs
@@ -16,9 +16,9 @@ test "Take back stands a fallen column up again, and that's saved at once" {
   wait(2s)
   expect not is_muddy(tab, 460.0, 395.0)
   each(tab.click("Take back"), tab.press("z"))
-  expect castle_of(tab) == whole_column and tab.is_disabled("Take back")
+  expect castle_figures(tab) == whole_column and tab.is_disabled("Take back")
   other = open_beside()
-  expect castle_of(other) == whole_column and is_muddy(tab, 460.0, 395.0)
+  expect castle_figures(other) == whole_column and is_muddy(tab, 460.0, 395.0)
 }
 
 test "each stroke of each tool is taken back in turn, with its water" {
@@ -26,15 +26,15 @@ test "each stroke of each tool is taken back in turn, with its water" {
   var figures = List<List<Text>>()
   for (tool, height) in [("Moisten", 95.0), ("Dribble", 200.0), ("Carve", 100.0)] {
     tab.click(tool)
-    figures.push(tab.texts(css("aside dd")))
+    figures.push(all_figures(tab))
     hold(tab, 460.0, 490.0 - height, 300ms)
     wait(1s)
   }
 
   for expected in figures.reversed() {
-    expect tab.texts(css("aside dd")) != expected
+    expect all_figures(tab) != expected
     tab.click("Take back")
-    expect tab.texts(css("aside dd")) == expected
+    expect all_figures(tab) == expected
   }
 }
 
@@ -42,11 +42,11 @@ test "strokes that changed nothing are skipped" {
   tab = open_empty_ledge()
   click_at(tab, 400.0, 50.0)
   wait(10s)
-  figures = tab.texts(css("aside dd"))
+  figures = all_figures(tab)
   for tool in ["Moisten", "Carve"] {
     tab.click(tool)
     hold(tab, 600.0, 200.0, 1s)
-    expect tab.texts(css("aside dd")) == figures
+    expect all_figures(tab) == figures
   }
 
   tab.click("Take back")

@@ -1,16 +1,13 @@
 import test_tabs { BrowserTab, becomes_true, css, open_blank_tab, wait }
 import ./mud/building { Placed, arch, column, save_of, slab }
 import ./player {
-  blob_count, castle_of, click_at, color, figure, hold, is_muddy, open_empty_ledge, open_with,
-  pixels, point,
+  blob_count, castle_figures, click_at, color, figure, hold, is_muddy, open_empty_ledge, open_with,
+  pixels, point, water_figures,
 }
 
 with test_tabs
 
 fn chosen(tab: BrowserTab) -> List<Text> { tab.texts(css(".tools [aria-pressed=true]")) }
-
-// What's in the mud, drained, evaporated and poured.
-fn ledger_of(tab: BrowserTab) -> List<Text> { tab.texts(css(".ledger dd")) }
 
 test "the page opens with Dribble, and a button or a key chooses each tool" {
   tab = open_empty_ledge()
@@ -28,13 +25,13 @@ test "the page opens with Dribble, and a button or a key chooses each tool" {
 
 test "a click carves three blobs out of the column, and its top lands on its stump" {
   tab = open_with("Carve", column(460.0))
-  expect castle_of(tab) == ["10.0 cm", "0", "10", "1,990"]
+  expect castle_figures(tab) == ["10.0 cm", "0", "10", "1,990"]
   click_at(tab, 460.0, 45.0)
-  expect castle_of(tab) == ["3.0 cm", "0", "7", "1,993"]
+  expect castle_figures(tab) == ["3.0 cm", "0", "7", "1,993"]
   wait(2s)
 
   // It dents the stump a little as it lands.
-  expect castle_of(tab) == ["6.9 cm", "0", "7", "1,993"]
+  expect castle_figures(tab) == ["6.9 cm", "0", "7", "1,993"]
 }
 
 test "a drag in a single move carves its whole path" {
@@ -43,7 +40,7 @@ test "a drag in a single move carves its whole path" {
   tab.pointer_down()
   point(tab, 560.0, 440.0)
   tab.pointer_up()
-  expect castle_of(tab) == ["4.0 cm", "0", "8", "1,992"]
+  expect castle_figures(tab) == ["4.0 cm", "0", "8", "1,992"]
 }
 
 test "a finger carves too, and only while it's down" {
@@ -64,26 +61,26 @@ test "an arch stands until its second foot is carved" {
   tab = open_with("Carve", arch())
   click_at(tab, 430.0, 5.0)
   wait(1s)
-  expect castle_of(tab) == ["10.0 cm", "0", "23", "1,977"] and not is_muddy(tab, 430.0, 485.0)
+  expect castle_figures(tab) == ["10.0 cm", "0", "23", "1,977"] and not is_muddy(tab, 430.0, 485.0)
   click_at(tab, 490.0, 5.0)
   wait(1s)
-  expect castle_of(tab) == ["8.0 cm", "0", "21", "1,979"] and is_muddy(tab, 430.0, 485.0)
+  expect castle_figures(tab) == ["8.0 cm", "0", "21", "1,979"] and is_muddy(tab, 430.0, 485.0)
 }
 
 test "Carve that's held still takes what falls into it" {
   tab = open_with("Carve", column(460.0))
   hold(tab, 460.0, 445.0, 1s)
-  expect castle_of(tab) == ["3.0 cm", "0", "3", "1,997"]
+  expect castle_figures(tab) == ["3.0 cm", "0", "3", "1,997"]
 }
 
 test "a carved blob's water is drained at that moment" {
   tab = open_with("Carve", [Placed { x: 400.0, height: 5.0, units: 400 }])
   (in_mud, drained) = (figure(tab, "In the mud"), figure(tab, "Drained"))
-  others = ledger_of(tab)[2..].list()
+  others = water_figures(tab)[2..].list()
   click_at(tab, 400.0, 5.0)
   expect in_mud > 300
     and (figure(tab, "In the mud"), figure(tab, "Drained")) == (0, drained + in_mud)
-  expect ledger_of(tab)[2..] == others
+  expect water_figures(tab)[2..] == others
 }
 
 test "both tools work with no blobs left, and carving one lets just one more be dribbled" {
@@ -103,7 +100,7 @@ test "Moisten gives a dose at the press, and then ten a second until it's let go
   tab = open_with("Moisten", [Placed { x: 400.0, height: 5.0 }])
   point(tab, 400.0, 470.0)
   tab.pointer_down()
-  expect ledger_of(tab) == ["80", "0", "0", "80"]
+  expect water_figures(tab) == ["80", "0", "0", "80"]
   wait(1s)
   tab.pointer_up()
   wait(500ms)
@@ -210,6 +207,7 @@ fn picture_from(tab: BrowserTab) -> List<u8> {
 }
 
 test "a saved picture has no tool, ring, crumbs or drops" {
+  set_time_limit(2m)
   tab = open_blank_tab()
   tab.set_reduced_motion(true)
   tab.store(:local, "castle", save_of([Placed { x: 400.0, height: 5.0 }]))

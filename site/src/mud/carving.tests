@@ -2,8 +2,7 @@ import ./body { Body }
 import ./building { Placed, above_ledge, arch, column, pile_of, read_back, rest, slab }
 import ./neighbors
 import ./pile { Pile }
-import ./stone { ledge_top, wall_face }
-import ./swallows { Swallows }
+import ./stone { ledge_top }
 import ./tally { tally_of }
 import ../vector { Vector }
 
@@ -122,32 +121,4 @@ test "a carved blob's water is drained, whether it was set, soft or trickling" {
   pile.carve([above_ledge(305.0, 8.0)])
   water = pile.water
   expect (water.in_mud(), water.drained, water.evaporated, water.poured) == (70, 1800, 0, 1870)
-}
-
-fn call_swallows(edit pile: Pile) {
-  var birds = Swallows()
-  birds.call()
-  for _ in 0..45 * 60 {
-    _ = pile.tick()
-    birds.tick(edit pile)
-  }
-}
-
-test "the swallows repair their nest, wherever it's carved" {
-  set_time_limit(2m)
-  var nested = Pile()
-  call_swallows(edit nested)
-  for body in nested.bodies {
-    // The second cut parts the whole nest from the wall.
-    for path in [
-      List.filled(1, body.at),
-      [body.at, Vector { x: wall_face + 5.0, y: 100.0 }, Vector { x: wall_face + 5.0, y: 160.0 }],
-    ] {
-      var pile = copy nested
-      pile.carve(path)
-      expect not swallows.is_nest_finished(pile)
-      call_swallows(edit pile)
-      expect swallows.is_nest_finished(pile)
-    }
-  }
 }

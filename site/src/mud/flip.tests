@@ -194,7 +194,7 @@ table Step   | x: F64 | height: F64 {
 data Limb { site: Site, shift: i8, steps: [Step; 9], length: u8 }
 
 // Dry mud that's standing still, in any shape that a save can hold.
-fn castle_of(limbs: [Limb]) -> Pile {
+fn dry_castle(limbs: [Limb]) -> Pile {
   var blobs = List<Placed>()
   for limb in limbs {
     var (x, height) = (limb.site.x + F64(limb.shift % 8), limb.site.height)
@@ -216,7 +216,7 @@ test "nothing in a dry castle falls after a flip, and another at any time gives 
   limbs: [Limb; 3],
   ticks: u8,
 ) {
-  var pile = castle_of(limbs)
+  var pile = dry_castle(limbs)
   before = copy pile.bodies
   has_flipped = try_to_flip(edit pile)
   between = copy pile.bodies

@@ -46,7 +46,7 @@ fn rest_until_dry(edit pile: Pile) {
 }
 
 // All that there is to see of each blob, or to go on from once it's still.
-fn blobs_of(pile: Pile) -> List<Body> {
+fn still_bodies(pile: Pile) -> List<Body> {
   pile.bodies.map(it => Body { ..it, trickle_left: 0.0, shape: Shape { ..it.shape, wobble: 0.0 } })
 }
 
@@ -68,7 +68,7 @@ test "any castle that has stopped moving and drying reads back the same, and sta
   rest_until_dry(edit pile)
   var opened = read_back(pile)
   for _ in 0..2 {
-    expect blobs_of(opened) == blobs_of(pile) and opened.water == pile.water
+    expect still_bodies(opened) == still_bodies(pile) and opened.water == pile.water
     rest(edit opened, 1)
   }
 }

@@ -39,14 +39,14 @@ fn is_all_joined_to_stone(bodies: [Body]) -> Bool {
 }
 
 // Each blob's id, place and water.
-fn blobs_of(pile: Pile) -> List<(Int, Vector, Int)> {
+fn inventory_of(pile: Pile) -> List<(Int, Vector, Int)> {
   List.filled_by(pile.bodies.size, i => {
     (pile.bodies[i].id, pile.bodies[i].at, Int(pile.water.blobs[i].units))
   })
 }
 
 fn check_carve(edit pile: Pile, from: Vector, to: Vector) {
-  (before, drained) = (blobs_of(pile), pile.water.drained)
+  (before, drained) = (inventory_of(pile), pile.water.drained)
   carved = pile.carve([from, to]).map(body => body.id)
   left = before.filter(((id, at, _)) => {
     // At 12 mm to the last digit, it's rounding that decides, and the two sums round differently.
@@ -54,7 +54,7 @@ fn check_carve(edit pile: Pile, from: Vector, to: Vector) {
     if away.is_near(12.0, 1e-9) { not carved.has(id) } else { away > 12.0 }
   })
 
-  expect blobs_of(pile) == left
+  expect inventory_of(pile) == left
   expect pile.water.drained - drained == before.sum(blob => blob.2) - left.sum(blob => blob.2)
 }
 
@@ -68,7 +68,7 @@ test "a slanting cut that passes exactly 12 mm from a blob changes nothing else"
 }
 
 fn check_dose(edit pile: Pile, point: Vector) {
-  var expected = blobs_of(pile), poured = pile.water.poured
+  var expected = inventory_of(pile), poured = pile.water.poured
   for i, body in pile.bodies {
     if distance(body.at, point) > 20.0 or body.is_trickling() { continue }
     poured += min(80, 1000 - expected[i].2)
@@ -76,7 +76,7 @@ fn check_dose(edit pile: Pile, point: Vector) {
   }
 
   pile.moisten(point)
-  expect blobs_of(pile) == expected and pile.water.poured == poured
+  expect inventory_of(pile) == expected and pile.water.poured == poured
 }
 
 fn image_of(at: Vector) -> Vector { Vector { x: 920.0 - at.x, y: at.y } }
@@ -93,12 +93,12 @@ fn check_flip(edit pile: Pile) {
       and staying.all(it => distance(it.at, image_of(body.at)) >= it.radius + body.radius + 3.0)
   })
 
-  expected = blobs_of(pile).map(((id, at, units)) => {
+  expected = inventory_of(pile).map(((id, at, units)) => {
     (id, if has_room and staying.all(it => it.id != id) { image_of(at) } else { at }, units)
   })
 
   expect try_to_flip(edit pile) == has_room
-  expect blobs_of(pile) == expected
+  expect inventory_of(pile) == expected
 }
 
 type Move = dribble | cut(dx: i8, dy: i8) | moisten | flip

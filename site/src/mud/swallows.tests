@@ -40,3 +40,24 @@ test "they build round mud that's in the way, and don't go on for ever" (x: u8, 
   fly(edit swallows, edit pile, 45)
   expect not swallows.are_building and pile.bodies.all(body => body.at.y < 200.0)
 }
+
+test "the swallows repair their nest, wherever it's carved" {
+  set_time_limit(2m)
+  var builders = Swallows(), nested = Pile()
+  builders.call()
+  fly(edit builders, edit nested, 45)
+  for body in nested.bodies {
+    // The second cut parts the whole nest from the wall.
+    for path in [
+      List.filled(1, body.at),
+      [body.at, Vector { x: wall_face + 5.0, y: 100.0 }, Vector { x: wall_face + 5.0, y: 160.0 }],
+    ] {
+      var menders = Swallows(), pile = copy nested
+      pile.carve(path)
+      expect not is_nest_finished(pile)
+      menders.call()
+      fly(edit menders, edit pile, 45)
+      expect is_nest_finished(pile)
+    }
+  }
+}
