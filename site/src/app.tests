@@ -1,5 +1,5 @@
 import test_tabs { becomes_true, css, open_blank_tab, wait }
-import ./mud/building { Placed, save_of, slab }
+import ./mud/helpers { Placed, save_of, slab }
 import ./player {
   blob_count, castle_figures, color, figure, hold, is_muddy, open_empty_ledge, open_ledge,
   open_with, point, water_figures,

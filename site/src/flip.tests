@@ -1,6 +1,6 @@
 // The wall is at 110, so a column that's 100 mm from it is at 210, and at 710 after a flip.
 import test_tabs { BrowserTab, becomes_true, css, wait }
-import ./mud/building { Placed, column, pile_of, shelf, slab }
+import ./mud/helpers { Placed, column, pile_of, shelf, slab }
 import ./player {
   all_figures, castle_figures, click_at, color, figure, is_muddy, open_beside, open_empty_ledge,
   open_with, point, saved_places,

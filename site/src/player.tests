@@ -1,6 +1,6 @@
 // What a player does and sees, for the page tests. Places are in the scene's units.
 import test_tabs { BrowserTab, TestColor, css, open_blank_tab, open_tab, wait }
-import ./mud/building { Placed, pile_in, save_of }
+import ./mud/helpers { Placed, pile_in, save_of }
 import ./mud/stone { ledge_top, scene_width }
 import ./vector { Vector }
 

@@ -1,6 +1,6 @@
 import random
 import test_tabs { BrowserTab, css, open_blank_tab, open_tab, wait }
-import ./mud/building { Placed, column, save_of }
+import ./mud/helpers { Placed, column, save_of }
 import ./player {
   all_figures, blob_count, castle_figures, click_at, figure, hold, is_muddy, open_beside,
   open_empty_ledge, open_ledge, open_with, point, saved_places, water_figures,

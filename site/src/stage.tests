@@ -1,5 +1,5 @@
 import test_tabs { BrowserTab, becomes_true, css, open_blank_tab, wait }
-import ./mud/building { Placed }
+import ./mud/helpers { Placed }
 import ./player {
   blob_count, color, figure, hold, is_muddy, open_empty_ledge, open_with, pixels, point,
   saved_places,

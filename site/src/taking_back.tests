@@ -1,5 +1,5 @@
 import test_tabs { wait }
-import ./mud/building { Placed, column }
+import ./mud/helpers { Placed, column }
 import ./player {
   all_figures, blob_count, castle_figures, click_at, figure, hold, is_muddy, open_beside,
   open_empty_ledge, open_with, point,

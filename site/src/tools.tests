@@ -1,5 +1,5 @@
 import test_tabs { BrowserTab, becomes_true, css, open_blank_tab, wait }
-import ./mud/building { Placed, arch, column, save_of, slab }
+import ./mud/helpers { Placed, arch, column, save_of, slab }
 import ./player {
   blob_count, castle_figures, click_at, color, figure, hold, is_muddy, open_empty_ledge, open_with,
   pixels, point, water_figures,

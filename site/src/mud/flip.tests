@@ -1,6 +1,6 @@
 // The wall is at 110 and the ledge's end at 810, so a flip takes a blob from x to 920 - x.
 import ./body { Body }
-import ./building {
+import ./helpers {
   Placed, above_ledge, column, dribble, pile_of, read_back, rest, shelf, try_to_flip,
 }
 import ./pile { Pile, ticks_a_beat }

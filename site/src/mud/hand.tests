@@ -1,4 +1,4 @@
-import ./building { read_back, rest, tallness }
+import ./helpers { read_back, rest, tallness }
 import ./stone { Stone }
 
 fn hold(edit hand: Hand, edit pile: Pile, ticks: Int, pace: Pace, units: Runniness = 660) {

@@ -1,4 +1,4 @@
-import ./building {
+import ./helpers {
   Placed, above_ledge, dribble, pile_of, read_back, rest, save_of, slab, try_to_flip,
 }
 import ./neighbors

@@ -1,6 +1,7 @@
-// Heavy pieces that fall on the stone, and on the soft mud that's lying there.
-import ./building { Placed, column, pile_of, rest }
+// Heavy pieces that fall on the stone, and on the mud that's lying there.
 import ./body { Body }
+import ./helpers { Placed, above_ledge, column, pile_of, read_back, rest, slab }
+import ./neighbors
 import ./pile { Pile }
 import ./stone { ledge_top }
 import ../vector { Vector }
@@ -80,5 +81,44 @@ test "a piece that the stone stops dead keeps its shape" (block: Block, spot: Sp
     for i, body in pile.bodies {
       expect (body.at - pile.bodies[0].at).length().is_near((before[i] - before[0]).length(), 0.01)
     }
+  }
+}
+
+fn cut_level(edit pile: Pile, height: F64, from: F64, to: F64) {
+  pile.carve([above_ledge(from, height), above_ledge(to, height)])
+}
+
+test "a heavy piece that's dropped on a stump again and again never crushes it, or spoils the save" {
+  set_time_limit(2m)
+  var pile = pile_of(slab(2000, 200.0, 50, is_packed: true))
+  for _ in 0..4 {
+    for height in [5.0, 23.0] {
+      cut_level(edit pile, height, 100.0, 425.0)
+      cut_level(edit pile, height, 475.0, 900.0)
+    }
+
+    cut_level(edit pile, 40.0, 100.0, 900.0)
+    rest(edit pile, 2)
+    grid = neighbors.Grid(pile.bodies)
+    expect pile.bodies.all(body => grid.touching(pile.bodies, body).size <= 12)
+    expect read_back(pile).water == pile.water
+  }
+}
+
+test "a heavy piece that lands on its corner doesn't sink into the ledge" {
+  set_time_limit(2m)
+  var pile = pile_of(slab(2000, 200.0, 50, is_packed: true))
+  for step in 0..8 {
+    pile.carve([
+      above_ledge(190.0, 100.0 - 20.0 * F64(step)),
+      above_ledge(710.0, 260.0 - 20.0 * F64(step)),
+    ])
+  }
+
+  for step in 0..6 { cut_level(edit pile, 5.0 + 20.0 * F64(step), 300.0, 900.0) }
+  cut_level(edit pile, 5.0, 100.0, 900.0)
+  for _ in 0..180 {
+    _ = pile.tick()
+    expect pile.bodies.all(body => body.at.y < ledge_top or body.at.x > 810.0)
   }
 }

@@ -1,4 +1,4 @@
-import ./building { Placed, above_ledge, column, pile_of, rest }
+import ./helpers { Placed, above_ledge, column, pile_of, rest }
 import ./pile { Pile }
 import ../vector { Vector }
 

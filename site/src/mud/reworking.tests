@@ -1,7 +1,7 @@
 // Rough games with all three tools, and with Flip. These have their own sums for what's in reach
 // and what's joined to the stone, since the claims share theirs with the code.
 import ./body { Body }
-import ./building { above_ledge, dribble, pile_of, read_back, rest, shelf, try_to_flip }
+import ./helpers { above_ledge, dribble, pile_of, read_back, rest, shelf, try_to_flip }
 import ./pile { Pile }
 import ../vector { Vector }
 

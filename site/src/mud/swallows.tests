@@ -1,4 +1,4 @@
-import ./building { rest }
+import ./helpers { rest }
 
 fn fly(edit swallows: Swallows, edit pile: Pile, seconds: Int) {
   for _ in 0..seconds * 60 {

@@ -1,4 +1,4 @@
-import ../mud/building { dribble, rest }
+import ../mud/helpers { dribble, rest }
 import ../vector { Vector }
 
 // This is long enough for a whole wobble, there and back.

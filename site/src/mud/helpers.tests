@@ -1,4 +1,4 @@
-// Ways for tests to build with mud, and to measure what they've built.
+// Helpers, and no tests: ways to build with mud, to save it, and to measure what's been built.
 import json
 import ./keepsake { Keepsake }
 import ./motion { ticks_a_second }

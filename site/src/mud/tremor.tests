@@ -1,8 +1,46 @@
-// Taps at any rhythm, on mud that has no reason to go one way more than the other.
-import ./building { Placed, above_ledge, pile_of }
+// What taps do to the mud.
+import ./helpers { Placed, above_ledge, dribble, pile_of, rest, tallness }
 import ./pile { Pile }
+import ../vector { Vector }
 
-// The ticks from each tap to the next, over and over.
+fn tap_five_times(edit pile: Pile) {
+  for _ in 0..5 {
+    pile.tap()
+    for _ in 0..20 { _ = pile.tick() }
+  }
+}
+
+test "a tap rocks a soft blob both ways, and the rocking dies away" {
+  var pile = Pile(), speeds = List<F64>()
+  pile.drip(Vector { x: 300.0, y: 480.0 }, Vector {}, 1000)
+  for _ in 0..20 { _ = pile.tick() }
+  expect pile.bodies[0].velocity.x == 0.0
+  pile.tap()
+  for _ in 0..95 {
+    _ = pile.tick()
+    speeds.push(pile.bodies[0].velocity.x)
+  }
+
+  expect speeds[..20].any(it => it > 5.0) and speeds[..20].any(it => it < -5.0)
+  expect pile.bodies[0].footing == :soft and speeds[90..].all(it => it.abs() < 0.5)
+}
+
+test "taps make a soft pile slump, and leave a set one as it was" {
+  var shaken = Pile()
+  dribble(edit shaken, 450.0, 150, 720, 4)
+  var left_alone = copy shaken
+  tap_five_times(edit shaken)
+  rest(edit shaken, 30)
+  rest(edit left_alone, 30)
+  expect tallness(shaken) < 0.9 * tallness(left_alone)
+
+  before = copy left_alone.bodies
+  tap_five_times(edit left_alone)
+  expect left_alone.bodies == before
+}
+
+// The rest tap at any rhythm, on mud that has no reason to go one way more than the other. A rhythm
+// has the ticks from each tap to the next, over and over.
 type Gap = Int where 1 <= it <= 100
 data Rhythm { gaps: [Gap; 3], length: u8 }
 
