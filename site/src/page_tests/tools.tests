@@ -1,9 +1,9 @@
 import test_tabs { BrowserTab, becomes_true, css, open_blank_tab, wait }
-import ./mud/helpers { Placed, arch, column, save_of, slab }
-import ./player {
+import ./helpers {
   blob_count, castle_figures, click_at, color, figure, hold, is_muddy, open_empty_ledge, open_with,
   pixels, point, water_figures,
 }
+import ../mud/helpers as mud { Placed, arch, column, save_of, slab }
 
 with test_tabs
 

@@ -1,5 +1,6 @@
 import test_tabs { BrowserTab, css, wait }
-import ./player { hold, open_empty_ledge, pixels }
+import ./helpers { hold, open_empty_ledge, pixels }
+import ../speaker { Chirp, Speaker }
 
 // As in a browser, nothing that's played is heard until the speaker has been woken.
 shared type Ear { can_wake: Bool = true, is_awake: Bool = false, heard: List<Chirp> = [] }

@@ -1,11 +1,11 @@
 // The wall is at 110, so a column that's 100 mm from it is at 210, and at 710 after a flip.
 import test_tabs { BrowserTab, becomes_true, css, wait }
-import ./mud/helpers { Placed, column, pile_of, shelf, slab }
-import ./player {
+import ./helpers {
   all_figures, castle_figures, click_at, color, figure, is_muddy, open_beside, open_empty_ledge,
   open_with, point, saved_places,
 }
-import ./vector { Vector }
+import ../mud/helpers as mud { Placed, column, pile_of, shelf, slab }
+import ../vector { Vector }
 
 with test_tabs
 

@@ -1,10 +1,10 @@
 import random
 import test_tabs { BrowserTab, css, open_blank_tab, open_tab, wait }
-import ./mud/helpers { Placed, column, save_of }
-import ./player {
+import ./helpers {
   all_figures, blob_count, castle_figures, click_at, figure, hold, is_muddy, open_beside,
   open_empty_ledge, open_ledge, open_with, point, saved_places, water_figures,
 }
+import ../mud/helpers as mud { Placed, column, save_of }
 
 with test_tabs
 

@@ -1,9 +1,6 @@
 import test_tabs { becomes_true, css, open_blank_tab, wait }
-import ./mud/helpers { Placed, save_of, slab }
-import ./player {
-  blob_count, castle_figures, color, figure, hold, is_muddy, open_empty_ledge, open_ledge,
-  open_with, point, water_figures,
-}
+import ./helpers { blob_count, castle_figures, color, figure, hold, is_muddy, open_empty_ledge, open_ledge, open_with, point, water_figures }
+import ../mud/helpers as mud { Placed, save_of, slab }
 
 with test_tabs
 

@@ -1,6 +1,6 @@
 // The wall is at 110, so 400 mm from it is at 510.
 import test_tabs { BrowserTab, wait }
-import ./player { click_at, figure, hold, open_empty_ledge, saved_places }
+import ./helpers { click_at, figure, hold, open_empty_ledge, saved_places }
 
 with test_tabs
 

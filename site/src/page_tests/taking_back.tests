@@ -1,9 +1,9 @@
 import test_tabs { wait }
-import ./mud/helpers { Placed, column }
-import ./player {
+import ./helpers {
   all_figures, blob_count, castle_figures, click_at, figure, hold, is_muddy, open_beside,
   open_empty_ledge, open_with, point,
 }
+import ../mud/helpers as mud { Placed, column }
 
 with test_tabs
 

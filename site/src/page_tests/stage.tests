@@ -1,9 +1,10 @@
 import test_tabs { BrowserTab, becomes_true, css, open_blank_tab, wait }
-import ./mud/helpers { Placed }
-import ./player {
+import ./helpers {
   blob_count, color, figure, hold, is_muddy, open_empty_ledge, open_with, pixels, point,
   saved_places,
 }
+import ../mud/helpers as mud { Placed }
+import ../vector { Vector }
 
 with test_tabs
 

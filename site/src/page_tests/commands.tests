@@ -1,5 +1,5 @@
 import test_tabs { css, role }
-import ./player { open_empty_ledge }
+import ./helpers { open_empty_ledge }
 
 with test_tabs
 

@@ -1,8 +1,8 @@
-// What a player does and sees, for the page tests. Places are in the scene's units.
+// Helpers, and no tests: what a player does and sees. Places are in the scene's units.
 import test_tabs { BrowserTab, TestColor, css, open_blank_tab, open_tab, wait }
-import ./mud/helpers { Placed, pile_in, save_of }
-import ./mud/stone { ledge_top, scene_width }
-import ./vector { Vector }
+import ../mud/helpers as mud { Placed, pile_in, save_of }
+import ../mud/stone { ledge_top, scene_width }
+import ../vector { Vector }
 
 // Fewer frames make the tests quicker, and the mud still gets every tick.
 pub fn open_ledge(saved: Str) -> BrowserTab {
