@@ -79,3 +79,33 @@ pub fn click_at(tab: BrowserTab, x: F64, height: F64) { hold(tab, x, ledge_top -
 pub fn saved_places(tab: BrowserTab) -> List<Vector> {
   pile_in(tab.stored(:local, "castle") else panic("nothing has been saved")).bodies.map(it => it.at)
 }
+
+// The blobs, the water poured, and whether there's mud at 400 and at 600.
+pub fn ledge_of(tab: BrowserTab) -> (Int, Int, Bool, Bool) {
+  wait(200ms)
+  (
+    blob_count(tab),
+    figure(tab, "Units poured"),
+    is_muddy(tab, 400.0, 485.0),
+    is_muddy(tab, 600.0, 485.0),
+  )
+}
+
+// Just which spire grows depends on the tick at which Space is pressed.
+pub fn build_spire(tab: BrowserTab, after: Duration, held_for: Duration) {
+  tab.focus(css("canvas"))
+  wait(after)
+  tab.key_down("space")
+  wait(held_for)
+  tab.key_up("space")
+}
+
+// A save of one dry blob.
+pub const blob_at_600 = save_of([Placed { x: 600.0, height: 5.0, radius: 6.0 }], drained: 480)
+
+pub fn is_dripping(tab: BrowserTab) -> Bool {
+  wait(200ms)
+  before = blob_count(tab)
+  wait(500ms)
+  blob_count(tab) > before
+}

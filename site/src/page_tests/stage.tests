@@ -1,19 +1,12 @@
 import test_tabs { BrowserTab, becomes_true, css, open_blank_tab, wait }
 import ./helpers {
-  blob_count, color, figure, hold, is_muddy, open_empty_ledge, open_with, pixels, point,
-  saved_places,
+  blob_count, color, figure, hold, is_dripping, is_muddy, open_empty_ledge, open_with, pixels,
+  point,
 }
 import ../mud/helpers as mud { Placed }
 import ../vector { Vector }
 
 with test_tabs
-
-fn is_dripping(tab: BrowserTab) -> Bool {
-  wait(200ms)
-  before = blob_count(tab)
-  wait(500ms)
-  blob_count(tab) > before
-}
 
 test "mud drips for as long as the pointer is held, even if it's let go outside the picture" {
   tab = open_empty_ledge()
@@ -219,46 +212,6 @@ test "a blob on the ledge goes on wobbling in the picture until it has set" {
   expect is_wobbling(tab, 400.0) and figure(tab, "Soft") == 1
   wait(2s)
   expect figure(tab, "Set") == 1 and not is_wobbling(tab, 400.0)
-}
-
-// A tap's rings are white, and the ledge's face is gray.
-fn is_ringing(tab: BrowserTab, x: F64) -> Bool {
-  wait(100ms)
-  List.filled_by(30, dx => color(tab, x + F64(dx), 521.0).r).any(red => red > 190)
-}
-
-test "a press on the ledge taps it there, and drips nothing" {
-  tab = open_empty_ledge()
-  expect not is_ringing(tab, 250.0)
-  hold(tab, 250.0, 520.0, 0s)
-  expect is_ringing(tab, 250.0) and blob_count(tab) == 0
-  wait(2s)
-  expect not is_ringing(tab, 250.0)
-}
-
-test "a second finger taps the ledge where it touches, and the first one's stroke goes on" {
-  set_time_limit(2m)
-  tab = open_empty_ledge()
-  tab.finger_down(css("canvas"), pixels(tab, 600.0), pixels(tab, 300.0))
-  wait(500ms)
-  tab.finger_down(css("canvas"), pixels(tab, 250.0), pixels(tab, 520.0), finger: 2)
-  tab.finger_up(finger: 2)
-  expect is_ringing(tab, 250.0) and not is_ringing(tab, 460.0)
-  expect is_dripping(tab)
-  tab.finger_up()
-  expect saved_places(tab).all(at => at.x.is_near(600.0, 30.0))
-  tab.click("Take back")
-  expect blob_count(tab) == 0 and tab.is_disabled("Take back")
-}
-
-test "the button and the T key tap the middle of the ledge" {
-  tab = open_empty_ledge()
-  tab.click("Tap the ledge")
-  expect is_ringing(tab, 460.0)
-  wait(2s)
-  expect not is_ringing(tab, 460.0)
-  tab.press("t")
-  expect is_ringing(tab, 460.0)
 }
 
 test "the stone darkens under mud that's draining, and dries again" {

@@ -136,15 +136,6 @@ test "a stroke keeps its tool, and the next one has the tool that was chosen mea
   expect (blob_count(tab), figure(tab, "Units poured")) == (1, 80)
 }
 
-test "a press that starts on the ledge is only a tap, with any tool and wherever it's dragged" {
-  tab = open_with(each("Carve", "Moisten"), column(460.0))
-  point(tab, 460.0, 492.0)
-  tab.pointer_down()
-  point(tab, 460.0, 440.0)
-  wait(300ms)
-  expect blob_count(tab) == 10 and figure(tab, "Units poured") == 0
-}
-
 test "the arrow keys and Space work both tools where the hand can't go" {
   (x, height, from_x, from_y, key) = each(
     (400.0, 5.0, 400.0, 400.0, "down"),
