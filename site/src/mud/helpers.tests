@@ -113,3 +113,5 @@ pub fn try_to_flip(edit pile: Pile) -> Bool {
   pile.flip() catch _ { return false }
   true
 }
+
+pub fn places_of(blobs: [Placed]) -> List<Vector> { pile_of(blobs).bodies.map(body => body.at) }

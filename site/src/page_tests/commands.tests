@@ -1,3 +1,4 @@
+// The keyboard's shortcuts, and the help.
 import test_tabs { css, role }
 import ./helpers { open_empty_ledge }
 

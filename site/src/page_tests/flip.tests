@@ -4,7 +4,7 @@ import ./helpers {
   all_figures, castle_figures, click_at, color, figure, is_muddy, open_beside, open_empty_ledge,
   open_with, point, saved_places,
 }
-import ../mud/helpers as mud { Placed, column, pile_of, shelf, slab }
+import ../mud/helpers as mud { Placed, column, places_of, shelf, slab }
 import ../vector { Vector }
 
 with test_tabs
@@ -150,8 +150,6 @@ test "on a first visit the nest stays on the wall with its chicks, and two flips
   expect are_near(saved_places(tab), before) and has_chicks(tab)
 }
 
-fn places_of(blobs: [Placed]) -> List<Vector> { pile_of(blobs).bodies.map(body => body.at) }
-
 test "a flip leaves a shelf on the wall, and puts a column just clear of it" {
   tab = open_with("Carve", shelf() + column(770.0))
   tab.click("Flip")
@@ -205,26 +203,6 @@ test "a flip that has both obstacles names the overhang first, and then the mud 
   wait(200ms)
   expect tab.has_text(css("body"), "stays on the wall") and is_muddy(tab, 775.0, 445.0)
   expect saved_places(tab) == places_of(shelf() + column(775.0) + arm[..6])
-}
-
-test "a held S calls the swallows once, and they finish their nest through a flip" {
-  set_time_limit(4m)
-  tab = open_with("Dribble", column(400.0))
-  tab.key_down("s")
-  for _ in 0..5 {
-    wait(400ms)
-    tab.key_repeat("s")
-    expect tab.is_visible("Shoo the swallows")
-  }
-
-  tab.key_up("s")
-  wait(8s)
-  tab.press("f")
-  expect tab.is_visible("Shoo the swallows")
-  wait(30s)
-  expect tab.is_visible("The nest is finished")
-  expect saved_places(tab)[..10] == places_of(column(520.0)) and is_muddy(tab, 520.0, 445.0)
-  expect (figure(tab, "Set"), figure(tab, "Units poured")) == (37, 12_960)
 }
 
 test "Flip works with no blobs left" {

@@ -178,3 +178,13 @@ test "a carved spire that's only just holding together is the same after a reloa
   tab.press("t")
   expect saved_places(tab) == places
 }
+
+test "muting is remembered, and the mud works just the same" {
+  tab = open_empty_ledge()
+  expect tab.attribute("Mute", "aria-pressed") == "false"
+  tab.click("Mute")
+  tab.reload()
+  hold(tab, 400.0, 400.0, 0s)
+  wait(1s)
+  expect tab.attribute("Mute", "aria-pressed") == "true" and blob_count(tab) == 1
+}

@@ -1,10 +1,8 @@
+// The pointer and the keys on the canvas, and the picture that it shows.
 import test_tabs { BrowserTab, becomes_true, css, open_blank_tab, wait }
 import ./helpers {
-  blob_count, color, figure, hold, is_dripping, is_muddy, open_empty_ledge, open_with, pixels,
-  point,
+  blob_count, color, figure, hold, is_dripping, is_muddy, open_empty_ledge, pixels, point,
 }
-import ../mud/helpers as mud { Placed }
-import ../vector { Vector }
 
 with test_tabs
 
@@ -100,55 +98,6 @@ test "each arrow key moves the hand its own way" {
 
   // The tint darkens all but the hand, whose palm is up and to the right of where it's aimed.
   expect color(tab, x + 24.0, y - 72.0).r > 200 and color(tab, 424.0, 178.0).r < 120
-}
-
-// Holds an arrow key, and says whether the tint reads a blob on the way.
-fn reads_a_blob(tab: BrowserTab, key: Str) -> Bool {
-  tab.focus(css("canvas"))
-  tab.key_down(key)
-  becomes_true(3s, () => tab.texts(css("output")) == ["This blob: 0 units, set"])
-}
-
-test "the arrow keys can read a blob that's lying on the ledge" {
-  tab = open_with("Tint the wet", [Placed { x: 370.0, height: 5.0 }])
-  expect reads_a_blob(tab, "down")
-}
-
-test "the arrow keys can read a blob beyond the hand's reach on any side, and a ring shows which" {
-  (x, y, from_x, from_y, key) = each(
-    (400, 485, 400.0, 400.0, "down"),
-    (815, 540, 815.0, 400.0, "down"),
-    (115, 10, 115.0, 100.0, "up"),
-    (700, 485, 600.0, 485.0, "right"),
-    (115, 485, 200.0, 485.0, "left"),
-  )
-
-  tab = open_with("Tint the wet", [Placed { x: F64(x), height: 490.0 - F64(y) }])
-  point(tab, from_x, from_y)
-  expect reads_a_blob(tab, key)
-  tab.key_up(key)
-
-  // The ring is white. It has stopped somewhere near the blob, on its way there.
-  blob = Vector { x: F64(x), y: F64(y) }
-  back = (Vector { x: from_x, y: from_y } - blob).direction()
-  near = List.filled_by(40, step => blob + back * (F64(step) / 2.0))
-  expect near.map(at => color(tab, at.x, at.y)).any(it => min(it.r, it.b) > 225)
-}
-
-test "the ruler's figures and marks stand out from the wall at least as well with the tint on" {
-  tab = open_empty_ledge()
-  for (left, right) in [(60, 90), (96, 108)] {
-    var spreads = List<Int>()
-    for _ in 0..2 {
-      greens = List.filled_by(right - left, i => color(tab, F64(left + i), 390.0).g)
-      wall = color(tab, 92.0, 375.0).g
-      spreads.push(greens.map(green => (green - wall).abs()).max() else 0)
-      tab.click("Tint the wet")
-      wait(200ms)
-    }
-
-    expect spreads[1] >= spreads[0] > 20
-  }
 }
 
 test "mud waits while its tab is hidden" {

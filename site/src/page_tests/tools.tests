@@ -1,3 +1,4 @@
+// Choosing a tool, and using Carve and Moisten.
 import test_tabs { BrowserTab, becomes_true, css, open_blank_tab, wait }
 import ./helpers {
   blob_count, castle_figures, click_at, color, figure, hold, is_muddy, open_empty_ledge, open_with,
