@@ -13,7 +13,7 @@ pub fn Pile.flip(edit self) fails Obstacle {
 
   // It buries no mud, and loosens none that the stone or firm mud holds in its new place.
   claim every i, now in @bodies {
-    if succeeds and is_deep_in_stone(now.at.x, now.at.y) { identical(now.at, (old @bodies)[i].at) }
+    if succeeds and is_deep_in_stone(now.at) { identical(now.at, (old @bodies)[i].at) }
   }
 
   claim every i, was in old @bodies {
@@ -141,7 +141,7 @@ fn find_joined(bodies: [Body], stone: Stone) -> List<Bool> {
 // The wall is at 110 and the ledge ends at 810, so a blob at x goes to 920 - x.
 spec fn would_bury(bodies: [Body]) -> Bool {
   any i, body in bodies {
-    not stays(bodies, i) and is_deep_in_stone(920.0 - body.at.x, body.at.y)
+    not stays(bodies, i) and is_deep_in_stone(Vector { ..body.at, x: 920.0 - body.at.x })
   }
 }
 
@@ -171,7 +171,7 @@ fn find_obstacle(bodies: [Body], is_staying: [Bool]) -> Obstacle? {
 
     if is_staying[index] { continue }
     image = body.mirrored()
-    if is_deep_in_stone(image.at.x, image.at.y) { return :stone }
+    if is_deep_in_stone(image.at) { return :stone }
     if grid.touching(bodies, image).any(other => is_staying[other]) { obstacle = :wall_mud }
   }
 

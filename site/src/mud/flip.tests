@@ -200,7 +200,7 @@ fn dry_castle(limbs: [Limb]) -> Pile {
     var (x, height) = (limb.site.x + F64(limb.shift % 8), limb.site.height)
     for step in limb.steps[..=limb.length % 9] {
       has_room = blobs.all(other => (other.x - x).hypot(other.height - height) >= 8.0)
-      if has_room and not is_deep_in_stone(x, 490.0 - height) and height > -110.0 {
+      if has_room and not is_deep_in_stone(above_ledge(x, height)) and height > -110.0 {
         blobs.push(Placed { x, height })
       }
 

@@ -6,7 +6,7 @@ import ./footing
 import ./neighbors { Grid }
 import ./pile { Pile, most_blobs }
 import ./shape { Shape }
-import ./stone { deepest, is_deep_in_ledge, is_deep_in_stone, ledge_top, scene_height, wall_face }
+import ./stone { clear_of_core, is_deep_in_stone, scene_height }
 import ./water { Water }
 import ../vector { Vector }
 
@@ -29,7 +29,7 @@ data KeptBlob { id: Id, x: Figure, y: Figure, radius: F64, tilt: Figure, flatnes
 
 KeptBlob is Json
 
-fn KeptBlob.is_astray(self) -> Bool { is_deep_in_stone(@x, @y) or @y > lowest }
+fn KeptBlob.is_astray(self) -> Bool { is_deep_in_stone(Vector { x: @x, y: @y }) or @y > lowest }
 
 pub type Keepsake { blobs: List<KeptBlob>, water: Water }
   claim @blobs.size == @water.blobs.size and @blobs.size <= most_blobs
@@ -73,7 +73,7 @@ pub fn Keepsake.of(pile: Pile) -> Keepsake {
 }
 
 spec fn fits_in_save(body: Body) -> Bool {
-  not is_deep_in_stone(body.at.x, body.at.y)
+  not is_deep_in_stone(body.at)
     and body.at.x <= largest_figure
     and -largest_figure <= body.at.y <= lowest
     and -largest_figure <= body.shape.tilt <= largest_figure
@@ -88,12 +88,15 @@ spec fn is_same_blob(now: Body, was: Body) -> Bool {
 
 // A blob that's astray is moved, since a save that couldn't be read would lose the whole castle.
 fn kept(body: Body, id: Id) -> KeptBlob {
-  x = body.at.x.clamp(wall_face - deepest, largest_figure)
-  y = body.at.y.clamp(-largest_figure, lowest)
+  Vector { x, y } = clear_of_core(Vector {
+    x: body.at.x.clamp(-largest_figure, largest_figure),
+    y: body.at.y.clamp(-largest_figure, lowest),
+  })
+
   KeptBlob {
     id,
     x,
-    y: if is_deep_in_ledge(x, y) { ledge_top + deepest } else { y },
+    y,
     radius: body.radius,
     tilt: body.shape.tilt.clamp(-largest_figure, largest_figure),
     flatness: body.shape.flatness,

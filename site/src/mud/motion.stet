@@ -114,8 +114,9 @@ fn carry(edit bodies: [Body], pieces: Map<Int, List<Int>>, grips: [Grip]) {
   }
 }
 
-// A grip is only a spring, which a heavy piece can press through. So the stone also stops a blob's
-// center dead. A loose piece is lifted out whole, to keep its shape.
+// Stops each blob's center at the stone, and lifts a loose piece out whole, to keep its shape.
+// `piece.stop_sinking` isn't enough for that. It does nothing for soft mud that a piece presses
+// down, and it takes the grips one at a time, so stopping one end of a piece can tip the other in.
 fn keep_out_of_stone(edit bodies: [Body], pieces: Map<Int, List<Int>>, is_outside: [Bool]) {
   for leader, members in pieces {
     var lift = Vector {}

@@ -5,7 +5,7 @@ import ./stone { Clearance }
 import ../vector { Vector }
 
 // A piece is stopped dead once it has pressed this far into stone or set mud.
-const deepest_dent = 4.0
+const most_overlap = 4.0
 
 // Lists the blobs of each loose piece, by their indexes.
 pub fn members_of_each(bodies: [Body]) -> Map<Int, List<Int>> {
@@ -60,12 +60,13 @@ fn Drift.shove(edit self, point: Vector, impulse: Vector) {
 }
 
 // A grip is too weak a spring for a heavy piece, which would sink through whatever it landed on.
-// `drifts` has the motion of each loose piece.
+// So this takes away its speed into stone or set mud. `motion.keep_out_of_stone` isn't enough,
+// since it knows nothing of the mud underneath. `drifts` has the motion of each loose piece.
 pub fn stop_sinking(edit drifts: Map<Int, Drift>, grip: Grip, bodies: [Body]) {
   :loose(piece) = bodies[grip.index].footing else return
   under: Footing = if grip.holder is :blob(other) { bodies[other].footing } else { :firm }
   Clearance { distance, outward } = grip.clearance(bodies)
-  if under == :soft or distance > -deepest_dent { return }
+  if under == :soft or distance > -most_overlap { return }
 
   at = bodies[grip.index].at
   var slip = drifts[piece].velocity_at(at), give = drifts[piece].give_at(at, outward)

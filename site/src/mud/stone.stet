@@ -12,56 +12,83 @@ pub const ledge_end = 810.0
 
 pub type Stone = wall | ledge
 
+// The shape of the stone: all that's left of `wall`, and a ledge that reaches from there to `end`.
+data Outline { wall: F64, top: F64, bottom: F64, end: F64 }
+
+fn Outline.has(self, point: Vector) -> Bool { point.x < @wall or @has_in_ledge(point) }
+fn Outline.has_in_ledge(self, point: Vector) -> Bool { point.x < @end and @top < point.y < @bottom }
+
+const surface = Outline { wall: wall_face, top: ledge_top, bottom: ledge_bottom, end: ledge_end }
+
+// Moving mud is stopped here, a hair short of the stone.
+const hair = 0.1
+
+const barrier = Outline {
+  wall: surface.wall + hair,
+  top: surface.top - hair,
+  bottom: surface.bottom + hair,
+  end: surface.end + hair,
+}
+
+// A flip or a save may put mud into the stone, but not into its core. That reaches right down to
+// the underside, since buried mud never leaves that way.
+const core_depth = 25.0
+
+const core = Outline {
+  wall: surface.wall - core_depth,
+  top: surface.top + core_depth,
+  bottom: surface.bottom,
+  end: surface.end - core_depth,
+}
+
+pub fn is_in_stone(point: Vector) -> Bool { surface.has(point) }
+pub fn is_deep_in_stone(point: Vector) -> Bool { core.has(point) }
+
 // How far a point is from a surface, and the way out from it. Inside, the distance is negative.
 pub data Clearance { distance: F64, outward: Vector }
 
 pub fn Stone.clearance(self, point: Vector) -> Clearance {
   match self {
-    :wall => Clearance { distance: point.x - wall_face, outward: Vector { x: 1.0 } }
+    :wall => Clearance { distance: point.x - surface.wall, outward: Vector { x: 1.0 } }
     :ledge => ledge_clearance(point)
   }
 }
 
 fn ledge_clearance(point: Vector) -> Clearance {
-  nearest = Vector { x: min(point.x, ledge_end), y: point.y.clamp(ledge_top, ledge_bottom) }
+  nearest = Vector { x: min(point.x, surface.end), y: point.y.clamp(surface.top, surface.bottom) }
   away = point - nearest
   if away.length() > 0.0 {
     return Clearance { distance: away.length(), outward: away.direction() }
   }
 
-  // A point that has been pushed into the ledge leaves by its top or its end, whichever is nearer.
-  if point.y - ledge_top < ledge_end - point.x {
-    Clearance { distance: ledge_top - point.y, outward: Vector { y: -1.0 } }
+  // A buried point leaves by the top or the end, whichever is nearer. There's no telling how it
+  // came in, and mud that was pushed out by the underside would have fallen through the ledge.
+  if point.y - surface.top < surface.end - point.x {
+    Clearance { distance: surface.top - point.y, outward: Vector { y: -1.0 } }
   } else {
-    Clearance { distance: point.x - ledge_end, outward: Vector { x: 1.0 } }
+    Clearance { distance: point.x - surface.end, outward: Vector { x: 1.0 } }
   }
 }
 
-pub fn is_in_stone(point: Vector) -> Bool {
-  point.x < wall_face or (point.x < ledge_end and ledge_top < point.y < ledge_bottom)
-}
-
-// The nearest place to a point that's a hair outside the stone.
+// The nearest place that's outside the barrier. This is for mud that was outside the
+// stone a step ago, so the nearest face is the one that it came in by, even if that's the
+// underside.
 pub fn clear_of_stone(point: Vector) -> Vector {
   claim not is_in_stone(result)
 
-  hair = 0.1
-  (top, bottom, end) = (ledge_top - hair, ledge_bottom + hair, ledge_end + hair)
-  (x, y) = (max(point.x, wall_face + hair), point.y)
-  if not (x < end and top < y < bottom) { return Vector { x, y } }
-  if end - x < min(y - top, bottom - y) { return Vector { x: end, y } }
-  Vector { x, y: if y - top < bottom - y { top } else { bottom } }
+  at = Vector { x: max(point.x, barrier.wall), y: point.y }
+  if not barrier.has_in_ledge(at) { return at }
+  (to_top, to_bottom) = (at.y - barrier.top, barrier.bottom - at.y)
+  if barrier.end - at.x < min(to_top, to_bottom) { return Vector { ..at, x: barrier.end } }
+  Vector { ..at, y: if to_top < to_bottom { barrier.top } else { barrier.bottom } }
 }
 
-// A flip or a save may put mud this far into the stone, and no farther.
-pub const deepest = 25.0
+// Brings a point that's too deep in the stone to the core's edge, away from the wall or upward.
+pub fn clear_of_core(point: Vector) -> Vector {
+  claim not is_deep_in_stone(result)
 
-pub fn is_deep_in_ledge(x: F64, y: F64) -> Bool {
-  x < ledge_end - deepest and ledge_top + deepest < y < ledge_bottom
-}
-
-pub fn is_deep_in_stone(x: F64, y: F64) -> Bool {
-  x < wall_face - deepest or is_deep_in_ledge(x, y)
+  at = Vector { x: max(point.x, core.wall), y: point.y }
+  if core.has_in_ledge(at) { Vector { ..at, y: core.top } } else { at }
 }
 
 fn distance_to_ledge(x: F64, y: F64) -> F64 { ledge_clearance(Vector { x, y }).distance }

@@ -8,9 +8,7 @@ part of pile
 pub proof fn flips_back(before: Pile, between: Pile, after: Pile) {
   require between.is_flip_of(before) and after.is_flip_of(between) and before.has_room_to_flip()
   require is_standing(before.bodies) and is_clear_cut(before.bodies)
-  require every was in before.bodies {
-    0.0 <= was.at.x <= 900.0 and not is_deep_in_stone(was.at.x, was.at.y)
-  }
+  require every was in before.bodies { 0.0 <= was.at.x <= 900.0 and not is_deep_in_stone(was.at) }
 
   claim between.has_room_to_flip()
   claim identical(after.water, before.water) and after.bodies.size == before.bodies.size
