@@ -1,6 +1,7 @@
 import site
 import widgets/toasts
 import widgets/tooltips
+import ./choices
 import ./commands { Help }
 import ./controls { Actions, Sliders, Toolbar, Tools }
 import ./figures { Castle, Hint, Ledger, Legend }
@@ -20,21 +21,15 @@ view Page() {
     </header>
     <div class="stage">
       <Stage/>
-      <Hint
-        tool={play.chosen_tool}
-        tally={play.tally}
-        is_out_of_room={play.is_out_of_room}
-        has_dribbled={play.has_dribbled}
-        is_soggy={play.is_soggy}
-      />
-      if play.is_tinted { <Legend blob={play.pointed_blob}/> }
+      <Hint tool={choices.tool} stock={play.stock} has_dribbled={play.has_dribbled}/>
+      if choices.is_tinted { <Legend blob={play.pointed_blob}/> }
     </div>
     <aside>
       <Tools/>
       <Sliders/>
       <Actions/>
-      <Castle tally={play.tally}/>
-      <Ledger tally={play.tally}/>
+      <Castle tally={play.stock.tally}/>
+      <Ledger tally={play.stock.tally}/>
     </aside>
     <Help/>
     <tooltips.Tooltips/>

@@ -1,6 +1,7 @@
 // The keyboard's shortcuts, and the help that lists them.
 import widgets/dialog
 import widgets/shortcuts { Command }
+import ./choices
 import ./mud/hand { Pace }
 import ./mud/strokes { Tool, most_taken_back }
 import ./mud/water { Runniness, dose, saturated, sets_at, softens_at }
@@ -46,16 +47,16 @@ pub fn open_help() { @is_help_open = true }
 pub fn press(event: KeyEvent) {
   shortcut = @listener.press(event, commands) else return
   match shortcut {
-    :choose(tool) => play.choose(tool)
+    :choose(tool) => choices.set_tool(tool)
     :flip => if not event.repeat { play.flip() }
     :take_back => if not event.repeat { play.take_back() }
     :tap => play.tap_in_middle()
-    :tint => if not event.repeat { play.toggle_tint() }
+    :tint => if not event.repeat { choices.toggle_tint() }
     :swallows => if not event.repeat { play.toggle_swallows() }
-    :stiffer => play.set_runniness(Runniness.of(play.runniness - runniness_step) else return)
-    :runnier => play.set_runniness(Runniness.of(play.runniness + runniness_step) else return)
-    :slower => play.set_pace(Pace.of(play.pace - 1) else return)
-    :faster => play.set_pace(Pace.of(play.pace + 1) else return)
+    :stiffer => choices.set_runniness(Runniness.of(choices.runniness - runniness_step) else return)
+    :runnier => choices.set_runniness(Runniness.of(choices.runniness + runniness_step) else return)
+    :slower => choices.set_pace(Pace.of(choices.pace - 1) else return)
+    :faster => choices.set_pace(Pace.of(choices.pace + 1) else return)
     :help => open_help()
   }
 }

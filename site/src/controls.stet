@@ -1,5 +1,6 @@
 // The choices that the player makes about the mud.
 import icons { Icon }
+import ./choices
 import ./commands
 import ./mud/strokes { Tool }
 import ./mud/water { saturated, softens_at }
@@ -45,18 +46,18 @@ pub view Tools() {
 }
 
 view ToolButton(tool: Tool, children: view(), ...button) {
-  <button aria-pressed={play.chosen_tool == tool} on.click={play.choose(tool)} ...>
+  <button aria-pressed={choices.tool == tool} on.click={choices.set_tool(tool)} ...>
     children()
   </button>
 }
 
 pub view Sliders() {
-  live mix = mix_of(play.runniness)
+  live mix = mix_of(choices.runniness)
 
   <section class="sliders">
     <label>
       <span>
-        <b>"Runniness"</b><span id="mix">"{@mix.label}, {play.runniness} units a blob"</span>
+        <b>"Runniness"</b><span id="mix">"{@mix.label}, {choices.runniness} units a blob"</span>
       </span>
       <input
         type="range"
@@ -65,22 +66,22 @@ pub view Sliders() {
         min={softens_at}
         max={saturated}
         step={commands.runniness_step}
-        value={play.runniness}
-        on.input={play.set_runniness(value)}
+        value={choices.runniness}
+        on.input={choices.set_runniness(value)}
       />
       <small>{@mix.advice}</small>
     </label>
     <label>
       <span>
-        <b>"Pace"</b><span id="pace">"{play.pace.with_noun("blob", "blobs")} a second"</span>
+        <b>"Pace"</b><span id="pace">"{choices.pace.with_noun("blob", "blobs")} a second"</span>
       </span>
       <input
         type="range"
         aria-label="Pace"
         min="1"
         max="20"
-        value={play.pace}
-        on.input={play.set_pace(value)}
+        value={choices.pace}
+        on.input={choices.set_pace(value)}
       />
     </label>
   </section>
@@ -94,8 +95,8 @@ pub view Actions() {
     <button
       data-tip="Show the soft mud in blue"
       data-tip-keys="W"
-      aria-pressed={play.is_tinted}
-      on.click={play.toggle_tint()}
+      aria-pressed={choices.is_tinted}
+      on.click={choices.toggle_tint()}
     >
       <Icon name={icons.droplets}/>"Tint the wet"
     </button>
@@ -110,13 +111,13 @@ pub view Actions() {
     </button>
     <button
       class="swallows"
-      disabled={not play.can_nest and not play.birds.are_building}
+      disabled={not play.stock.can_nest and not play.birds.are_building}
       on.click={play.toggle_swallows()}
     >
       <Icon name={icons.bird}/>
       if play.birds.are_building {
         "Shoo the swallows"
-      } else if play.has_nest {
+      } else if play.stock.has_nest {
         "The nest is finished"
       } else {
         "Call the swallows"
@@ -130,7 +131,7 @@ pub view Toolbar() {
     <button
       class="ghost"
       aria-label="Clear"
-      disabled={play.tally.poured == 0 and play.tally.soft + play.tally.set == 0}
+      disabled={play.stock.tally.poured == 0 and play.stock.tally.soft + play.stock.tally.set == 0}
       on.click={saving.clear_ledge()}
     >
       <Icon name={icons.trash_2}/><span class="wide-only">"Clear"</span>

@@ -1,4 +1,5 @@
 // The readings: how the castle stands, and where its water has gone.
+import ./mud/stock { Stock }
 import ./mud/strokes { Tool }
 import ./mud/tally { Tally }
 import ./mud/water { Moisture, sets_at, softens_at }
@@ -57,10 +58,12 @@ table dribbling_hint(
   _     | _    | _     | _    => "Go slowly, and let the pile drink each blob's water."
 }
 
-pub view Hint(tool: Tool, tally: Tally, is_out_of_room: Bool, has_dribbled: Bool, is_soggy: Bool) {
+pub view Hint(tool: Tool, stock: Stock, has_dribbled: Bool) {
+  live has_mud = stock.tally.blobs_left > 0
+
   <p class="hint" class.first={tool == :dribble and not has_dribbled} role="status">
     match tool {
-      :dribble => "{dribbling_hint(tally.blobs_left > 0, is_out_of_room, has_dribbled, is_soggy)}"
+      :dribble => "{dribbling_hint(@has_mud, stock.is_out_of_room, has_dribbled, stock.is_soggy)}"
       :carve => "Press or drag to carve mud away. Whatever you cut off falls."
       :moisten => "Press and hold on mud to moisten it until it's soft."
     }

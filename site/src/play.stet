@@ -1,13 +1,13 @@
 // What the page knows, and how it changes from one frame to the next.
 import widgets/toasts
-import ./mud/hand { Hand, Pace }
+import ./choices
+import ./mud/hand { Hand }
 import ./mud/motion { ticks_a_second }
 import ./mud/pile { Obstacle, Pile, ticks_a_beat }
+import ./mud/stock { Stock }
 import ./mud/stone { ledge_end, scene_height, scene_width, wall_face }
 import ./mud/strokes { Strokes, Tool }
 import ./mud/swallows { Swallows }
-import ./mud/tally { tally_of }
-import ./mud/water { Runniness }
 import ./picture/implements { Crumbs, ticks_of_crumbs }
 import ./sound
 import ./vector { Vector }
@@ -15,22 +15,13 @@ import ./vector { Vector }
 const ticks_a_dose = ticks_a_second / 10
 
 pub var pile = Pile()
-pub var tally = tally_of(@pile)
 pub var hand = Hand(Vector { x: 370.0, y: 350.0 })
-pub var chosen_tool = Tool.dribble
 pub var strokes = Strokes()
 pub var crumbs = List<Crumbs>()
 pub var birds = Swallows()
-pub var has_nest = false
-pub var can_nest = true
+pub var stock = Stock.of(@pile, @hand)
 pub var tapped_at = 0.0
-pub var runniness: Runniness = 660
-pub var pace: Pace = 7
-pub var is_tinted = false
 pub var has_dribbled = false
-pub var is_soggy = false
-pub var is_out_of_room = false
-pub var wants_calm = Window.matches_media("(prefers-reduced-motion: reduce)")
 
 // Counts what the player has done to the mud: each press, letting go, tap, call, shoo, flip or
 // taking back.
@@ -42,7 +33,7 @@ pub live pointed_blob = @pile.moisture_at(@pointed_at)
 
 // A stroke keeps the tool that it began with, though another may be chosen meanwhile.
 pub live tool_in_use: Tool? = @strokes.held?.tool
-pub live tool_in_hand = @tool_in_use else @chosen_tool
+pub live tool_in_hand = @tool_in_use else choices.tool
 pub live can_take_back = @strokes.can_take_back()
 pub live can_flip = @strokes.can_flip(@pile)
 
@@ -52,11 +43,6 @@ pub fn start_from(take pile: Pile) {
   @birds.shoo()
   take_stock()
 }
-
-pub fn choose(tool: Tool) { @chosen_tool = tool }
-pub fn toggle_tint() { @is_tinted = not @is_tinted }
-pub fn set_runniness(units: Runniness) { @runniness = units }
-pub fn set_pace(blobs_a_second: Pace) { @pace = blobs_a_second }
 
 pub fn toggle_swallows() {
   @deeds += 1
@@ -86,12 +72,12 @@ pub fn move_along(path: [Vector]) {
 
 pub fn begin_stroke() {
   sound.wake()
-  if not @strokes.begin(@chosen_tool, @pile) { return }
+  if not @strokes.begin(choices.tool, @pile) { return }
   @deeds += 1
-  match @chosen_tool {
+  match choices.tool {
     :dribble => {
       @has_dribbled = true
-      pour(() => @hand.squeeze(edit @pile, @runniness, @pace))
+      pour(() => @hand.squeeze(edit @pile, choices.runniness, choices.pace))
     }
     :carve => carve([@pointed_at])
     :moisten => moisten()
@@ -150,7 +136,7 @@ fn pour(use_tool: fn()) -> ignorable Bool {
 
 // The arrow keys can point past the hand's reach, for the other tools and for the tint to read.
 fn move_aim(step: Vector) {
-  from = if @tool_in_hand == :dribble and not @is_tinted { @hand.aim } else { @pointed_at }
+  from = if @tool_in_hand == :dribble and not choices.is_tinted { @hand.aim } else { @pointed_at }
   to = from + step
   move_along([from, Vector { x: to.x.clamp(0.0, scene_width), y: to.y.clamp(0.0, scene_height) }])
 }
@@ -169,7 +155,7 @@ pub fn tick(heading: Vector) {
     sound.plop(@pile.bodies[loudest.index].radius, loudest.speed)
   }
 
-  pour(() => @hand.tick(edit @pile, @runniness, @pace))
+  pour(() => @hand.tick(edit @pile, choices.runniness, choices.pace))
   go_on_with_stroke()
   @birds.tick(edit @pile)
   for edit falling in @crumbs { falling.ticks += 1 }
@@ -179,12 +165,4 @@ pub fn tick(heading: Vector) {
   if @pile.ticks % ticks_a_beat == 0 { take_stock() }
 }
 
-fn take_stock() {
-  @tally = tally_of(@pile)
-
-  // It takes more soft blobs to start this than to keep it, so that the hint doesn't flicker.
-  @is_soggy = @tally.soft >= (if @is_soggy { 20 } else { 60 })
-  @is_out_of_room = @hand.is_out_of_room(@pile)
-  @has_nest = swallows.is_nest_finished(@pile)
-  @can_nest = swallows.next_place(@pile) is not none
-}
+fn take_stock() { @stock = Stock.of(@pile, @hand, was_soggy: @stock.is_soggy) }

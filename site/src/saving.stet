@@ -1,6 +1,7 @@
 // Keeps the castle in the browser, and clears it away.
 import storage
 import widgets/toasts
+import ./choices
 import ./mud/keepsake { Keepsake }
 import ./mud/pile { Pile }
 import ./play
@@ -34,7 +35,7 @@ var counts_at_save = (0, 0, 0, 0)
 
 task keep_castle {
   load()
-  if @slot.found is none and not play.wants_calm { play.toggle_swallows() }
+  if @slot.found is none and not choices.wants_calm { play.toggle_swallows() }
   loop {
     await sleep(time_between_saves)
     save_changes()

@@ -1,6 +1,7 @@
 // The canvas, with the pointer and the keys that work on it.
 import browser
 import widgets/toasts
+import ./choices
 import ./mud/motion { ticks_a_second }
 import ./mud/stone { Stone, scene_width }
 import ./picture/painter
@@ -125,11 +126,11 @@ fn draw(edit scene: Scene, canvas: HTMLCanvasElement, seconds: F64) {
   if @has_blank_canvas { scene.start_over() }
   @has_blank_canvas = false
   scene.draw(play.pile, Extras {
-    seconds: if play.wants_calm { 0.0 } else { seconds },
+    seconds: if choices.wants_calm { 0.0 } else { seconds },
     tapped_at: play.tapped_at,
-    is_tinted: play.is_tinted,
+    is_tinted: choices.is_tinted,
     trips: play.birds.trips,
-    has_chicks: play.has_nest,
+    has_chicks: play.stock.has_nest,
   })
 
   // A picture is taken before the tool is drawn, to leave it out.
@@ -142,7 +143,7 @@ fn draw(edit scene: Scene, canvas: HTMLCanvasElement, seconds: F64) {
 
       // This shows where the tint is reading, which the hand doesn't once it has risen over the
       // mud.
-      if play.is_tinted { scene.draw_ring(play.pointed_at, 9.0) }
+      if choices.is_tinted { scene.draw_ring(play.pointed_at, 9.0) }
     }
     :carve => scene.draw_knife(play.pointed_at, play.tool_in_use is not none)
     :moisten => scene.draw_dropper(play.pointed_at, play.strokes.held?.ticks)

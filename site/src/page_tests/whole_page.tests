@@ -1,6 +1,8 @@
 // The page as a whole: its hints, its layout, and random play.
 import test_tabs { becomes_true, css, open_blank_tab }
-import ./helpers { blob_count, castle_figures, figure, hold, open_empty_ledge, open_with, water_figures }
+import ./helpers {
+  blob_count, castle_figures, figure, hold, open_empty_ledge, open_with, water_figures,
+}
 import ../mud/helpers as mud { Placed }
 
 with test_tabs
