@@ -48,11 +48,11 @@ pub fn press(event: KeyEvent) {
   shortcut = @listener.press(event, commands) else return
   match shortcut {
     :choose(tool) => choices.set_tool(tool)
-    :flip => if not event.repeat { play.flip() }
-    :take_back => if not event.repeat { play.take_back() }
-    :tap => play.tap_in_middle()
+    :flip => if not event.repeat { play.perform(:flip) }
+    :take_back => if not event.repeat { play.perform(:take_back) }
+    :tap => play.perform(play.tap_in_middle)
     :tint => if not event.repeat { choices.toggle_tint() }
-    :swallows => if not event.repeat { play.toggle_swallows() }
+    :swallows => if not event.repeat { play.perform(:toggle_swallows) }
     :stiffer => choices.set_runniness(Runniness.of(choices.runniness - runniness_step) else return)
     :runnier => choices.set_runniness(Runniness.of(choices.runniness + runniness_step) else return)
     :slower => choices.set_pace(Pace.of(choices.pace - 1) else return)

@@ -38,7 +38,7 @@ pub view Tools() {
       data-tip="Undo the last stroke"
       data-tip-keys="Z"
       disabled={not play.can_take_back}
-      on.click={play.take_back()}
+      on.click={play.perform(:take_back)}
     >
       <Icon name={icons.undo_2}/>"Take back"
     </button>
@@ -89,7 +89,11 @@ pub view Sliders() {
 
 pub view Actions() {
   <div class="actions">
-    <button data-tip="Shake whatever is soft" data-tip-keys="T" on.click={play.tap_in_middle()}>
+    <button
+      data-tip="Shake whatever is soft"
+      data-tip-keys="T"
+      on.click={play.perform(play.tap_in_middle)}
+    >
       <Icon name={icons.vibrate}/>"Tap the ledge"
     </button>
     <button
@@ -105,14 +109,14 @@ pub view Actions() {
       data-tip="Mirror the castle, left to right"
       data-tip-keys="F"
       disabled={not play.can_flip}
-      on.click={play.flip()}
+      on.click={play.perform(:flip)}
     >
       <Icon name={icons.flip_vertical_2}/>"Flip"
     </button>
     <button
       class="swallows"
       disabled={not play.stock.can_nest and not play.birds.are_building}
-      on.click={play.toggle_swallows()}
+      on.click={play.perform(:toggle_swallows)}
     >
       <Icon name={icons.bird}/>
       if play.birds.are_building {

@@ -1,4 +1,4 @@
-// What the page knows, and how it changes from one frame to the next.
+// The mud on the page, and how the player and the passing frames change it.
 import widgets/toasts
 import ./choices
 import ./mud/hand { Hand }
@@ -15,17 +15,19 @@ import ./vector { Vector }
 const ticks_a_dose = ticks_a_second / 10
 
 pub var pile = Pile()
-pub var hand = Hand(Vector { x: 370.0, y: 350.0 })
 pub var strokes = Strokes()
-pub var crumbs = List<Crumbs>()
+pub var hand = Hand(Vector { x: 370.0, y: 350.0 })
 pub var birds = Swallows()
-pub var stock = Stock.of(@pile, @hand)
+pub var crumbs = List<Crumbs>()
 pub var tapped_at = 0.0
 pub var has_dribbled = false
 
-// Counts what the player has done to the mud: each press, letting go, tap, call, shoo, flip or
-// taking back.
-pub var deeds = 0
+// This isn't a live value, since figures that changed at every frame would be a blur. It's taken on
+// each beat, and at once when the player has reworked the mud.
+pub var stock = Stock.of(@pile, @hand)
+
+// saving.stet saves the castle whenever this goes up.
+pub var deeds_done = 0
 
 // The hand stays clear of the mud and the stone, so this isn't always where it is.
 pub var pointed_at = @hand.aim
@@ -37,27 +39,104 @@ pub live tool_in_hand = @tool_in_use else choices.tool
 pub live can_take_back = @strokes.can_take_back()
 pub live can_flip = @strokes.can_flip(@pile)
 
-pub fn start_from(take pile: Pile) {
-  @pile = pile
-  @strokes.start_from(@pile)
-  @birds.shoo()
-  take_stock()
+// Something that the player does, and that's saved at once.
+pub type Deed = begin_stroke | end_stroke | tap(x: F64) | toggle_swallows | flip | take_back
+
+pub const tap_in_middle = Deed.tap((wall_face + ledge_end) / 2.0)
+
+// Every deed comes through here. Its own function only has to do it, and say whether it could.
+pub fn perform(deed: Deed) {
+  is_done = match deed {
+    :begin_stroke => begin_stroke()
+    :end_stroke => end_stroke()
+    :tap(x) => tap(x)
+    :toggle_swallows => toggle_swallows()
+    :flip => flip()
+    :take_back => take_back()
+  }
+
+  if not is_done { return }
+  @deeds_done += 1
+  if reworks_castle(deed) { take_stock() }
 }
 
-pub fn toggle_swallows() {
-  @deeds += 1
-  if @birds.are_building { @birds.shoo() } else { @birds.call() }
+// What a stroke's tool does is left to `use_tool`.
+table reworks_castle(deed: Deed) -> Bool {
+  :flip or :take_back                                         => true
+  :begin_stroke or :end_stroke or :tap(_) or :toggle_swallows => false
 }
 
-pub fn tap(x: F64) {
-  @deeds += 1
+fn begin_stroke() -> Bool {
+  sound.wake()
+  if not @strokes.begin(choices.tool, @pile) { return false }
+  match choices.tool {
+    :dribble => {
+      @has_dribbled = true
+      use_tool(() => @hand.squeeze(edit @pile, choices.runniness, choices.pace))
+    }
+    :carve => carve([@pointed_at])
+    :moisten => moisten()
+  }
+
+  true
+}
+
+fn end_stroke() -> Bool {
+  if @strokes.held is none { return false }
+  @hand.relax()
+  @strokes.end()
+  true
+}
+
+fn tap(x: F64) -> Bool {
   @pile.tap()
   @tapped_at = x
   sound.wake()
   sound.knock()
+  true
 }
 
-pub fn tap_in_middle() { tap((wall_face + ledge_end) / 2.0) }
+fn toggle_swallows() -> Bool {
+  if @birds.are_building { @birds.shoo() } else { @birds.call() }
+  true
+}
+
+fn flip() -> Bool {
+  @strokes.flip(edit @pile) catch obstacle {
+    toasts.show(notice_of(obstacle))
+    false
+  }
+}
+
+table notice_of(obstacle: Obstacle) -> Str {
+  :stone    => "Mud past the ledge's end would flip into the wall. Carve it away, or let it fall."
+  :wall_mud => "Flipped mud would touch the mud that stays on the wall. Carve some of either away."
+}
+
+fn take_back() -> Bool {
+  if not @strokes.take_back(edit @pile) { return false }
+  @birds.shoo()
+  true
+}
+
+// Every use of a tool comes through here. It has changed the mud if it gave water or took a blob.
+fn use_tool(work: fn()) {
+  (poured, count) = (@pile.water.poured, @pile.bodies.size)
+  work()
+  if @pile.water.poured == poured and @pile.bodies.size == count { return }
+  @strokes.note_change()
+
+  // A blob that has only just left the hand can wait for the next beat to be counted.
+  if @tool_in_use != some(:dribble) { take_stock() }
+}
+
+fn carve(path: [Vector]) {
+  use_tool(() => {
+    for body in @pile.carve(path) { @crumbs.push(Crumbs { id: body.id, at: body.at }) }
+  })
+}
+
+fn moisten() { use_tool(() => @pile.moisten(@pointed_at)) }
 
 pub fn aim_at(point: Vector) {
   @pointed_at = point
@@ -70,70 +149,6 @@ pub fn move_along(path: [Vector]) {
   if @tool_in_use == some(:carve) { carve(path) }
 }
 
-pub fn begin_stroke() {
-  sound.wake()
-  if not @strokes.begin(choices.tool, @pile) { return }
-  @deeds += 1
-  match choices.tool {
-    :dribble => {
-      @has_dribbled = true
-      pour(() => @hand.squeeze(edit @pile, choices.runniness, choices.pace))
-    }
-    :carve => carve([@pointed_at])
-    :moisten => moisten()
-  }
-}
-
-pub fn end_stroke() {
-  if @strokes.held is not none { @deeds += 1 }
-  @hand.relax()
-  @strokes.end()
-}
-
-table notice_of(obstacle: Obstacle) -> Str {
-  :stone    => "Mud past the ledge's end would flip into the wall. Carve it away, or let it fall."
-  :wall_mud => "Flipped mud would touch the mud that stays on the wall. Carve some of either away."
-}
-
-pub fn flip() {
-  has_flipped = @strokes.flip(edit @pile) catch obstacle {
-    toasts.show(notice_of(obstacle))
-    return
-  }
-
-  if not has_flipped { return }
-  @deeds += 1
-  take_stock()
-}
-
-pub fn take_back() {
-  if not @strokes.take_back(edit @pile) { return }
-  @deeds += 1
-  @birds.shoo()
-  take_stock()
-}
-
-fn carve(path: [Vector]) {
-  carved = @pile.carve(path)
-  if carved.is_empty() { return }
-  for body in carved { @crumbs.push(Crumbs { id: body.id, at: body.at }) }
-  @strokes.note_change()
-  take_stock()
-}
-
-fn moisten() {
-  if pour(() => @pile.moisten(@pointed_at)) { take_stock() }
-}
-
-// Uses a tool that may add water, and says whether it did.
-fn pour(use_tool: fn()) -> ignorable Bool {
-  poured = @pile.water.poured
-  use_tool()
-  if @pile.water.poured == poured { return false }
-  @strokes.note_change()
-  true
-}
-
 // The arrow keys can point past the hand's reach, for the other tools and for the tint to read.
 fn move_aim(step: Vector) {
   from = if @tool_in_hand == :dribble and not choices.is_tinted { @hand.aim } else { @pointed_at }
@@ -141,11 +156,12 @@ fn move_aim(step: Vector) {
   move_along([from, Vector { x: to.x.clamp(0.0, scene_width), y: to.y.clamp(0.0, scene_height) }])
 }
 
-fn go_on_with_stroke() {
-  @strokes.tick()
-  stroke = @strokes.held else return
-  if stroke.tool == :carve { carve([@pointed_at]) }
-  if stroke.tool == :moisten and stroke.ticks % ticks_a_dose == 0 { moisten() }
+// Puts another castle on the ledge.
+pub fn start_from(take pile: Pile) {
+  @pile = pile
+  @strokes.start_from(@pile)
+  @birds.shoo()
+  take_stock()
 }
 
 // `heading` is the way that the arrow keys are moving the tool.
@@ -155,14 +171,19 @@ pub fn tick(heading: Vector) {
     sound.plop(@pile.bodies[loudest.index].radius, loudest.speed)
   }
 
-  pour(() => @hand.tick(edit @pile, choices.runniness, choices.pace))
+  use_tool(() => @hand.tick(edit @pile, choices.runniness, choices.pace))
   go_on_with_stroke()
   @birds.tick(edit @pile)
   for edit falling in @crumbs { falling.ticks += 1 }
   @crumbs.retain(falling => falling.ticks < ticks_of_crumbs)
-
-  // Figures that changed at every frame would be a blur.
   if @pile.ticks % ticks_a_beat == 0 { take_stock() }
+}
+
+fn go_on_with_stroke() {
+  @strokes.tick()
+  stroke = @strokes.held else return
+  if stroke.tool == :carve { carve([@pointed_at]) }
+  if stroke.tool == :moisten and stroke.ticks % ticks_a_dose == 0 { moisten() }
 }
 
 fn take_stock() { @stock = Stock.of(@pile, @hand, was_soggy: @stock.is_soggy) }

@@ -35,7 +35,7 @@ var counts_at_save = (0, 0, 0, 0)
 
 task keep_castle {
   load()
-  if @slot.found is none and not choices.wants_calm { play.toggle_swallows() }
+  if @slot.found is none and not choices.wants_calm { play.perform(:toggle_swallows) }
   loop {
     await sleep(time_between_saves)
     save_changes()
@@ -44,9 +44,9 @@ task keep_castle {
 
 // This doesn't wait, since the player's next move may be in another window.
 task save_each_deed {
-  restart on play.deeds
+  restart on play.deeds_done
 
-  if play.deeds > 0 { save() }
+  if play.deeds_done > 0 { save() }
 }
 
 task save_on_leaving_or_returning {

@@ -41,7 +41,7 @@ fn press(event: PointerEvent) {
   if event.button != 0 { return }
   point = point_of(event)
   if is_on_ledge(point) {
-    play.tap(point.x)
+    play.perform(:tap(point.x))
   } else if @pressed_pointer is none {
     @pressed_pointer = event.id
     @pointer_at = point
@@ -97,11 +97,8 @@ fn release_all() {
 }
 
 fn update_stroke() {
-  if @pressed_pointer is not none or @held_keys.has(" ") {
-    play.begin_stroke()
-  } else {
-    play.end_stroke()
-  }
+  is_held = @pressed_pointer is not none or @held_keys.has(" ")
+  play.perform(if is_held { :begin_stroke } else { :end_stroke })
 }
 
 fn animate(canvas: HTMLCanvasElement) {
