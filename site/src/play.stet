@@ -29,9 +29,10 @@ pub var stock = Stock.of(@pile, @hand)
 // saving.stet saves the castle whenever this goes up.
 pub var deeds_done = 0
 
-// The hand stays clear of the mud and the stone, so this isn't always where it is.
-pub var pointed_at = @hand.aim
-pub live pointed_blob = @pile.moisture_at(@pointed_at)
+// Where the pointer or the arrow keys have put the tool, and where the tint reads. The hand follows
+// as nearly as it can, but stays clear of the mud and the stone.
+pub var tool_at = @hand.anchor
+pub live pointed_blob = @pile.moisture_at(@tool_at)
 
 // A stroke keeps the tool that it began with, though another may be chosen meanwhile.
 pub live tool_in_use: Tool? = @strokes.held?.tool
@@ -74,7 +75,7 @@ fn begin_stroke() -> Bool {
       @has_dribbled = true
       use_tool(() => @hand.squeeze(edit @pile, choices.runniness, choices.pace))
     }
-    :carve => carve([@pointed_at])
+    :carve => carve([@tool_at])
     :moisten => moisten()
   }
 
@@ -136,24 +137,27 @@ fn carve(path: [Vector]) {
   })
 }
 
-fn moisten() { use_tool(() => @pile.moisten(@pointed_at)) }
+fn moisten() { use_tool(() => @pile.moisten(@tool_at)) }
 
-pub fn aim_at(point: Vector) {
-  @pointed_at = point
-  @hand.aim_at(point)
+pub fn move_tool_to(point: Vector) {
+  @tool_at = point
+  @hand.move_to(point)
 }
 
 // Carve works along the whole of the way, and the other tools only where it ends.
-pub fn move_along(path: [Vector]) {
-  aim_at(path.last() else return)
+pub fn move_tool_along(path: [Vector]) {
+  move_tool_to(path.last() else return)
   if @tool_in_use == some(:carve) { carve(path) }
 }
 
 // The arrow keys can point past the hand's reach, for the other tools and for the tint to read.
-fn move_aim(step: Vector) {
-  from = if @tool_in_hand == :dribble and not choices.is_tinted { @hand.aim } else { @pointed_at }
+fn nudge_tool(step: Vector) {
+  from = if @tool_in_hand == :dribble and not choices.is_tinted { @hand.anchor } else { @tool_at }
   to = from + step
-  move_along([from, Vector { x: to.x.clamp(0.0, scene_width), y: to.y.clamp(0.0, scene_height) }])
+  move_tool_along([
+    from,
+    Vector { x: to.x.clamp(0.0, scene_width), y: to.y.clamp(0.0, scene_height) },
+  ])
 }
 
 // Puts another castle on the ledge.
@@ -166,7 +170,7 @@ pub fn start_from(take pile: Pile) {
 
 // `heading` is the way that the arrow keys are moving the tool.
 pub fn tick(heading: Vector) {
-  if heading != Vector {} { move_aim(heading * (150.0 / F64(ticks_a_second))) }
+  if heading != Vector {} { nudge_tool(heading * (150.0 / F64(ticks_a_second))) }
   if @pile.tick().max_by(splat => splat.speed) is some(loudest) {
     sound.plop(@pile.bodies[loudest.index].radius, loudest.speed)
   }
@@ -182,7 +186,7 @@ pub fn tick(heading: Vector) {
 fn go_on_with_stroke() {
   @strokes.tick()
   stroke = @strokes.held else return
-  if stroke.tool == :carve { carve([@pointed_at]) }
+  if stroke.tool == :carve { carve([@tool_at]) }
   if stroke.tool == :moisten and stroke.ticks % ticks_a_dose == 0 { moisten() }
 }
 

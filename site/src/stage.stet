@@ -14,7 +14,7 @@ import ./vector { Vector }
 var pressed_pointer: Int? = none
 
 // A drag goes on from here, and not from wherever the arrow keys have since moved the tool.
-var pointer_at: Vector? = none
+var drag_from: Vector? = none
 var held_keys = Set<Text>()
 var is_over_ledge = false
 var wants_picture = false
@@ -44,8 +44,8 @@ fn press(event: PointerEvent) {
     play.perform(:tap(point.x))
   } else if @pressed_pointer is none {
     @pressed_pointer = event.id
-    @pointer_at = point
-    play.aim_at(point)
+    @drag_from = point
+    play.move_tool_to(point)
     update_stroke()
   }
 }
@@ -55,8 +55,8 @@ fn follow(event: PointerEvent) {
   if (@pressed_pointer else event.id) != event.id { return }
   point = point_of(event)
   passed = if play.tool_in_use == some(:carve) { points_passed(event) } else { [] }
-  play.move_along([@pointer_at else passed.first() else point] + passed + [point])
-  @pointer_at = point
+  play.move_tool_along([@drag_from else passed.first() else point] + passed + [point])
+  @drag_from = point
 }
 
 // A browser reports one move in a frame, which would cut the corners of a fast drag. Not every
@@ -140,10 +140,10 @@ fn draw(edit scene: Scene, canvas: HTMLCanvasElement, seconds: F64) {
 
       // This shows where the tint is reading, which the hand doesn't once it has risen over the
       // mud.
-      if choices.is_tinted { scene.draw_ring(play.pointed_at, 9.0) }
+      if choices.is_tinted { scene.draw_ring(play.tool_at, 9.0) }
     }
-    :carve => scene.draw_knife(play.pointed_at, play.tool_in_use is not none)
-    :moisten => scene.draw_dropper(play.pointed_at, play.strokes.held?.ticks)
+    :carve => scene.draw_knife(play.tool_at, play.tool_in_use is not none)
+    :moisten => scene.draw_dropper(play.tool_at, play.strokes.held?.ticks)
   }
 }
 
@@ -170,7 +170,7 @@ pub view Stage() {
     aria-label="The ledge. The arrow keys move your tool, and the space bar uses it."
     on.pointerdown={press(event)}
     on.pointermove={follow(event)}
-    on.pointerleave={if @pressed_pointer is none { @pointer_at = none }}
+    on.pointerleave={if @pressed_pointer is none { @drag_from = none }}
     on.pointerup={release(event)}
     on.pointercancel={release(event)}
     on.keydown={hold_key(event)}

@@ -22,8 +22,9 @@ const clearance = 36.0
 const most_swelling = 2 * ticks_a_second - 1
 
 pub type Hand {
-  pub readonly aim: Vector,
-  // How far the hand has risen from where it's aimed, to keep out of the mud.
+  // The place in the hand's reach that's nearest to where it was sent.
+  pub readonly anchor: Vector,
+  // How far the hand has risen from its anchor, to keep out of the mud.
   lift: F64 = 0.0,
   pub readonly is_squeezing: Bool = false,
   // The next blob swells by the pace at each tick, and falls at `ticks_a_second`.
@@ -31,19 +32,19 @@ pub type Hand {
 }
   claim 0 <= @swelling <= most_swelling
 
-pub fn Hand.new(aim: Vector) -> Hand { Hand { aim: within_reach(aim) } }
+pub fn Hand.new(point: Vector) -> Hand { Hand { anchor: within_reach(point) } }
 
-fn within_reach(aim: Vector) -> Vector {
-  Vector { x: aim.x.clamp(leftmost, rightmost), y: aim.y.clamp(highest, ledge_top - clearance) }
+fn within_reach(point: Vector) -> Vector {
+  Vector { x: point.x.clamp(leftmost, rightmost), y: point.y.clamp(highest, ledge_top - clearance) }
 }
 
-pub fn Hand.aim_at(edit self, aim: Vector) {
-  claim identical(self, Hand { ..old self, aim: @aim })
+pub fn Hand.move_to(edit self, point: Vector) {
+  claim identical(self, Hand { ..old self, anchor: @anchor })
 
-  @aim = within_reach(aim)
+  @anchor = within_reach(point)
 }
 
-pub fn Hand.fingertips(self) -> Vector { Vector { ..@aim, y: max(@aim.y - @lift, highest) } }
+pub fn Hand.fingertips(self) -> Vector { Vector { ..@anchor, y: max(@anchor.y - @lift, highest) } }
 
 // Whether it can rise no higher, and a tower has come up to its fingers.
 pub fn Hand.is_out_of_room(self, pile: Pile) -> Bool {
@@ -64,7 +65,7 @@ pub fn Hand.squeeze(edit self, edit pile: Pile, units: Runniness, pace: Pace) {
 
   if @is_squeezing { return }
   @is_squeezing = true
-  @lift = lift_needed(@aim, pile.bodies)
+  @lift = lift_needed(@anchor, pile.bodies)
   @swelling = ticks_a_second
   @drip(edit pile, units, pace)
 }
@@ -97,7 +98,7 @@ pub fn Hand.tick(edit self, edit pile: Pile, units: Runniness, pace: Pace) {
     is_crowded(@spout(pile.ticks), pile.bodies) or count == most_blobs
   }
 
-  needed = lift_needed(@aim, pile.bodies)
+  needed = lift_needed(@anchor, pile.bodies)
   @lift += (needed - @lift) * (if needed > @lift { 0.3 } else { 0.12 })
   if not @is_squeezing { return }
   @swelling = min(@swelling + pace, most_swelling)
@@ -127,12 +128,12 @@ fn is_crowded(at: Vector, bodies: [Body]) -> Bool {
 
 fn is_still(body: Body) -> Bool { not body.is_trickling() and body.velocity.length() < 40.0 }
 
-// How far above `aim` the first gap is that the fingers fit in.
-fn lift_needed(aim: Vector, bodies: [Body]) -> F64 {
+// How far above `anchor` the first gap is that the fingers fit in.
+fn lift_needed(anchor: Vector, bodies: [Body]) -> F64 {
   var heights = List<F64>()
   for body in bodies {
-    is_in_line = (body.at.x - aim.x).abs() < 2.0 * largest_radius
-    if is_in_line and is_still(body) { heights.push(aim.y - body.at.y) }
+    is_in_line = (body.at.x - anchor.x).abs() < 2.0 * largest_radius
+    if is_in_line and is_still(body) { heights.push(anchor.y - body.at.y) }
   }
 
   var lift = 0.0

@@ -95,7 +95,7 @@ test "a hand is out of room once its tower has stopped it, and not while it has 
   }
 
   expect ticks_waited == 2 * ticks_a_second and hand.is_out_of_room(pile)
-  hand.aim_at(Vector { x: 700.0, y: 0.0 })
+  hand.move_to(Vector { x: 700.0, y: 0.0 })
   expect not hand.is_out_of_room(pile)
 }
 
@@ -124,7 +124,7 @@ test "whatever is built can be saved, dries out, and stands clear of the stone" 
   set_time_limit(3m)
   var hand = Hand(Vector {}), pile = Pile()
   for stroke in strokes {
-    hand.aim_at(Vector { x: 100.0 + 3.0 * F64(stroke.x), y: 490.0 - F64(stroke.y) })
+    hand.move_to(Vector { x: 100.0 + 3.0 * F64(stroke.x), y: 490.0 - F64(stroke.y) })
     hold(edit hand, edit pile, 2 * ticks_a_second, stroke.pace, units: stroke.units)
     if stroke.taps { pile.tap() }
     expect read_back(pile).water == pile.water
