@@ -1,11 +1,11 @@
 // The choices that the player makes about the mud.
 import icons { Icon }
 import ./choices
+import ./clearing
 import ./commands
 import ./mud/strokes { Tool }
 import ./mud/water { saturated, softens_at }
 import ./play
-import ./saving
 import ./sound
 import ./stage
 
@@ -136,7 +136,7 @@ pub view Toolbar() {
       class="ghost"
       aria-label="Clear"
       disabled={play.stock.tally.poured == 0 and play.stock.tally.soft + play.stock.tally.set == 0}
-      on.click={saving.clear_ledge()}
+      on.click={clearing.clear_ledge()}
     >
       <Icon name={icons.trash_2}/><span class="wide-only">"Clear"</span>
     </button>

@@ -1,9 +1,7 @@
-// Keeps the castle in the browser, and clears it away.
+// Keeps the castle in the browser, where its tabs share it.
 import storage
-import widgets/toasts
 import ./choices
 import ./mud/keepsake { Keepsake }
-import ./mud/pile { Pile }
 import ./play
 
 const time_between_saves = 2s
@@ -22,16 +20,18 @@ live slot = storage.slot(
   on.outside_change: follow_other_tab(),
 )
 
-// These change whenever mud is poured or carved, comes loose or lands, and for as long as any is
-// drying.
-live counts_now = (
-  play.pile.water.poured,
-  play.pile.water.in_mud(),
-  play.pile.bodies.size,
-  play.pile.bodies.count(body => body.footing == :firm),
-)
+// One of these changes whenever mud is poured or carved, comes loose or lands, and for as long as
+// any is drying. They're much quicker to compare than two castles.
+data Counts { poured: Int = 0, in_mud: Int = 0, blobs: Int = 0, firm_blobs: Int = 0 }
 
-var counts_at_save = (0, 0, 0, 0)
+live counts_now = Counts {
+  poured: play.pile.water.poured,
+  in_mud: play.pile.water.in_mud(),
+  blobs: play.pile.bodies.size,
+  firm_blobs: play.pile.bodies.count(body => body.footing == :firm),
+}
+
+var counts_at_save = Counts {}
 
 task keep_castle {
   load()
@@ -82,31 +82,8 @@ fn save_changes() {
   if not give_way.running and (@counts_now != @counts_at_save or @slot.has_failed) { save() }
 }
 
-fn save() {
+pub fn save() {
   give_way.stop()
   @counts_at_save = @counts_now
   @slot.set(Keepsake.of(play.pile))
-}
-
-// Puts a castle on the ledge, and returns the one that was there.
-fn swap_in(take castle: Pile) -> Pile {
-  replaced = copy play.pile
-  play.start_from(castle)
-  save()
-  replaced
-}
-
-pub action clear_ledge() {
-  overlap if running
-
-  var put_aside = swap_in(Pile())
-  var is_wanted = await toasts.show_with_button("The ledge is washed clean.", "Undo")
-
-  // There may be new mud on the ledge by now, which mustn't go without the same chance.
-  while is_wanted {
-    put_aside = swap_in(put_aside)
-    if put_aside.bodies.is_empty() { return }
-    blobs = put_aside.bodies.size.with_noun("blob", "blobs")
-    is_wanted = await toasts.show_with_button("That took {blobs} off the ledge.", "Swap back")
-  }
 }
