@@ -4,6 +4,7 @@ import widgets/toasts
 import ./choices
 import ./mud/motion { ticks_a_second }
 import ./mud/stone { Stone, scene_width }
+import ./picture/implements { Pose }
 import ./picture/painter
 import ./picture/scene { Extras, Scene }
 import ./play
@@ -133,18 +134,16 @@ fn draw(edit scene: Scene, canvas: HTMLCanvasElement, seconds: F64) {
   // A picture is taken before the tool is drawn, to leave it out.
   if @wants_picture { download_picture(canvas) }
   @wants_picture = false
-  scene.draw_crumbs(play.crumbs)
-  match play.tool_in_hand {
-    :dribble => {
-      scene.draw_hand(play.hand, not play.pile.is_out_of_mud())
-
-      // This shows where the tint is reading, which the hand doesn't once it has risen over the
-      // mud.
-      if choices.is_tinted { scene.draw_ring(play.tool_at, 9.0) }
-    }
-    :carve => scene.draw_knife(play.tool_at, play.tool_in_use is not none)
-    :moisten => scene.draw_dropper(play.tool_at, play.strokes.held?.ticks)
+  pose = Pose {
+    tool: play.tool_in_hand,
+    at: play.tool_at,
+    ticks_held: play.strokes.held?.ticks,
+    hand: play.hand,
+    has_mud: not play.pile.is_out_of_mud(),
+    is_tinted: choices.is_tinted,
   }
+
+  implements.draw(scene.pen, pose, play.crumbs)
 }
 
 pub fn take_picture() { @wants_picture = true }

@@ -1,8 +1,11 @@
-// Draws the knife that carves and the dropper that moistens, with their crumbs and drops. Those are
-// only for show, and the rules know nothing of them.
+// Draws the player's tool: the hand, the knife that carves or the dropper that moistens. Their
+// crumbs and drops are only for show, and the rules know nothing of them.
 import browser
+import ./fingers
 import ./pen { Pen, fill_oval, fill_shape, stroke_shape }
+import ../mud/hand { Hand }
 import ../mud/pile { carve_reach, moisten_reach }
+import ../mud/strokes { Tool }
 import ../noise
 import ../vector { Vector }
 
@@ -16,8 +19,48 @@ const ticks_of_a_drop = 18
 const lean = 0.6
 const dropper_gap = moisten_reach + 4.0
 
+// The ring that shows where the tint is reading, which the hand doesn't once it has risen.
+const reading_radius = 9.0
+
+// `ticks_held` is none unless the tool is in use.
+pub data Pose {
+  tool: Tool,
+  at: Vector,
+  ticks_held: Int?,
+  hand: Hand,
+  has_mud: Bool,
+  is_tinted: Bool,
+}
+
+pub fn draw(pen: Pen, pose: Pose, falling: [Crumbs]) {
+  for crumbs in falling { draw_crumbs(pen, crumbs) }
+  is_in_use = pose.ticks_held is not none
+  match pose.tool {
+    :dribble => {
+      fingers.draw(pen, pose.hand, pose.has_mud)
+      if pose.is_tinted { draw_ring(pen, pose.at, reading_radius) }
+    }
+    :carve => {
+      draw_ring(pen, pose.at, carve_reach)
+      draw_knife(pen, pose.at, is_in_use)
+    }
+    :moisten => {
+      draw_ring(pen, pose.at, moisten_reach)
+      draw_dropper(pen, pose.at, is_in_use)
+      if pose.ticks_held is some(ticks) { draw_drops(pen, pose.at, ticks) }
+    }
+  }
+}
+
+fn draw_ring(pen: Pen, around: Vector, radius: F64) {
+  half_turn = "a{radius} {radius} 0 0 0"
+  ring = "M{around.x - radius} {around.y}{half_turn} {2.0 * radius} 0{half_turn} {-2.0 * radius} 0"
+  stroke_shape(pen, "#081c3c", 4.0, ring)
+  stroke_shape(pen, "#ffffff", 2.0, ring)
+}
+
 // It digs in while it's in use.
-pub fn draw_knife(pen: Pen, point: Vector, is_in_use: Bool) {
+fn draw_knife(pen: Pen, point: Vector, is_in_use: Bool) {
   pen.save()
   lean_from(pen, point, if is_in_use { 0.0 } else { carve_reach })
   draw_part(pen, "#dde3e8", "#4d5863", "M0 0Q-11-18-8-50H5V-12Z")
@@ -29,7 +72,7 @@ pub fn draw_knife(pen: Pen, point: Vector, is_in_use: Bool) {
 }
 
 // Its bulb is squeezed while it's in use.
-pub fn draw_dropper(pen: Pen, point: Vector, is_in_use: Bool) {
+fn draw_dropper(pen: Pen, point: Vector, is_in_use: Bool) {
   pen.save()
   lean_from(pen, point, dropper_gap)
   draw_part(pen, "#eef8ffd0", "#33566e", "M-1.5 0L-6-18V-62H6V-18L1.5 0Z")
@@ -53,7 +96,7 @@ fn draw_part(pen: Pen, color: Str, edge: Str, outline: Str) {
   fill_shape(pen, color, outline)
 }
 
-pub fn draw_crumbs(pen: Pen, crumbs: Crumbs) {
+fn draw_crumbs(pen: Pen, crumbs: Crumbs) {
   age = F64(crumbs.ticks) / F64(ticks_of_crumbs)
   for i in 0..3 {
     toss = Vector {
@@ -68,7 +111,7 @@ pub fn draw_crumbs(pen: Pen, crumbs: Crumbs) {
 }
 
 // Drops fly from the dropper's tip to all parts of its reach. `ticks` is how long it has been held.
-pub fn draw_drops(pen: Pen, point: Vector, ticks: Int) {
+fn draw_drops(pen: Pen, point: Vector, ticks: Int) {
   tip = point + Vector { y: -dropper_gap }.turned(lean)
   for born in max(ticks - ticks_of_a_drop, 0)..=ticks {
     if born % 2 == 1 { continue }

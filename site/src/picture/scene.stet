@@ -1,26 +1,28 @@
-// Puts the whole picture together, from the back to the front.
+// Puts the picture together, from the back to the front. implements.stet draws the tool over it.
 import browser
 import math { tau }
 import ./birds
-import ./fingers
-import ./implements { Crumbs }
 import ./lumps
 import ./masonry { ledge_front }
 import ./painter { Painter }
-import ./pen { Pen, draw_layer, fill_glow, fill_shape, new_layer, pen_of, prepare, stroke_shape }
+import ./pen { Pen, draw_layer, fill_glow, fill_shape, new_layer, pen_of, prepare }
 import ./relief { tile_size }
 import ./seaside
-import ../mud/hand { Hand }
-import ../mud/pile { Pile, carve_reach, moisten_reach }
+import ../mud/pile { Pile }
 import ../mud/swallows { Trip }
 import ../mud/stone { ledge_bottom, ledge_end, ledge_top, scene_height, scene_width }
 import ../mud/water { saturated }
-import ../vector { Vector }
 
 // What's in the picture besides the mud and the tool.
 pub data Extras { seconds: F64, tapped_at: F64, is_tinted: Bool, trips: [Trip], has_chicks: Bool }
 
-pub type Scene { pen: Pen, view_layer: Pen, stone_layer: Pen, mud_layer: Pen, painter: Painter }
+pub type Scene {
+  pub readonly pen: Pen,
+  view_layer: Pen,
+  stone_layer: Pen,
+  mud_layer: Pen,
+  painter: Painter,
+}
 
 pub fn Scene.new(canvas: HTMLCanvasElement) -> Scene {
   var scene = Scene {
@@ -70,31 +72,6 @@ pub fn Scene.draw(edit self, pile: Pile, extras: Extras) {
   for trip in extras.trips { birds.draw_swallow(@pen, trip) }
   if extras.has_chicks { birds.draw_chicks(@pen, extras.seconds) }
   draw_layer(@pen, @mud_layer)
-}
-
-pub fn Scene.draw_hand(self, hand: Hand, has_mud: Bool) { fingers.draw(@pen, hand, has_mud) }
-
-pub fn Scene.draw_knife(self, point: Vector, is_in_use: Bool) {
-  @draw_ring(point, carve_reach)
-  implements.draw_knife(@pen, point, is_in_use)
-}
-
-// `ticks_held` is none unless it's in use.
-pub fn Scene.draw_dropper(self, point: Vector, ticks_held: Int?) {
-  @draw_ring(point, moisten_reach)
-  implements.draw_dropper(@pen, point, ticks_held is not none)
-  if ticks_held is some(ticks) { implements.draw_drops(@pen, point, ticks) }
-}
-
-pub fn Scene.draw_crumbs(self, falling: [Crumbs]) {
-  for crumbs in falling { implements.draw_crumbs(@pen, crumbs) }
-}
-
-pub fn Scene.draw_ring(self, around: Vector, radius: F64) {
-  half_turn = "a{radius} {radius} 0 0 0"
-  ring = "M{around.x - radius} {around.y}{half_turn} {2.0 * radius} 0{half_turn} {-2.0 * radius} 0"
-  stroke_shape(@pen, "#081c3c", 4.0, ring)
-  stroke_shape(@pen, "#ffffff", 2.0, ring)
 }
 
 // Each blob on the ledge has a shadow, and a damp patch where the stone is draining it.
