@@ -4,7 +4,7 @@ import ./motion { ticks_a_second }
 import ./pile { Pile, most_blobs }
 import ./stone { ledge_top, scene_width, wall_face }
 import ./water { Runniness }
-import ../noise
+import ../noise { Draw }
 import ../vector { Vector }
 
 // How many blobs fall in a second.
@@ -119,7 +119,7 @@ fn Hand.drip(edit self, edit pile: Pile, units: Runniness, pace: Pace) {
 // Where a blob starts. No hand is quite steady, which is where a spire's knobs come from.
 fn Hand.spout(self, ticks: Int) -> Vector {
   tips = @fingertips()
-  Vector { ..tips, x: max(tips.x + 4.5 * noise.signed(ticks, 5), leftmost) }
+  Vector { ..tips, x: max(tips.x + 4.5 * Draw.hand_waver.signed(ticks), leftmost) }
 }
 
 fn is_crowded(at: Vector, bodies: [Body]) -> Bool {

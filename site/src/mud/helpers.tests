@@ -12,12 +12,15 @@ pub fn rest(edit pile: Pile, seconds: Int) {
   for _ in 0..seconds * ticks_a_second { _ = pile.tick() }
 }
 
+// This is a stream of noise that the mud doesn't draw from.
+const waver_stream = 7
+
 // Drips from a little above the pile, with a hand that wavers as a real one does.
 pub fn dribble(edit pile: Pile, x: F64, count: Int, units: Runniness, ticks_apart: Int) {
   for i in 0..count {
     top = pile.bodies.filter(body => body.velocity.length() < 60.0).map(body => body.at.y).min()
     y = (top else ledge_top) - 50.0
-    pile.drip(Vector { x: x + 5.0 * noise.signed(i, 7), y }, Vector { y: 120.0 }, units)
+    pile.drip(Vector { x: x + 5.0 * noise.signed(i, waver_stream), y }, Vector { y: 120.0 }, units)
     for _ in 0..ticks_apart { _ = pile.tick() }
   }
 }

@@ -4,7 +4,7 @@ import ./footing
 import ./grips { Strains }
 import ./motion { Splat }
 import ./neighbors { Grid, Survey }
-import ../noise
+import ../noise { Draw }
 import ./path { passes_within }
 import ./shape { Shape }
 import ./stone { Stone, is_deep_in_stone, is_in_stone, scene_height }
@@ -66,7 +66,7 @@ pub fn Pile.drip(edit self, at: Vector, velocity: Vector, units: Runniness) -> i
   // It starts out trickling, and so the air can't dry it as it falls.
   claim if result { @bodies[old @bodies.size].is_trickling() }
 
-  radius = smallest_radius + (largest_radius - smallest_radius) * noise.at(@next_id, 0)
+  radius = smallest_radius + (largest_radius - smallest_radius) * Draw.radius.at(@next_id)
   body = Body { id: @next_id, at, radius, velocity }
   @add(Body { ..body, trickle_left: trickle.time_for(body, units) }, units)
 }

@@ -2,7 +2,7 @@
 // taper, where blobs that stuck as they landed would make a post.
 import ./body { Body }
 import ./neighbors { Grid }
-import ../noise
+import ../noise { Draw }
 import ./stone { Stone, ledge_top }
 import ../vector { Vector }
 import ./water { Moisture, Runniness, saturated, softens_at }
@@ -17,7 +17,7 @@ const an_instant = 0.000001
 pub fn time_for(body: Body, units: Runniness) -> F64 {
   // Mud that's let go against the wall slides clear of the fingers before it sticks.
   if body.touches_stone(Stone.wall) { return 0.24 + 0.15 * runniness_of(units) }
-  max(min(runniness_of(units) * 12.0, 3.0) * (0.5 + noise.at(body.id, 1)), an_instant)
+  max(min(runniness_of(units) * 12.0, 3.0) * (0.5 + Draw.trickle_time.at(body.id)), an_instant)
 }
 
 // From 0 for the stiffest mud to 1 for the runniest.
@@ -53,12 +53,12 @@ fn choose(body: Body, units: Int, bodies: [Body], grid: Grid) -> Course {
   // It rests where there's something under it on both sides. Runnier mud needs a wider and nearer
   // shoulder, so it builds a gentler slope.
   width = 4.5 + 10.0 * runniness_of(units)
-  depth = 40.0 - 26.0 * runniness_of(units) + 8.0 * noise.signed(body.id, 2)
+  depth = 40.0 - 26.0 * runniness_of(units) + 8.0 * Draw.shoulder_depth.signed(body.id)
   has_left = is_shoulder(body.at, Vector { x: -width, y: depth }, bodies, grid)
   has_right = is_shoulder(body.at, Vector { x: width, y: depth }, bodies, grid)
   if has_left and has_right {
     // Some blobs perch on a knob, and the rest sink into the nook beside it.
-    is_percher = noise.at(body.id, 4) < 0.55 * (1.0 - runniness_of(units))
+    is_percher = Draw.perching.at(body.id) < 0.55 * (1.0 - runniness_of(units))
     is_propped = if is_percher { props.left or props.right } else { props.left and props.right }
     return if is_propped { :rest } else { :sink }
   }

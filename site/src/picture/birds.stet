@@ -1,6 +1,7 @@
 // Draws the swallows, and their chicks.
 import browser
 import math { pi }
+import ./lighting { flat_mud }
 import ./pen { Pen, fill_oval, fill_shape }
 import ./relief { mix, smooth }
 import ../mud/swallows { Trip, ticks_a_trip }
@@ -39,7 +40,7 @@ pub fn draw_swallow(pen: Pen, trip: Trip) {
   draw_wing(pen, back, flap * 0.75 + 0.2)
   draw_body(pen)
   draw_wing(pen, wing, flap)
-  if trip.has_pellet { fill_oval(pen, "#70563e", 0.0, 0.0, 5.5, 5.0) }
+  if trip.has_pellet { fill_oval(pen, flat_mud, 0.0, 0.0, 5.5, 5.0) }
   pen.restore()
 }
 

@@ -1,12 +1,12 @@
 // Draws the hand, with its fingers bunched and pointing down.
 import browser
+import ./lighting { flat_mud }
 import ./pen { Pen, fade_down, fill_oval, fill_shape, stroke_shape }
 import ../mud/hand { Hand }
 
 const skin = "#e3aa82"
 const shaded_skin = "#cf916b"
 const outline = "#8f5a3e"
-const mud = "#70563e"
 
 pub fn draw(pen: Pen, hand: Hand, has_mud: Bool) {
   tips = hand.fingertips()
@@ -31,7 +31,7 @@ pub fn draw(pen: Pen, hand: Hand, has_mud: Bool) {
 // A finger is muddy toward its tip.
 fn draw_digit(pen: Pen, color: Str, width: F64, line: Str) {
   stroke_shape(pen, outline, width + 2.4, line)
-  pen.stroke_style = fade_down(pen, -40.0, -14.0, [color, "#a67c58", mud])
+  pen.stroke_style = fade_down(pen, -40.0, -14.0, [color, "#a67c58", flat_mud])
   pen.line_width = width
   pen.stroke(Path2D(line))
 }
@@ -46,7 +46,7 @@ fn draw_mud(pen: Pen, hand: Hand) {
   fill_shape(pen, "#5f4833", "M-15-58Q8-70 34-54Q30-30 8-6H-4Q-16-30-15-58Z")
   stroke_shape(pen, "#ffffff40", 2.0, "M4-55q10-3 17 1")
   swell = 3.5 + 3.0 * hand.ripeness()
-  fill_oval(pen, mud, 1.0, swell - 7.0, swell, swell * 1.35)
+  fill_oval(pen, flat_mud, 1.0, swell - 7.0, swell, swell * 1.35)
   fill_oval(pen, "#ffffff70", 2.5, swell - 6.0, 1.0, 1.6)
 }
 

@@ -2,6 +2,7 @@
 // crumbs and drops are only for show, and the rules know nothing of them.
 import browser
 import ./fingers
+import ./lighting { flat_mud }
 import ./pen { Pen, fill_oval, fill_shape, stroke_shape }
 import ../mud/hand { Hand }
 import ../mud/pile { carve_reach, moisten_reach }
@@ -106,7 +107,7 @@ fn draw_crumbs(pen: Pen, crumbs: Crumbs) {
 
     at = crumbs.at + toss * age + Vector { y: 50.0 * age * age }
     size = (1.6 + 0.6 * F64(i)) * (1.0 - age * age)
-    fill_oval(pen, if i == 1 { "#c9a273" } else { "#70563e" }, at.x, at.y, size * 1.2, size)
+    fill_oval(pen, if i == 1 { "#c9a273" } else { flat_mud }, at.x, at.y, size * 1.2, size)
   }
 }
 

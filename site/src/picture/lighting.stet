@@ -6,6 +6,9 @@ data Color { red: F64, green: F64, blue: F64 }
 const dry_mud = Color { red: 238.0, green: 198.0, blue: 148.0 }
 const wet_mud = Color { red: 138.0, green: 110.0, blue: 84.0 }
 
+// This is for mud that's drawn flat and isn't lit: on the fingers, in a beak, and as crumbs.
+pub const flat_mud = "#70563e"
+
 // The tint's colors. The legend in style.css has the same ones.
 const damp_tint = Color { red: 150.0, green: 190.0, blue: 170.0 }
 const soft_tint = Color { red: 50.0, green: 200.0, blue: 255.0 }

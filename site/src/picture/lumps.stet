@@ -1,6 +1,6 @@
 // Turns blobs into the lumps that are painted.
 import ../mud/body { Body }
-import ../noise
+import ../noise { Draw }
 import ../mud/pile { Pile }
 import ../mud/stone { scene_height, scene_width }
 import ../mud/water { Moisture, saturated }
@@ -31,7 +31,7 @@ pub fn lumps_of(pile: Pile) -> List<Lump> {
 fn lump_of(body: Body, moisture: Moisture, facing: F64, ticks: Int, tremor: F64) -> Lump {
   wetness = F64(moisture.units) / F64(saturated)
   flatness = body.shape.flatness
-  spread = 1.1 + (0.75 + 0.25 * noise.signed(body.id, 3)) * flatness
+  spread = 1.1 + (0.75 + 0.25 * Draw.lump_spread.signed(body.id)) * flatness
 
   // Set mud is still. Soft mud is always a little wobbly, and a tap sends ripples up through it.
   wobble = if moisture.is_set { 0.0 } else { max(max(body.shape.wobble, tremor * 0.6), 0.12) }

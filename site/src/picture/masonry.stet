@@ -5,7 +5,7 @@ import ../mud/stone { ledge_bottom, ledge_end, ledge_top, scene_height, wall_fac
 import ../noise
 
 // The ledge is seen from a little above, so its top shows both behind the mud and before it.
-const ledge_back = ledge_top - 11.0
+pub const ledge_back = ledge_top - 11.0
 pub const ledge_front = ledge_top + 11.0
 
 pub fn draw(pen: Pen) {

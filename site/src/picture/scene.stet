@@ -3,7 +3,7 @@ import browser
 import math { tau }
 import ./birds
 import ./lumps
-import ./masonry { ledge_front }
+import ./masonry { ledge_back, ledge_front }
 import ./painter { Painter }
 import ./pen { Pen, draw_layer, fill_glow, fill_shape, new_layer, pen_of, prepare }
 import ./relief { tile_size }
@@ -57,7 +57,7 @@ pub fn Scene.draw(edit self, pile: Pile, extras: Extras) {
   seaside.draw_moving(@pen, extras.seconds)
   draw_layer(@pen, @stone_layer)
   @pen.save()
-  @pen.clip(Path2D("M0 {ledge_top - 11.0}H{ledge_end}V{ledge_bottom}H0Z"))
+  @pen.clip(Path2D("M0 {ledge_back}H{ledge_end}V{ledge_bottom}H0Z"))
   draw_stains(@pen, pile)
   draw_knock(@pen, extras.tapped_at, pile.tremor.level())
   @pen.restore()
