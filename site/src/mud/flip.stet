@@ -73,12 +73,12 @@ spec fn stays(bodies: [Body], index: Int) -> Bool {
 // A blob is joined to the stone if there's no way to spread marks from there and miss it.
 spec fn is_joined(bodies: [Body], index: Int, stone: Stone) -> Bool {
   every marks: List<Bool> {
-    if has_spread(marks, bodies, stone) { marks[index] }
+    if have_marks_spread(marks, bodies, stone) { marks[index] }
   }
 }
 
 // Every blob on the stone is marked, and so is every neighbor of one that's marked.
-spec fn has_spread(marks: [Bool], bodies: [Body], stone: Stone) -> Bool {
+spec fn have_marks_spread(marks: [Bool], bodies: [Body], stone: Stone) -> Bool {
   marks.size == bodies.size and every i, body in bodies {
     (marks[i] or not is_on(body, stone)) and every j, other in bodies {
       if marks[i] and body.is_neighbor_of(other) { marks[j] }
@@ -101,7 +101,7 @@ fn find_staying(bodies: [Body]) -> List<Bool> {
 }
 
 fn find_joined(bodies: [Body], stone: Stone) -> List<Bool> {
-  claim has_spread(result, bodies, stone)
+  claim have_marks_spread(result, bodies, stone)
   claim every i, is_reached in result { is_reached == is_joined(bodies, i, stone) }
 
   grid = Grid(bodies)

@@ -137,7 +137,7 @@ fn find(bodies: [Body], wetness: [Moisture], survey: Survey) -> List<Footing> {
   claim every i, moisture in wetness { (result[i] == :soft) == not moisture.is_set }
 
   claim is_rooted(result, bodies, survey.links)
-    and has_spread(result, bodies, wetness, survey.links)
+    and has_firmness_spread(result, bodies, wetness, survey.links)
 
   is_calm = find_calm(bodies)
   pieces = find_pieces(bodies, wetness, survey, is_calm)

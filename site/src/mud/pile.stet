@@ -240,7 +240,7 @@ fn Pile.spill(edit self) {
     invariant @is_part_of(old self)
 
     _ = @bodies.remove(index)
-    @water.spill(index)
+    @water.drain_blob(index)
   }
 }
 

@@ -51,7 +51,7 @@ pub fn Pile.carve(edit self, path: [Vector]) -> ignorable List<Body> {
 
     if not is_carved(@bodies[index], path) { continue }
     _ = @bodies.remove(index)
-    @water.spill(index)
+    @water.drain_blob(index)
   }
 
   footing.update(edit @bodies, @water.blobs, neighbors.survey(@bodies))

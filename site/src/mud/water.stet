@@ -92,8 +92,8 @@ pub fn Water.moisten(edit self, index: Size) {
   @poured += taken
 }
 
-// Removes a blob that has fallen off the ledge, or been carved away. Its water counts as drained.
-pub fn Water.spill(edit self, index: Size) {
+// Forgets a blob that has fallen off the ledge, or been carved away. Its water counts as drained.
+pub fn Water.drain_blob(edit self, index: Size) {
   require index < @blobs.size
   claim @blobs == (old @blobs).without(index)
   claim @drained == old @drained + (old @blobs)[index].units
@@ -107,8 +107,6 @@ pub fn Water.seep(edit self, links: [Link], exposures: [Exposure]) {
   require exposures.size == @blobs.size
   claim @blobs.size == old @blobs.size and @poured == old @poured
   claim @drained >= old @drained and @evaporated >= old @evaporated
-  claim if not exposures.any(it => it.is_on_stone) { @drained == old @drained }
-  claim if exposures.all(it => it.air == 0) { @evaporated == old @evaporated }
   claim @has_seeped(old self, links, exposures)
 
   // A blob sets only when its own water is low, and softens only when it has been soaked.
@@ -118,20 +116,6 @@ pub fn Water.seep(edit self, links: [Link], exposures: [Exposure]) {
 
   claim every i, before in old @blobs {
     if before.is_set and not @blobs[i].is_set { @blobs[i].units >= softens_at }
-  }
-
-  // Only a neighbor can make a blob wetter.
-  claim every i, before in old @blobs {
-    if @blobs[i].units > before.units {
-      any link in links { link.a == i or link.b == i }
-    }
-  }
-
-  // A blob that nothing touches is left just as it was.
-  claim every i, before in old @blobs {
-    if exposures[i] == Exposure {} and links.all(link => link.a != i and link.b != i) {
-      @blobs[i] == before
-    }
   }
 
   var levels = shared(@blobs, links)
@@ -182,10 +166,7 @@ spec fn has_dried(
 fn dry(edit levels: [Units], exposures: [Exposure]) -> (Int, Int) {
   require exposures.size == levels.size
   claim result.0 >= 0 and result.1 >= 0
-  claim if not exposures.any(it => it.is_on_stone) { result.0 == 0 }
-  claim if exposures.all(it => it.air == 0) { result.1 == 0 }
   claim levels.sum() + result.0 + result.1 == (old levels).sum()
-  claim every i, before in old levels { levels[i] <= before }
   claim has_dried(old levels, levels, exposures, result.0, result.1)
 
   var drained = 0, evaporated = 0

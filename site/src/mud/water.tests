@@ -64,7 +64,7 @@ test "a set blob softens when a neighbor soaks it, and sets again when it has dr
   for _ in 0..5 { water.seep([Link { a: 0, b: 1 }], [buried, buried]) }
   expect not water.blobs[0].is_set
 
-  water.spill(1)
+  water.drain_blob(1)
   while water.blobs[0].units > sets_at {
     expect not water.blobs[0].is_set
     water.seep([], [in_the_air])
@@ -75,7 +75,7 @@ test "a set blob softens when a neighbor soaks it, and sets again when it has dr
 
 test "a spilled blob's water counts as drained" {
   var water = poured([500, 700, 900])
-  water.spill(1)
+  water.drain_blob(1)
   expect levels_of(water) == [500, 900] and water.drained == 700
 }
 

@@ -89,7 +89,7 @@ proof fn same_blobs_stay(was: [Body], now: [Body]) {
   // The same blobs are on the ledge, so the same ones are joined to it.
   prove every i, body in was { is_on(now[i], :ledge) == is_on(body, :ledge) }
   prove every marks: List<Bool> {
-    has_spread(marks, now, :ledge) == has_spread(marks, was, :ledge)
+    have_marks_spread(marks, now, :ledge) == have_marks_spread(marks, was, :ledge)
   }
 
   // A chain from the wall to a blob that stayed has stayed too.
@@ -98,12 +98,12 @@ proof fn same_blobs_stay(was: [Body], now: [Body]) {
   }
 
   prove every marks: List<Bool> {
-    if has_spread(marks, now, :wall) {
+    if have_marks_spread(marks, now, :wall) {
       every i in 0..was.size { marks[i] or not stays(was, i) }
     }
   } by {
     staying = list_staying(was, was.size)
     widened = range_list(0, was.size).map(i => marks[i] or not staying[i])
-    prove has_spread(widened, was, :wall)
+    prove have_marks_spread(widened, was, :wall)
   }
 }

@@ -65,7 +65,7 @@ spec fn is_cut_off(marks: [Bool], footings: [Footing], bodies: [Body], links: [L
 }
 
 // Firmness has spread from the stone through all the set mud that isn't tumbling.
-spec fn has_spread(
+spec fn has_firmness_spread(
   footings: [Footing],
   bodies: [Body],
   wetness: [Moisture],
@@ -109,7 +109,7 @@ proof fn firm_pieces_are_right(
   }
 
   claim is_rooted(footings, bodies, survey.links)
-  claim has_spread(footings, bodies, wetness, survey.links)
+  claim has_firmness_spread(footings, bodies, wetness, survey.links)
 
   // A piece is all set or all soft, and all calm or all tumbling.
   is_set = wetness.map(moisture => moisture.is_set)
@@ -160,7 +160,7 @@ proof fn held_is_firm(
   survey: Survey,
 ) {
   require is_ready(was, wetness, survey) and are_refooted(now, was, footings)
-  require has_spread(footings, was, wetness, survey.links)
+  require has_firmness_spread(footings, was, wetness, survey.links)
   claim every i, body in was {
     if can_be_firm(i, was, wetness) and is_held(body, now) { footings[i] == :firm }
   }
