@@ -1,11 +1,23 @@
 // Dribble, its two sliders, and the figures that it changes.
-import test_tabs { css, wait }
+import test_tabs { css, open_tab, wait }
 import ./helpers {
   blob_count, castle_figures, figure, hold, is_muddy, open_empty_ledge, open_ledge, water_figures,
 }
 import ../mud/helpers as mud { save_of, slab }
 
 with test_tabs
+
+test "the first spire in README.md comes out as it says" {
+  set_time_limit(4m)
+  tab = open_tab("/")
+  tab.click("Clear")
+  tab.focus(css("canvas"))
+  tab.key_down("space")
+  wait(10s)
+  tab.key_up("space")
+  wait(5s)
+  expect castle_figures(tab) == ["16.0 cm", "0", "71", "1,929"]
+}
 
 test "a click drops one blob, which is soft at first and then sets where it landed" {
   tab = open_empty_ledge()
